@@ -1,0 +1,87 @@
+// A card is one contact as a person sees it in an address book.
+
+// The parts of a card that hold free text.
+pub type Detail = name | company | email | note
+
+// The unit that is edited and synced. Each phone number is a field of its own, named by its plain
+// form and not by its position, so a number that a book has no room for is simply not on its card.
+pub type Field = detail(Detail) | phone(Text)
+
+// `plain` says which number it is, and `spelling` is how it's written.
+pub data Phone { plain: Text, spelling: Text }
+
+// An empty text stands for a detail that isn't there.
+pub data Card {
+  name: Text = "",
+  company: Text = "",
+  email: Text = "",
+  note: Text = "",
+  phones: List<Phone> = [],
+}
+
+// Returns none unless the text has a digit.
+pub fn Phone.parse(spelling: Str) -> Phone? {
+  if not spelling.bytes.any(byte => byte.is_digit()) { return none }
+  var plain = ""
+  for char in spelling.chars {
+    if char is not ' ' | '(' | ')' | '-' | '.' | '/' { plain.push_char(char) }
+  }
+
+  Phone { plain, spelling }
+}
+
+pub fn Field.label(self) -> Str {
+  match self {
+    :detail(detail) => detail.name
+    :phone(_) => "phone"
+  }
+}
+
+pub fn Card.detail(self, detail: Detail) -> Str {
+  match detail {
+    :name => @name
+    :company => @company
+    :email => @email
+    :note => @note
+  }
+}
+
+pub fn Card.set_detail(edit self, detail: Detail, take text: Text) {
+  match detail {
+    :name => @name = text
+    :company => @company = text
+    :email => @email = text
+    :note => @note = text
+  }
+}
+
+pub fn Card.find_phone(self, plain: Str) -> Int? {
+  @phones.find_where(phone => phone.plain == plain)
+}
+
+// Returns an empty text if the card doesn't have the field.
+pub fn Card.value(self, field: Field) -> Str {
+  match field {
+    :detail(detail) => @detail(detail)
+    :phone(plain) => if @find_phone(plain) is some(at) { @phones[at].spelling } else { "" }
+  }
+}
+
+// Lists every detail, and then the card's numbers in their order.
+pub fn Card.fields(self) -> List<Field> {
+  claim every field: Field { result.has(field) or @value(field) == "" }
+
+  details: List<Field> = [:detail(:name), :detail(:company), :detail(:email), :detail(:note)]
+  details + @phones.map(phone => Field.phone(phone.plain))
+}
+
+// Lists the fields whose values differ. The numbers of `after` come in that card's order.
+pub fn differences(before: Card, after: Card) -> List<Field> {
+  claim every field: Field {
+    result.has(field) == (before.value(field) != after.value(field))
+  }
+
+  kept = after.fields()
+  fields = kept + before.fields().filter(field => not kept.has(field))
+  fields.filter(field => before.value(field) != after.value(field))
+}

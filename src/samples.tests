@@ -1,0 +1,30 @@
+// Cards and limits that several modules' tests use.
+import ./card { Card, Phone }
+import ./limits { Limits }
+
+pub fn phone(spelling: Str) -> Phone { Phone.parse(spelling) else panic("a sample has a digit") }
+
+pub fn phones(spellings: [Str]) -> List<Phone> { spellings.map(spelling => phone(spelling)) }
+
+pub fn alex() -> Card {
+  Card {
+    name: "Alexandria Montgomery-Smythe",
+    company: "Café Zoë",
+    email: "alex@example.com",
+    phones: phones(["555-0101", "555-0102", "555-0103"]),
+  }
+}
+
+pub fn handset() -> Limits {
+  Limits {
+    room: Map.of_pairs([(:name, 12), (:email, 0)]),
+    max_phones: 2,
+    is_upper_case: true,
+    is_ascii: true,
+    has_plain_numbers: true,
+  }
+}
+
+pub fn alex_on_handset() -> Card {
+  Card { name: "ALEXANDRIA M", company: "CAFE ZOE", phones: phones(["5550101", "5550102"]) }
+}
