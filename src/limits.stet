@@ -71,3 +71,6 @@ pub fn Limits.store(self, card: Card) -> Card {
     phones: kept.map(phone => @store_phone(phone)),
   }
 }
+
+// The same, where none stands for a card that's deleted.
+pub fn Limits.store_or_delete(self, card: Card?) -> Card? { @store(try card) }

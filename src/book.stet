@@ -1,0 +1,103 @@
+// A simulated address book. People edit it, and its sync node reads and writes it. It never says
+// which of them changed a card.
+import ./card { Card, Detail, Phone }
+import ./limits { Limits }
+
+// Names one contact in every book. The book that adds a contact chooses it, and it's never reused.
+pub type ContactId = Text
+
+// What a node reads for one contact. `writes` counts the node's writes that the book has taken, and
+// outlives the card, so a node can tell after a crash whether its last write landed.
+pub data Slot { card: Card? = none, writes: Int = 0 }
+
+// Replaces a card, or deletes it if `card` is none, provided that the slot is still `based_on`.
+pub data Write { id: ContactId, based_on: Slot, card: Card? }
+
+// What a person can do to a contact.
+pub type Edit =
+  | add(Card)
+  | delete
+  | set(Detail, Text)
+  | add_phone(Phone)
+  | change_phone(from: Phone, to: Phone)
+  | remove_phone(Phone)
+
+pub table Refusal | message: Str {
+  id_taken        | "that contact id has been used already"
+  no_such_contact | "the book has no such contact"
+  omitted_detail  | "the book doesn't store that field"
+  too_many_phones | "the book has no room for that many numbers"
+  repeated_phone  | "a card can't have the same number twice"
+  no_such_phone   | "the card doesn't have that number"
+}
+
+pub type Book {
+  pub readonly limits: Limits,
+  pub readonly slots: Map<ContactId, Slot> = Map(),
+  changed: Set<ContactId> = Set(),
+}
+
+pub fn Book.new(limits: Limits) -> Book { Book { limits } }
+
+pub fn Book.read(self, id: Str) -> Slot { @slots.get(id) else Slot {} }
+
+pub fn Book.has_changes(self) -> Bool { not @changed.is_empty() }
+
+// Returns the contacts that anyone has changed since the last call.
+pub fn Book.take_changes(edit self) -> List<ContactId> { replace(edit @changed, Set()).into_list() }
+
+// Returns false, and changes nothing, if a person has edited the card since the node read it.
+pub fn Book.write(edit self, write: Write) -> Bool {
+  claim result == ((old self).read(write.id) == write.based_on)
+  claim result or identical(self, old self)
+  claim if result {
+    @read(write.id).card == @limits.store_or_delete(write.card)
+      and @read(write.id).writes == write.based_on.writes + 1
+  }
+
+  if @read(write.id) != write.based_on { return false }
+  card = @limits.store_or_delete(write.card)
+  @slots[write.id] = Slot { card, writes: write.based_on.writes + 1 }
+  @changed.add(write.id)
+  true
+}
+
+// Makes a person's edit. The book distorts what they type as it would a write, but it has no box in
+// which to type a field that it can't store.
+pub fn Book.apply(edit self, id: Str, change: Edit) {
+  claim if fails { identical(self, old self) }
+
+  slot = @read(id)
+  card = edited(@limits, slot.card, change)
+  @slots[id] = Slot { card, writes: slot.writes }
+  @changed.add(id)
+}
+
+fn edited(limits: Limits, before: Card?, change: Edit) -> Card? {
+  if change is :add(_) and before is not none { fail Refusal.id_taken }
+  if change is not :add(_) and before is none { fail Refusal.no_such_contact }
+  var card = before else Card {}
+  match change {
+    :add(typed) => card = typed
+    :delete => return none
+    :set(detail, text) => card.set_detail(detail, text)
+    :add_phone(phone) => card.phones.push(phone)
+    :change_phone(from, to) => card.phones[position(card, from)] = to
+    :remove_phone(phone) => card.phones.remove(position(card, phone))
+  }
+
+  if Detail.all.any(detail => limits.omits(detail) and card.detail(detail) != "") {
+    fail Refusal.omitted_detail
+  }
+
+  if not limits.has_room_for_phones(card.phones.size) { fail Refusal.too_many_phones }
+  if Set.of(card.phones.map(phone => phone.plain)).size < card.phones.size {
+    fail Refusal.repeated_phone
+  }
+
+  limits.store(card)
+}
+
+fn position(card: Card, phone: Phone) -> Int {
+  card.find_phone(phone.plain) else fail Refusal.no_such_phone
+}
