@@ -1,0 +1,131 @@
+// The full contact, as the nodes share it. Each field keeps its latest edit, so copies can be
+// merged in any order and any number of times.
+import ./card { Card, Detail, Field, Phone }
+
+// A node's position in the list of books.
+pub type NodeId = Size
+
+// Says when an edit was lifted, and by which node. The later stamp wins.
+pub data Stamp { time: Int = 0, author: NodeId = 0 }
+
+Stamp is Ordered
+
+// A field's latest edit. A removed field stays, with an empty value, so that an old copy can't
+// bring it back. Numbers are sorted by `place`.
+pub data Register { stamp: Stamp, value: Text, place: List<Int> = [] }
+
+Register is Ordered
+
+// A deleted contact keeps its fields, so that a later edit elsewhere brings all of it back.
+pub type Contact {
+  pub readonly stamp: Stamp = Stamp {},  // The latest edit, which decides `is_deleted`.
+  pub readonly is_deleted: Bool = true,
+  pub readonly registers: Map<Field, Register> = Map(),
+}
+  claim every _, register in @registers { register.stamp.time <= @stamp.time }
+
+pub Contact is Equal
+
+// Returns a contact that this node has never heard of, which any other copy beats.
+pub fn Contact.unknown() -> Contact { Contact {} }
+
+pub fn Contact.value(self, field: Field) -> Str {
+  if @registers.get(field) is some(register) { register.value } else { "" }
+}
+
+// Returns the card that a book with no limits would show.
+pub fn Contact.card(self) -> Card? {
+  claim (result is none) == @is_deleted
+  claim if result is some(card) {
+    every detail: Detail { card.detail(detail) == @value(:detail(detail)) }
+  }
+
+  if @is_deleted { return none }
+  Card {
+    name: @value(:detail(:name)),
+    company: @value(:detail(:company)),
+    email: @value(:detail(:email)),
+    note: @value(:detail(:note)),
+    phones: @phones(),
+  }
+}
+
+fn Contact.phones(self) -> List<Phone> {
+  var placed = List<(List<Int>, Text, Text)>()
+  for field, register in @registers {
+    if field is :phone(plain) and register.value != "" {
+      placed.push((register.place, plain, register.value))
+    }
+  }
+
+  placed.sort()
+  placed.map(((_, plain, spelling)) => Phone { plain, spelling })
+}
+
+// Begins an edit or a deletion. It beats every edit that this copy has heard of, whatever the clock
+// says.
+pub fn Contact.begin_edit(edit self, now: Int, author: NodeId, is_deleted: Bool) {
+  claim @stamp.time > old @stamp.time and @stamp.author == author
+  claim @is_deleted == is_deleted
+  claim identical(@registers, old @registers)
+
+  @stamp = Stamp { time: max(now, @stamp.time + 1), author }
+  @is_deleted = is_deleted
+}
+
+// Sets a field, as part of the edit that was last begun. A number keeps its place.
+pub fn Contact.set(edit self, field: Field, take value: Text) {
+  place: List<Int> = @registers.get(field)?.place else []
+  @registers[field] = Register { stamp: @stamp, value, place: copy place }
+}
+
+// Sets a number, and puts it directly after `previous`, or first if that's none. Its place is the
+// previous one's with the negated time added, which sorts before whatever was put there earlier. No
+// other number has to move, so no other field is touched.
+pub fn Contact.insert_phone(edit self, plain: Str, take spelling: Text, previous: Str?) {
+  prefix: List<Int> = if previous is some(other) { @registers[:phone(other)].place } else { [] }
+  place = prefix + [-@stamp.time, @stamp.author]
+  @registers[:phone(plain)] = Register { stamp: @stamp, value: spelling, place }
+}
+
+pub spec fn later(ours: Register?, theirs: Register?) -> Register? {
+  first = ours else return theirs
+  second = theirs else return ours
+  if first < second { second } else { first }
+}
+
+pub fn Contact.merged(self, other: Contact) -> Contact {
+  claim every field: Field {
+    result.registers.get(field) == later(@registers.get(field), other.registers.get(field))
+  }
+
+  claim (result.stamp, result.is_deleted)
+    == max((@stamp, @is_deleted), (other.stamp, other.is_deleted))
+
+  var registers = copy @registers
+  for field, theirs in other.registers {
+    if registers.get(field) is some(ours) and ours >= theirs { continue }
+    registers[field] = theirs
+  }
+
+  (stamp, is_deleted) = max((@stamp, @is_deleted), (other.stamp, other.is_deleted))
+  Contact { stamp, is_deleted, registers }
+}
+
+spec fn agree(a: Contact, b: Contact) -> Bool {
+  a.stamp == b.stamp
+    and a.is_deleted == b.is_deleted
+    and every field: Field { a.registers.get(field) == b.registers.get(field) }
+}
+
+pub proof fn order_of_messages_is_ignored(ours: Contact, a: Contact, b: Contact) {
+  claim agree(ours.merged(a).merged(b), ours.merged(b).merged(a))
+}
+
+pub proof fn repeated_message_is_ignored(ours: Contact, a: Contact) {
+  claim agree(ours.merged(a).merged(a), ours.merged(a))
+}
+
+pub proof fn nodes_that_swap_copies_agree(a: Contact, b: Contact) {
+  claim agree(a.merged(b), b.merged(a))
+}
