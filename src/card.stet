@@ -59,6 +59,12 @@ pub fn Card.find_phone(self, plain: Str) -> Int? {
   @phones.find_where(phone => phone.plain == plain)
 }
 
+// Returns the plain form of the number that's listed just above this one.
+pub fn Card.phone_before(self, plain: Str) -> Str? {
+  previous = try @phones.get((try @find_phone(plain)) - 1)
+  previous.plain
+}
+
 // Returns an empty text if the card doesn't have the field.
 pub fn Card.value(self, field: Field) -> Str {
   match field {

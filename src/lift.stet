@@ -1,0 +1,96 @@
+// Lifts a person's edits from a book's card into the full contact.
+import ./card { Card, Field, differences }
+import ./contact { Contact, NodeId }
+import ./limits { Limits }
+
+// What a node believes about one card in its book.
+pub data View {
+  expected: Card? = none,  // What the book reads back until a person edits it.
+  source: Card = Card {},  // The full texts that `expected` stands for.
+}
+
+// One field of the full contact, before and after a lift.
+pub data Change { field: Field, before: Text, after: Text }
+
+pub type Lifted = added | deleted | changed(List<Change>)
+
+pub spec fn value_on(card: Card?, field: Field) -> Str {
+  if card is some(shown) { shown.value(field) } else { "" }
+}
+
+// Whatever differs between the card that was expected and the one that was seen is a person's edit,
+// and nothing else is. Returns none if nobody edited the card.
+pub fn lift(
+  edit contact: Contact,
+  edit view: View,
+  seen: Card?,
+  limits: Limits,
+  now: Int,
+  author: NodeId,
+) -> Lifted? {
+  claim view.expected == seen
+  claim if seen == old view.expected { result is none }
+  claim if result is none { identical(contact, old contact) }
+  claim if (seen is none) != (old view.expected is none) { result is not none }
+  claim if result is not none { contact.is_deleted == (seen is none) }
+
+  // A field that reads back as expected is left alone, and so is every field of a deleted card.
+  claim every field: Field {
+    if seen is none or value_on(seen, field) == value_on(old view.expected, field) {
+      contact.registers.get(field) == (old contact).registers.get(field)
+    }
+  }
+
+  // Any other field gets an edit that beats all that this node has heard of.
+  claim every field: Field {
+    if seen is not none and value_on(seen, field) != value_on(old view.expected, field) {
+      contact.registers.get(field) is some(register)
+        and register.stamp.time > old contact.stamp.time
+    }
+  }
+
+  expected = replace(edit view.expected, seen)
+  card = seen else {
+    if expected is none { return none }
+    contact.begin_edit(now, author, is_deleted: true)
+    view.source = Card {}
+    return :deleted
+  }
+
+  shown = expected else Card {}
+  fields = differences(shown, card)
+  if fields.is_empty() and expected is not none { return none }
+  contact.begin_edit(now, author, is_deleted: false)
+  var changes = List<Change>()
+  for at, field in fields {
+    invariant every done in fields[..at] {
+      contact.registers.get(done) is some(register) and register.stamp == contact.stamp
+    }
+
+    before: Text = contact.value(field)
+    after = full_value(limits, field, typed: card.value(field), current: before)
+    if field is :phone(plain) and shown.value(field) == "" {
+      contact.insert_phone(plain, after, card.phone_before(plain))
+    } else {
+      contact.set(field, after)
+    }
+
+    if field is :detail(detail) { view.source.set_detail(detail, after) }
+    changes.push(Change { field, before, after })
+  }
+
+  if expected is none { :added } else { :changed(changes) }
+}
+
+// Returns what a person meant by a value that their book may have distorted. If the contact already
+// has a value that would look the same there, such as a number that the book had no room for, it
+// keeps its spelling.
+fn full_value(limits: Limits, field: Field, typed: Str, current: Str) -> Text {
+  if typed == "" { return "" }
+  looks_the_same = match field {
+    :detail(detail) => limits.store_detail(detail, current) == typed
+    :phone(_) => limits.has_plain_numbers and current != ""
+  }
+
+  if looks_the_same { current } else { typed }
+}
