@@ -2,6 +2,7 @@
 import ./card { Card, Field, differences }
 import ./contact { Contact, NodeId }
 import ./limits { Limits }
+import ./restore { restore }
 
 // What a node believes about one card in its book.
 pub data View {
@@ -68,7 +69,16 @@ pub fn lift(
     }
 
     before: Text = contact.value(field)
-    after = full_value(limits, field, typed: card.value(field), current: before)
+    after = full_value(
+      limits,
+      field,
+      Typing {
+        source: view.source.value(field),
+        shown: shown.value(field),
+        typed: card.value(field),
+      },
+      current: before,
+    )
     if field is :phone(plain) and shown.value(field) == "" {
       contact.insert_phone(plain, after, card.phone_before(plain))
     } else {
@@ -82,15 +92,23 @@ pub fn lift(
   if expected is none { :added } else { :changed(changes) }
 }
 
+// The book showed a field's `source` as `shown`, and a person changed that to `typed`.
+data Typing { source: Str, shown: Str, typed: Str }
+
 // Returns what a person meant by a value that their book may have distorted. If the contact already
 // has a value that would look the same there, such as a number that the book had no room for, it
 // keeps its spelling.
-fn full_value(limits: Limits, field: Field, typed: Str, current: Str) -> Text {
-  if typed == "" { return "" }
-  looks_the_same = match field {
-    :detail(detail) => limits.store_detail(detail, current) == typed
-    :phone(_) => limits.has_plain_numbers and current != ""
-  }
+fn full_value(limits: Limits, field: Field, typing: Typing, current: Str) -> Text {
+  if typing.typed == "" { return "" }
+  match field {
+    :phone(_) => if limits.has_plain_numbers and current != "" { current } else { typing.typed }
+    :detail(detail) => {
+      current_here = limits.store_detail(detail, current)
+      if current_here == typing.typed { return current }
 
-  if looks_the_same { current } else { typed }
+      // Another book may have changed just the hidden part, which took no write to this one.
+      source = if current_here == typing.shown { current } else { typing.source }
+      restore(limits, detail, source, typing.shown, typing.typed)
+    }
+  }
 }

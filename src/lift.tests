@@ -50,3 +50,27 @@ test "a lift reports the full values that it changed" {
     == :changed([Change { field: :detail(:company), before: "Café Zoë", after: "ACME" }])
   expect lift(edit contact, edit view, seen, handset(), 3, 1) is none
 }
+
+// Another book's new name has arrived, but hasn't been written, when the handset's edit is seen.
+fn name_after_both(arrived: Str, typed: Str) -> Text {
+  var contact = full_alex(), view = View { expected: alex_on_handset(), source: alex() }
+  contact.begin_edit(2, 0, is_deleted: false)
+  contact.set(:detail(:name), arrived)
+  _ = lift(edit contact, edit view, Card { ..alex_on_handset(), name: typed }, handset(), 3, 1)
+  contact.value(:detail(:name))
+}
+
+test name_after_both {
+  "Alexandria Morgan", "ALEXA M"     => "ALEXA Morgan"
+  "Alexandria Jones", "ALEXA M"      => "ALEXA Montgomery-Smythe"
+  "Alexandria Jones", "ALEXANDRIA J" => "Alexandria Jones"
+}
+
+test "two corrections in a row, with no write between them, keep the hidden part" {
+  var contact = full_alex(), view = View { expected: alex_on_handset(), source: alex() }
+  for name in ["ALEXA M", "LEXI M"] {
+    _ = lift(edit contact, edit view, Card { ..alex_on_handset(), name }, handset(), 2, 1)
+  }
+
+  expect contact.value(:detail(:name)) == "LEXI Montgomery-Smythe"
+}

@@ -1,0 +1,83 @@
+import ./samples { handset }
+
+// A person types over the name that a book with these limits shows for `full`.
+fn retyped(limits: Limits, full: Str, typed: Str) -> Text {
+  restore(limits, :name, full, limits.store_detail(:name, full), limits.store_detail(:name, typed))
+}
+
+fn in_room(room: Size, full: Str, typed: Str) -> Text {
+  retyped(Limits { room: Map.of_pairs([(:name, room)]) }, full, typed)
+}
+
+// The handset shows "ALEXANDRIA M".
+fn on_handset(typed: Str) -> Text { retyped(handset(), "Alexandria Montgomery-Smythe", typed) }
+
+test on_handset {
+  "Alexa M"                     => "ALEXA Montgomery-Smythe"
+  "Alexandra Montgomery-Smythe" => "ALEXANDRA Montgomery-Smythe"
+  "Dr Alexandria M"             => "DR Alexandria Montgomery-Smythe"
+  "Alexandria J"                => "Alexandria J"
+  "William"                     => "WILLIAM"
+  "Santos Maria"                => "SANTOS MARIA"
+  ""                            => ""
+}
+
+test in_room {
+  14, "alexandria@example.com", "alexandra@exa"         => "alexandra@example.com"
+  14, "alexandria@example.com", "alexandra@example.com" => "alexandra@example.com"
+  14, "alexandria@example.com", "bo@b.org"              => "bo@b.org"
+  12, "Call after six, never on Sundays", "Call before" => "Call before never on Sundays"
+  12, "Call after six, never on Sundays", "Call at s"   => "Call at six, never on Sundays"
+  11, "Call after six, never on Sundays", "Call before" => "Call before six, never on Sundays"
+  10, "Ann Marie Smith", "Ann Smith"                    => "Ann Smith"
+  10, "Ann Marie Smith", "Ann Marie"                    => "Ann Marie Smith"
+  7, "Ann Lee", "Dr Ann Lee"                            => "Dr Ann Lee"
+  20, "Ann Marie Smith", "Ann Marie"                    => "Ann Marie"
+  5, "", "Bartholomew"                                  => "Barth"
+}
+
+test "untouched words get their case and accents back" {
+  limits = Limits { is_ascii: true, is_upper_case: true }
+  expect retyped(limits, "José María García", "Josie Maria Garza") == "JOSIE María GARZA"
+  expect retyped(limits, "José García", "Garcia Jose") == "García José"
+  expect retyped(limits, "李 明", "? ? Jr") == "李 明 JR"
+}
+
+test "a stray accent isn't moved behind a space" {
+  limits = Limits { room: Map.of_pairs([(:name, 5)]), is_ascii: true }
+  expect retyped(limits, "\u{301}AnnAnn", "Bob ?") == "Bob ?AnnAnn"
+}
+
+test "a book with no limits means exactly what was typed" (full: Text, typed: Text) {
+  expect retyped(Limits {}, full, typed) == typed
+}
+
+table Piece | text: Str {
+  ann       | "Ann"
+  zoe       | "Zoë"
+  letter    | "a"
+  space     | " "
+  accent    | "\u{301}"
+  subscript | "\u{345}"
+  chinese   | "李"
+}
+
+fn text_of(pieces: [Piece]) -> Text { pieces.map(piece => piece.text).join("") }
+
+type Room = Size where 1 <= it <= 12
+
+test "the restored text still begins with what was typed" (
+  room: Room,
+  is_plain: Bool,
+  full: List<Piece>,
+  typed: List<Piece>,
+) {
+  limits = Limits {
+    room: Map.of_pairs([(:name, room)]),
+    is_ascii: is_plain,
+    is_upper_case: is_plain,
+  }
+
+  restored = retyped(limits, text_of(full), text_of(typed))
+  expect limits.spell(restored).starts_with(limits.store_detail(:name, text_of(typed)).trim_end())
+}
