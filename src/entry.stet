@@ -1,0 +1,102 @@
+// The rules that a node follows between its book and its copy of one contact. An Entry is saved
+// whole after each call, and before anything that the call asked for is done.
+import ./book { Slot, Write }
+import ./card { Card, Field, differences }
+import ./contact { Contact, NodeId }
+import ./lift { Lifted, View, lift, value_on }
+import ./limits { Limits }
+
+// A write that the node decided on, and that may or may not have reached the book.
+pub data Pending { card: Card?, writes_before: Int }
+
+pub data Entry {
+  contact: Contact = Contact.unknown(),
+  view: View = View {},
+  pending: Pending? = none,
+}
+
+// A field that read back differently from how it was written, just as the limits predicted.
+pub data Distortion { field: Field, wrote: Text, read: Text }
+
+// The node's own write, coming back from the book as a change.
+pub type Echo = of_deletion | of_card(List<Distortion>)
+
+pub data Outcome { echo: Echo?, lifted: Lifted?, write: Write? }
+
+// Returns the card that the book holds if no person has edited it since the node last looked.
+pub spec fn Entry.prediction(self, slot: Slot, limits: Limits) -> Card? {
+  if @pending is some(pending) and slot.writes > pending.writes_before {
+    limits.store_or_delete(pending.card)
+  } else {
+    @view.expected
+  }
+}
+
+// Reads the book's slot, lifts any edits, and decides whether to write. The caller has to drop any
+// earlier write for this contact that it hasn't made yet.
+pub fn Entry.sync(
+  edit self,
+  id: Str,
+  slot: Slot,
+  limits: Limits,
+  now: Int,
+  author: NodeId,
+) -> Outcome {
+  spec predicted = (old self).prediction(slot, limits)
+
+  // An echo is never an edit.
+  claim if slot.card == predicted { result.lifted is none }
+  claim if result.lifted is none { identical(@contact, old @contact) }
+
+  // Only the fields that a person changed are lifted, and each of those is.
+  claim every field: Field {
+    if slot.card is none or value_on(slot.card, field) == value_on(predicted, field) {
+      @contact.registers.get(field) == (old @contact).registers.get(field)
+    } else {
+      @contact.registers.get(field) is some(register)
+        and register.stamp.time > old @contact.stamp.time
+    }
+  }
+
+  // It writes exactly when that would change what the book shows, and remembers the write.
+  claim (result.write is none) == (slot.card == limits.store_or_delete(@contact.card()))
+  claim @view.expected == slot.card
+  claim match result.write {
+    none => @pending is none
+    some(write) => write.id == id
+      and write.based_on == slot
+      and write.card == @contact.card()
+      and @pending == Pending { card: write.card, writes_before: slot.writes }
+  }
+
+  echo = @settle_pending(slot, limits)
+  lifted = lift(edit @contact, edit @view, slot.card, limits, now, author)
+  card = @contact.card()
+  if slot.card == limits.store_or_delete(card) { return Outcome { echo, lifted, write: none } }
+  @pending = Pending { card, writes_before: slot.writes }
+  Outcome { echo, lifted, write: Write { id, based_on: slot, card } }
+}
+
+// Forgets the last write if it never landed. If it did, predicts what the book made of it.
+fn Entry.settle_pending(edit self, slot: Slot, limits: Limits) -> Echo? {
+  claim @view.expected == (old self).prediction(slot, limits)
+  claim @pending is none and identical(@contact, old @contact)
+
+  pending = try @pending.take()
+  if slot.writes <= pending.writes_before { return none }
+  written = pending.card else {
+    @view = View {}
+    return :of_deletion
+  }
+
+  predicted = limits.store(written)
+  @view = View { expected: predicted, source: written }
+  :of_card(distortions(written, predicted, seen: slot.card else predicted))
+}
+
+// Leaves out any field that a person has edited since the write.
+fn distortions(written: Card, predicted: Card, seen: Card) -> List<Distortion> {
+  differences(predicted, written)
+    .filter(field => seen.value(field) == predicted.value(field))
+    .map(field => Distortion { field, wrote: written.value(field), read: seen.value(field) })
+}
