@@ -78,14 +78,25 @@ fn edited(limits: Limits, before: Card?, change: Edit) -> Card? {
   if change is not :add(_) and before is none { fail Refusal.no_such_contact }
   var card = before else Card {}
   match change {
-    :add(typed) => card = typed
+    :add(typed) => {
+      check_fits(limits, typed)
+      return limits.store(typed)
+    }
     :delete => return none
-    :set(detail, text) => card.set_detail(detail, text)
-    :add_phone(phone) => card.phones.push(phone)
-    :change_phone(from, to) => card.phones[position(card, from)] = to
+    :set(detail, text) => {
+      if limits.omits(detail) { fail Refusal.omitted_detail }
+      card.set_detail(detail, limits.store_detail(detail, text))
+    }
+    :add_phone(phone) => card.phones.push(limits.store_phone(phone))
+    :change_phone(from, to) => card.phones[position(card, from)] = limits.store_phone(to)
     :remove_phone(phone) => card.phones.remove(position(card, phone))
   }
 
+  check_fits(limits, card)
+  card
+}
+
+fn check_fits(limits: Limits, card: Card) {
   if Detail.all.any(detail => limits.omits(detail) and card.detail(detail) != "") {
     fail Refusal.omitted_detail
   }
@@ -94,8 +105,6 @@ fn edited(limits: Limits, before: Card?, change: Edit) -> Card? {
   if Set.of(card.phones.map(phone => phone.plain)).size < card.phones.size {
     fail Refusal.repeated_phone
   }
-
-  limits.store(card)
 }
 
 fn position(card: Card, phone: Phone) -> Int {

@@ -49,7 +49,7 @@ test "a book refuses what a person couldn't do in it" {
   expect book.apply("alex", :remove_phone(phone("5550103"))) fails :no_such_phone
 }
 
-// A person's edit stores the whole card again, so this is why it leaves the other fields alone.
+// Otherwise a node would rewrite what a person has just typed.
 test "storing a card twice distorts it no further" (limits: Limits, card: Card) {
   expect limits.store(limits.store(card)) == limits.store(card)
 }

@@ -1,0 +1,89 @@
+// The spec's three promises, proved of a book and its node's rules working together. Each function
+// plays out a story from any state of both, with any limits, and returns whether the promise held.
+import ./book { Book, Edit }
+import ./card { Detail, Field }
+import ./contact { NodeId }
+import ./entry { Entry }
+
+// The node looks at the card, and makes the write that it decides on, if any.
+fn bring_up_to_date(edit entry: Entry, edit book: Book, id: Str, now: Int, node: NodeId) {
+  claim identical(book.limits, old book.limits)
+  claim book.read(id).card == book.limits.store_or_delete(entry.contact.card())
+  claim entry.prediction(book.read(id), book.limits) == book.read(id).card
+
+  if entry.sync(id, book.read(id), book.limits, now, node).write is some(write) {
+    _ = book.write(write)
+  }
+}
+
+// A field that's on the card neither before nor after a person's edit is left as it was. That
+// covers a number that the book had no room for.
+pub fn unseen_field_survives(
+  take entry: Entry,
+  take book: Book,
+  id: Str,
+  change: Edit,
+  field: Field,
+  now: Int,
+  node: NodeId,
+) -> Bool {
+  claim result
+
+  bring_up_to_date(edit entry, edit book, id, now, node)
+  before = copy entry.contact.registers.get(field)
+  was_unseen = if book.read(id).card is some(card) { card.value(field) == "" } else { true }
+  book.apply(id, change) catch _ { return true }
+  is_unseen = if book.read(id).card is some(card) { card.value(field) == "" } else { true }
+  _ = entry.sync(id, book.read(id), book.limits, now, node)
+  not (was_unseen and is_unseen) or entry.contact.registers.get(field) == before
+}
+
+// No edit at all, in a book that omits a detail, touches that detail of the full contact.
+pub fn omitted_detail_survives(
+  take entry: Entry,
+  take book: Book,
+  id: Str,
+  change: Edit,
+  detail: Detail,
+  now: Int,
+  node: NodeId,
+) -> Bool {
+  claim result
+
+  if not book.limits.omits(detail) { return true }
+  bring_up_to_date(edit entry, edit book, id, now, node)
+  before = copy entry.contact.registers.get(:detail(detail))
+  book.apply(id, change) catch _ { return true }
+  _ = entry.sync(id, book.read(id), book.limits, now, node)
+  entry.contact.registers.get(:detail(detail)) == before
+}
+
+pub fn editing_a_number_keeps_the_name(
+  take entry: Entry,
+  take book: Book,
+  id: Str,
+  change: Edit,
+  now: Int,
+  node: NodeId,
+) -> Bool {
+  claim result
+
+  if change is not :add_phone(_) | :change_phone(_, _) | :remove_phone(_) { return true }
+  bring_up_to_date(edit entry, edit book, id, now, node)
+  before = copy entry.contact.registers.get(:detail(:name))
+  book.apply(id, change) catch _ { return true }
+  _ = entry.sync(id, book.read(id), book.limits, now, node)
+  entry.contact.registers.get(:detail(:name)) == before
+}
+
+// With no new edit or message, one write is the last: its echo causes neither a write nor a change
+// to pass on, and leaves the node in a state where the same holds again.
+pub fn writing_stops(take entry: Entry, take book: Book, id: Str, now: Int, node: NodeId) -> Bool {
+  claim result
+
+  bring_up_to_date(edit entry, edit book, id, now, node)
+  slot = book.read(id)
+  echo = entry.sync(id, slot, book.limits, now, node)
+  again = entry.sync(id, slot, book.limits, now, node)
+  echo.write is none and echo.lifted is none and again.write is none and again.lifted is none
+}
