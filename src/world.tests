@@ -1,0 +1,96 @@
+import ./card { Card }
+import ./network { Faults }
+import ./samples { alex, alex_on_handset, handset, phone, phones }
+
+const server = 0
+const mobile = 1
+const laptop = 2
+
+// Alex has been added on the server, and nothing has run yet.
+fn office(seed: Int = 1) -> World {
+  var world = World([("server", Limits {}), ("mobile", handset()), ("laptop", Limits {})], seed)
+  world.apply(server, "alex", :add(alex()))
+  world
+}
+
+fn World.alex(self, at: NodeId) -> Card? { @sites[at].book.read("alex").card }
+
+fn World.change_second_number(edit self) {
+  @apply(mobile, "alex", :change_phone(phone("5550102"), phone("5550199")))
+}
+
+fn with_changed_number() -> Card {
+  Card { ..alex(), phones: phones(["555-0101", "5550199", "555-0103"]) }
+}
+
+test "a contact reaches each book in one write, and no damage comes back" {
+  var world = office()
+  world.settle()
+  expect world.alex(server) == alex() and world.alex(laptop) == alex()
+  expect world.alex(mobile) == alex_on_handset()
+  expect world.sites.map(site => site.writes()) == [0, 1, 1]
+  expect world.echoes.map(echo => echo.site) == [mobile, laptop]
+  expect world.edits.size == 1
+}
+
+test "a number that's changed on the handset spreads, whatever fails" {
+  var world = office(seed: each(0..50))
+  world.network.faults = Faults { loss: 40, duplicates: 30, delay: 6 }
+  world.crash_chance = 30
+  world.settle()
+  world.change_second_number()
+  world.settle()
+  expect world.alex(server) == with_changed_number() and world.alex(laptop) == with_changed_number()
+  expect world.sites.map(site => site.writes()) == [1, 1, 2]
+}
+
+test "an edit that's made while the node is down in the middle of a write is kept" {
+  point = each(CrashPoint.all)
+  var world = office()
+  world.settle()
+  world.crash(mobile, point)
+  world.apply(server, "alex", :set(:name, "Alexandra Montgomery"))
+  world.settle()
+  expect world.sites[mobile].power is :down
+  expect world.alex(mobile)?.name
+    == if point is :before_write { "ALEXANDRIA M" } else { "ALEXANDRA MO" }
+  world.change_second_number()
+  world.restart(mobile)
+  world.settle()
+  expect world.alex(laptop) == Card { ..with_changed_number(), name: "Alexandra Montgomery" }
+  expect world.alex(mobile)?.name == "ALEXANDRA MO"
+}
+
+test "a change goes around a cut link, by way of the handset, with nothing lost" {
+  var world = office()
+  world.network.cut(server, laptop)
+  world.settle()
+  expect world.alex(laptop) == alex()
+}
+
+test "people edit three books at once, and all their edits are kept" {
+  var world = office()
+  world.settle()
+  world.apply(server, "alex", :set(:email, "am@example.com"))
+  world.apply(laptop, "alex", :add_phone(phone("555-0104")))
+  world.change_second_number()
+  world.settle()
+  numbers = phones(["555-0101", "5550199", "555-0103", "555-0104"])
+  expect world.alex(server) == Card { ..alex(), email: "am@example.com", phones: numbers }
+  expect world.alex(laptop) == world.alex(server)
+}
+
+test "the third number moves up when the handset frees a slot" {
+  var world = office()
+  world.settle()
+  world.apply(mobile, "alex", :remove_phone(phone("5550101")))
+  world.settle()
+  expect world.alex(mobile)?.phones == phones(["5550102", "5550103"])
+}
+
+test "an id can't be used again, even where it hasn't arrived or has been deleted" {
+  var world = office()
+  expect world.apply(laptop, "alex", :add(Card {})) fails :id_taken
+  world.apply(server, "alex", :delete)
+  expect world.apply(server, "alex", :add(Card {})) fails :id_taken
+}
