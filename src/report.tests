@@ -1,0 +1,74 @@
+import ./card { Card }
+import ./samples { alex, handset, phone }
+
+fn two_books() -> World {
+  var world = World([("server", Limits {}), ("mobile", handset())], seed: 1)
+  world.apply(0, "alex", :add(alex()))
+  world
+}
+
+test "the report shows each book, each edit and every echo" {
+  var world = two_books()
+  world.settle()
+  world.apply(1, "alex", :change_phone(phone("5550102"), phone("5550199")))
+  world.apply(1, "alex", :set(:company, "Cafe Zed"))
+  world.settle()
+  expect report(world) == """
+    == Tick 8: in sync ==
+    Messages: 4 sent, 0 lost, 0 duplicated
+
+    Book server (no limits)
+      node up, 1 write, 0 crashes
+      alex  name     Alexandria Montgomery-Smythe
+            company  Café ZED
+            email    alex@example.com
+            phone    555-0101
+            phone    5550199
+            phone    555-0103
+
+    Book mobile (name cut at 12, no email, 2 phones, upper case, ASCII, plain numbers)
+      node up, 1 write, 0 crashes
+      alex  name     ALEXANDRIA M
+            company  CAFE ZED
+            phone    5550101
+            phone    5550199
+
+    Edits lifted: 2
+      tick 1  server  alex  card     added
+      tick 5  mobile  alex  company  changed "Café Zoë" to "Café ZED"
+                            phone    added "5550199"
+                            phone    removed "555-0102"
+
+    Echoes suppressed: 2
+      tick 4  mobile  alex  name     wrote "Alexandria Montgomery-Smythe", read "ALEXANDRIA M"
+                            company  wrote "Café Zoë", read "CAFE ZOE"
+                            email    wrote "alex@example.com", read nothing
+                            phone    wrote "555-0101", read "5550101"
+                            phone    wrote "555-0102", read "5550102"
+                            phone    wrote "555-0103", read nothing
+      tick 8  server  alex  card     written with no distortion
+
+    """
+}
+
+test "the report says what's holding a change up" {
+  var world = two_books()
+  expect report(world).starts_with("== Tick 0: still syncing ==")
+  world.crash(1, none)
+  world.settle()
+  text = report(world)
+  expect text.starts_with("== Tick 1: waiting for a node or a link ==")
+  expect text.contains("node up, 0 writes, 0 crashes, owes mobile 1 contact\n")
+  expect text.contains("node down, 0 writes, 1 crash\n  no contacts\n")
+}
+
+test "a card with nothing that the book can store is still listed, until it's deleted" {
+  var world = two_books()
+  world.apply(0, "bo", :add(Card { email: "bo@example.com" }))
+  world.settle()
+  expect report(world).contains("  bo    (blank)\n")
+  world.apply(0, "bo", :delete)
+  world.settle()
+  expect not report(world).contains("(blank)")
+  expect report(world).contains("mobile  bo    card     deleted by the node\n")
+}
