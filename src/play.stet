@@ -1,0 +1,35 @@
+// Plays a scenario in a simulated world.
+import ./report { report }
+import ./scenario { Command, LineError, Scenario }
+import ./world { World }
+
+// Prints a report for each `show`, and one at the end unless the scenario ends with `show`.
+pub fn play<E>(scenario: Scenario, seed: Int, print: fn(Str) fails E) {
+  var world = World(scenario.books, seed)
+  for at, step in scenario.steps {
+    perform(edit world, step.command) catch refusal {
+      fail LineError { line: step.line, message: refusal.message }
+    }
+
+    if step.command is :show and at < scenario.steps.size - 1 { print("{report(world)}\n") }
+  }
+
+  print(report(world))
+}
+
+fn perform(edit world: World, command: Command) {
+  match command {
+    :apply(at, id, change) => world.apply(at, id, change)
+    :faults(network, crash_chance) => {
+      world.network.faults = network
+      world.crash_chance = crash_chance
+    }
+    :crash(at, point) => world.crash(at, point)
+    :restart(at) => world.restart(at)
+    :cut(a, b) => world.network.cut(a, b)
+    :mend(a, b) => world.network.mend(a, b)
+    :run(ticks) => for _ in 0..ticks { world.tick() }
+    :settle => world.settle()
+    :show => {}
+  }
+}
