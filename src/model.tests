@@ -145,6 +145,10 @@ fn Trial.expect_everywhere(self, id: Str, full: Card?) {
 
 // Not even a restart makes a settled book write, and each write came back as exactly one echo.
 fn Trial.expect_quiet(edit self) {
+  for site in @world.sites {
+    expect site.node.saved.all((_, record) => record.owed.is_empty())
+  }
+
   writes = @world.sites.map(site => site.writes())
   sent = @world.network.sent
   edits = @world.edits.size

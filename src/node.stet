@@ -148,6 +148,12 @@ pub fn Node.owed_to(self, peer: NodeId) -> Int {
   @saved.count((_, record) => record.owed.has(peer))
 }
 
+// Whether a running node owes the peer anything. This only looks at the contacts that are being
+// sent.
+pub fn Node.is_sending_to(self, peer: NodeId) -> Bool {
+  @memory.send_at.any((id, _) => @saved[id].owed.has(peer))
+}
+
 // Whether the node has nothing to do but send updates.
 pub fn Node.is_idle(self, book: Book) -> Bool {
   not book.has_changes()

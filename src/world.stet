@@ -146,7 +146,7 @@ pub fn World.is_settled(self) -> Bool {
     if site.power is not :up or not site.node.is_idle(site.book) { return false }
     for other, peer in @sites {
       can_arrive = peer.power is not :down and @network.connects(at, other)
-      if can_arrive and site.node.owed_to(other) > 0 { return false }
+      if can_arrive and site.node.is_sending_to(other) { return false }
     }
   }
 
