@@ -83,7 +83,13 @@ pub fn Contact.set(edit self, field: Field, take value: Text) {
 // previous one's with the negated time added, which sorts before whatever was put there earlier. No
 // other number has to move, so no other field is touched.
 pub fn Contact.insert_phone(edit self, plain: Str, take spelling: Text, previous: Str?) {
-  prefix: List<Int> = if previous is some(other) { @registers[:phone(other)].place } else { [] }
+  var prefix = List<Int>()
+  if previous is some(other) {
+    register = @registers.get(:phone(other))
+      else panic("each number on a card was written from its contact, or lifted into it")
+    prefix = register.place
+  }
+
   place = prefix + [-@stamp.time, @stamp.author]
   @registers[:phone(plain)] = Register { stamp: @stamp, value: spelling, place }
 }

@@ -48,6 +48,9 @@ pub fn Entry.sync(
   claim if slot.card == predicted { result.lifted is none }
   claim if result.lifted is none { identical(@contact, old @contact) }
 
+  // A contact is only deleted by a person who deletes its card.
+  claim if result.lifted is not none { @contact.is_deleted == (slot.card is none) }
+
   // Only the fields that a person changed are lifted, and each of those is.
   claim every field: Field {
     if slot.card is none or value_on(slot.card, field) == value_on(predicted, field) {

@@ -72,3 +72,11 @@ test "a card with nothing that the book can store is still listed, until it's de
   expect not report(world).contains("(blank)")
   expect report(world).contains("mobile  bo    card     deleted by the node\n")
 }
+
+test "typing a number that the handset had no room for doesn't add it again" {
+  var world = two_books()
+  world.settle()
+  world.apply(1, "alex", :change_phone(phone("5550102"), phone("5550103")))
+  world.settle()
+  expect report(world).contains(`phone  agreed on "555-0103"`)
+}
