@@ -24,3 +24,25 @@
    late, unless another edit to the same field beats it.
 5. Once people stop editing and changes arrive, every book shows the same contacts, as far as its
    limits allow, and the books stop writing.
+
+## Other rules
+
+- A contact has the same id in every book, and an id is never used twice, even after a deletion.
+  Cards that were added separately are never matched up as one person.
+- Numbers that differ only in spaces and `( ) - . /` are the same number. A card has it once, and it
+  needs a digit.
+- A changed number takes the old one's place, and an added one follows the last one that the person
+  could see. When a limited book frees a slot, the next hidden number appears in it.
+- If two people change the same number to different ones at once, both new numbers are kept.
+- A book cuts and respells what a person types, and that's all that its node sees. It refuses a
+  field that it omits, or a number that it has no room for, which stops the scenario.
+- An edited text keeps its hidden part if it still ends in a word of the full text, or in four of its
+  characters, at the cut, at the end of a hidden word, or anywhere if the field is full. Otherwise it
+  keeps the wholly hidden words if any visible word was kept. Untouched words get their case and
+  accents back.
+- Typing what another book's value would look like here keeps that value's full spelling.
+- Deleting a card in any book deletes the contact everywhere. An edit that beats the deletion brings
+  the whole contact back.
+- Every write that a book takes is listed as one echo when it's read back, even if it wasn't
+  distorted.
+- A contact with nothing that a book can store is a blank card there.
