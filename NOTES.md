@@ -21,7 +21,7 @@
    goes for every other field that the person didn't touch.
 3. What a book does to a write is never taken for a person's edit.
 4. A person's edit reaches every book, whatever crashes and whichever messages are lost, repeated or
-   late, unless another edit to the same field beats it.
+   late, unless a deletion or another edit to the same field beats it.
 5. Once people stop editing and changes arrive, every book shows the same contacts, as far as its
    limits allow, and the books stop writing.
 
