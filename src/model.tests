@@ -2,7 +2,7 @@
 // says. The model uses none of the program's rules, not even to work out what a book shows.
 import random
 import ./book { Edit }
-import ./card { Card, Detail, Phone }
+import ./card { Card, Detail, Field, Phone }
 import ./limits { Limits }
 import ./network { Faults, Percent }
 import ./world { CrashPoint, World }
@@ -36,8 +36,21 @@ fn shown_card(limits: Limits, full: Card?) -> Card? {
   card
 }
 
+// Edits to one card that its node has yet to notice. `before` is the card that they began from.
+data Draft { before: Card?, after: Card? }
+
+// A contact in which each field has the edit that was noticed last.
+data History { is_deleted: Bool = true, values: Map<Field, Text> = Map() }
+
 // Book 0 has no limits, so it shows the full contacts.
-data Trial { world: World, rng: random.Rng, next_token: Int = 100 }
+data Trial {
+  world: World,
+  rng: random.Rng,
+  next_token: Int = 100,
+  drafts: Map<(Size, Text), Draft> = Map(),
+  histories: Map<Text, History> = Map(),
+  noticed: List<(Int, Size, Text)> = [],  // The tick, the book and the contact of each edit.
+}
 
 fn Trial.new(seed: Int) -> Trial {
   var rng = random.new(seed), books: List<(Text, Limits)> = [("full", Limits {})]
@@ -84,13 +97,55 @@ fn Trial.add_contact(edit self, id: Str) -> Card {
   var card = Card {}
   for detail in Detail.all { card.set_detail(detail, @fresh_text()) }
   for _ in 0..3 { card.phones.push(@fresh_phone()) }
-  @world.apply(0, id, :add(card))
+  @apply(0, id, :add(card))
   card
 }
 
 fn Trial.any_book(edit self) -> Size { @rng.below(@world.sites.size) }
 
 fn Trial.card(self, at: Size, id: Str) -> Card? { @world.sites[at].book.read(id).card }
+
+// Edits that undo each other before the node looks are no edit.
+fn Trial.apply(edit self, at: Size, id: Str, change: Edit) {
+  before = @card(at, id)
+  @world.apply(at, id, change)
+  after = @card(at, id)
+  edit draft = @drafts.get_or_insert((at, id), Draft { before, after })
+  draft.after = after
+  if draft.after == draft.before { @drafts.swap_remove((at, id)) }
+}
+
+// A node has noticed its book's edits once it has taken the list of changes. The books come in the
+// order that they were declared in, so the later one wins a tie.
+fn Trial.tick(edit self) {
+  @world.tick()
+  for (at, id) in @drafts.keys().sorted() {
+    if @world.sites[at].book.has_changes() { continue }
+    draft = @drafts.swap_remove((at, id)) else panic("the key was just listed")
+    @histories.get_or_insert(id, History {}).record(draft)
+    @noticed.push((@world.now, at, id))
+  }
+}
+
+fn values_on(card: Card?) -> Map<Field, Text> {
+  var values = Map<Field, Text>()
+  shown = card else return values
+  for detail in Detail.all { values[:detail(detail)] = shown.detail(detail) }
+  for phone in shown.phones { values[:phone(phone.plain)] = phone.spelling }
+  values.retain((_, value) => value != "")
+  values
+}
+
+fn History.record(edit self, draft: Draft) {
+  @is_deleted = draft.after is none
+  if @is_deleted { return }
+  before = values_on(draft.before)
+  after = values_on(draft.after)
+  @values.retain((field, _) => after.has(field) or not before.has(field))
+  for field, typed in after {
+    if before.get(field) != typed { @values[field] = typed }
+  }
+}
 
 // Makes an edit that the book allows, and returns it with its values as that book stored them.
 fn Trial.edit_at_random(edit self, at: Size, id: Str) -> Edit? {
@@ -105,7 +160,7 @@ fn Trial.edit_at_random(edit self, at: Size, id: Str) -> Edit? {
     else => :remove_phone(try @rng.choice(card.phones))
   }
 
-  @world.apply(at, id, change) catch :omitted_detail | :too_many_phones { return none }
+  @apply(at, id, change) catch :omitted_detail | :too_many_phones { return none }
   match change {
     :set(detail, text) => :set(detail, shown_text(limits, detail, text))
     :add_phone(phone) => :add_phone(shown_phone(limits, phone))
@@ -125,7 +180,7 @@ fn Trial.disturb(edit self) {
     else => {}
   }
 
-  for _ in 0..@rng.below(4) { @world.tick() }
+  for _ in 0..@rng.below(4) { @tick() }
 }
 
 fn Trial.recover(edit self) {
@@ -134,12 +189,24 @@ fn Trial.recover(edit self) {
     for other in 0..at { @world.network.mend(at, other) }
   }
 
-  @world.settle()
+  while not @world.is_settled() { @tick() }
 }
 
 fn Trial.expect_everywhere(self, id: Str, full: Card?) {
   for site in @world.sites {
     expect site.book.read(id).card == shown_card(site.book.limits, full)
+  }
+}
+
+// The nodes lifted each edit that a person made and nothing else, and the right ones won.
+fn Trial.expect_histories(self) {
+  expect @drafts.is_empty()
+  expect @world.edits.map(event => (event.time, event.site, event.id)).sorted() == @noticed
+  for id, history in @histories {
+    full = @card(0, id)
+    @expect_everywhere(id, full)
+    expect (full is none) == history.is_deleted
+    if full is not none { expect values_on(full) == history.values }
   }
 }
 
@@ -193,59 +260,15 @@ test "edits made one at a time act on the full contact, whatever fails in betwee
   trial.expect_quiet()
 }
 
-// What people have done to one contact. A text stays a candidate until someone who sees it replaces
-// it, and the numbers don't depend on the order of edits.
-data History { candidates: List<(Detail, Text)>, phones: List<Phone>, was_deleted: Bool = false }
-
-fn History.record(edit self, change: Edit, limits: Limits, seen: Card) {
-  match change {
-    :add(_) => panic("the trial adds contacts separately")
-    :delete => @was_deleted = true
-    :set(detail, text) => {
-      @candidates.retain(
-        ((other, old_text)) => other != detail
-          or old_text == ""
-          or shown_text(limits, detail, old_text) != seen.detail(detail)
-      )
-      @candidates.push((detail, text))
-    }
-    :add_phone(phone) => @phones.push(phone)
-    :change_phone(from, to) => {
-      @phones.retain(phone => phone.plain != from.plain)
-      @phones.push(to)
-    }
-    :remove_phone(gone) => @phones.retain(phone => phone.plain != gone.plain)
-  }
-}
-
-test "edits made at the same time converge, and none is lost or distorted" (seed: Int) {
-  var trial = Trial(seed), histories = Map<Text, History>()
-  for id in ids {
-    card = trial.add_contact(id)
-    candidates = Detail.all.map(detail => (detail, "{card.detail(detail)}"))
-    histories[id] = History { candidates, phones: card.phones }
-  }
-
+test "edits made at the same time converge, and only a later one beats another" (seed: Int) {
+  var trial = Trial(seed)
+  for id in ids { _ = trial.add_contact(id) }
   for _ in 0..trial.rng.below(120) {
     trial.disturb()
-    at = trial.any_book()
-    id = ids[trial.rng.below(ids.size)]
-    seen = trial.card(at, id) else continue
-    change = trial.edit_at_random(at, id) else continue
-    histories[id].record(change, trial.world.sites[at].book.limits, seen)
+    _ = trial.edit_at_random(trial.any_book(), ids[trial.rng.below(ids.size)])
   }
 
   trial.recover()
-  for id, history in histories {
-    trial.expect_everywhere(id, trial.card(0, id))
-
-    // A deletion may or may not have won, and takes with it any edit that its node hadn't seen.
-    if history.was_deleted { continue }
-    expect trial.card(0, id) is some(full)
-      and Detail.all.all(detail => history.candidates.has((detail, full.detail(detail))))
-      and full.phones.sorted_by(phone => phone.plain[..])
-        == history.phones.sorted_by(phone => phone.plain[..])
-  }
-
+  trial.expect_histories()
   trial.expect_quiet()
 }
