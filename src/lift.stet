@@ -1,5 +1,5 @@
 // Lifts a person's edits from a book's card into the full contact.
-import ./card { Card, Field, differences }
+import ./card { Card, Detail, Field, differences }
 import ./contact { Contact, NodeId }
 import ./limits { Limits }
 import ./restore { restore }
@@ -50,6 +50,7 @@ pub fn lift(
     }
   }
 
+  view.follow_hidden_changes(contact, limits)
   expected = replace(edit view.expected, seen)
   card = seen else {
     if expected is none { return none }
@@ -92,6 +93,19 @@ pub fn lift(
   if expected is none { :added } else { :changed(changes) }
 }
 
+// Another book may have changed just the hidden part of a text, which takes no write to this one.
+// The card then stands for the new text, even after a further change that has yet to be written.
+fn View.follow_hidden_changes(edit self, contact: Contact, limits: Limits) {
+  shown = @expected else return
+  for detail in Detail.all {
+    current = contact.value(:detail(detail))
+    if current != @source.detail(detail)
+        and limits.store_detail(detail, current) == shown.detail(detail) {
+      @source.set_detail(detail, current)
+    }
+  }
+}
+
 // The book showed a field's `source` as `shown`, and a person changed that to `typed`.
 data Typing { source: Str, shown: Str, typed: Str }
 
@@ -103,12 +117,8 @@ fn full_value(limits: Limits, field: Field, typing: Typing, current: Str) -> Tex
   match field {
     :phone(_) => if limits.has_plain_numbers and current != "" { current } else { typing.typed }
     :detail(detail) => {
-      current_here = limits.store_detail(detail, current)
-      if current_here == typing.typed { return current }
-
-      // Another book may have changed just the hidden part, which took no write to this one.
-      source = if current_here == typing.shown { current } else { typing.source }
-      restore(limits, detail, source, typing.shown, typing.typed)
+      if limits.store_detail(detail, current) == typing.typed { return current }
+      restore(limits, detail, typing.source, typing.shown, typing.typed)
     }
   }
 }

@@ -61,6 +61,20 @@ test "an edit that's made while the node is down in the middle of a write is kep
   expect world.alex(mobile)?.name == "ALEXANDRA MO"
 }
 
+test "a correction made after a lost write doesn't bring back a hidden part that was replaced" {
+  var world = office()
+  world.settle()
+  world.apply(server, "alex", :set(:name, "Alexandria Morgan"))
+  world.settle()
+  world.crash(mobile, :before_write)
+  world.apply(server, "alex", :set(:name, "Alexandra Morgan"))
+  world.settle()
+  world.apply(mobile, "alex", :set(:name, "Alexa M"))
+  world.restart(mobile)
+  world.settle()
+  expect world.alex(server)?.name == "ALEXA Morgan"
+}
+
 test "a change goes around a cut link, by way of the handset, with nothing lost" {
   var world = office()
   world.network.cut(server, laptop)
