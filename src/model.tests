@@ -36,11 +36,33 @@ fn shown_card(limits: Limits, full: Card?) -> Card? {
   card
 }
 
-// Edits to one card that its node has yet to notice. `before` is the card that they began from.
-data Draft { before: Card?, after: Card? }
+// A correction types over the start of one word, and leaves the rest of the text as it's shown.
+data Correction { detail: Detail, word: Size, start: Text }
 
-// A contact in which each field has the edit that was noticed last.
-data History { is_deleted: Bool = true, values: Map<Field, Text> = Map() }
+// What a person did. An edit has its values as the book stored them.
+type Action = made(Edit) | corrected(Correction)
+
+// The part of the corrected word that the person saw is as their book spells it. The rest of the
+// full text is untouched.
+fn Correction.applied(self, limits: Limits, full: Str) -> Text {
+  var words = full.split(' ').map(word => "{word}")
+  words[@word] = @start + words[@word][@start.size..]
+  seen = shown_text(limits, @detail, words.join(" ")).split(' ').list()[@word].char_count()
+  hidden = words[@word].char_list()[seen..].map(char => "{char}").join("")
+  words[@word] = shown_text(limits, @detail, words.join(" ")).split(' ').list()[@word] + hidden
+  words.join(" ")
+}
+
+// Edits to one card that its node has yet to notice. `before` is the card that they began from.
+data Draft { before: Card?, after: Card?, actions: List<Action> = [] }
+
+// A contact in which each field has the edit that was noticed last. That can have several meanings,
+// if the field has had values that look alike in that book since the books last settled.
+data History {
+  is_deleted: Bool = true,
+  meanings: Map<Field, List<Text>> = Map(),
+  recent: List<(Field, Text)> = [],
+}
 
 // Book 0 has no limits, so it shows the full contacts.
 data Trial {
@@ -64,7 +86,9 @@ fn Trial.new(seed: Int) -> Trial {
     if rng.chance(0.7) { limits.max_phones = rng.below(4) }
     for detail in Detail.all {
       if rng.chance(0.6) {
-        limits.room[detail] = if rng.chance(0.3) { 0 } else { rng.between(4, 9) }
+        // This cuts a fresh text in its first word or its second, with enough left to know it by.
+        room = rng.between(4, 11) + if rng.chance(0.3) { 12 } else { 0 }
+        limits.room[detail] = if rng.chance(0.3) { 0 } else { room }
       }
     }
 
@@ -82,10 +106,16 @@ fn Trial.new(seed: Int) -> Trial {
   Trial { world, rng }
 }
 
-// No two texts share their first three characters or an ending, so each is a whole new value.
+// No two texts share the start of a word or an ending, so each is a whole new value.
 fn Trial.fresh_text(edit self) -> Text {
   @next_token += 1
-  "{@next_token}é{@next_token}x{@next_token}"
+  "{@next_token}é{@next_token}x{@next_token} {@next_token}o{@next_token}É{@next_token}"
+}
+
+// Three letters that no word has begun with yet.
+fn Trial.fresh_start(edit self) -> Text {
+  @next_token += 1
+  "{@next_token}".char_list().map(digit => "{Char(u8(Int(digit) + 49))}").join("")
 }
 
 fn Trial.fresh_phone(edit self) -> Phone {
@@ -93,12 +123,18 @@ fn Trial.fresh_phone(edit self) -> Phone {
   Phone { plain: "555{@next_token}", spelling: "555-{@next_token}" }
 }
 
-fn Trial.add_contact(edit self, id: Str) -> Card {
+// Adds a contact in any book, and returns the card as that book stored it.
+fn Trial.add_contact(edit self, id: Str) -> Card? {
+  at = if @rng.chance(0.5) { 0 } else { @any_book() }
+  limits = copy @world.sites[at].book.limits
   var card = Card {}
-  for detail in Detail.all { card.set_detail(detail, @fresh_text()) }
-  for _ in 0..3 { card.phones.push(@fresh_phone()) }
-  @apply(0, id, :add(card))
-  card
+  for detail in Detail.all {
+    if limits.room.get(detail) != 0 { card.set_detail(detail, @fresh_text()) }
+  }
+
+  for _ in 0..min(3, limits.max_phones else 3) { card.phones.push(@fresh_phone()) }
+  @apply(at, id, :add(card), :made(:add(card)))
+  shown_card(limits, card)
 }
 
 fn Trial.any_book(edit self) -> Size { @rng.below(@world.sites.size) }
@@ -106,12 +142,13 @@ fn Trial.any_book(edit self) -> Size { @rng.below(@world.sites.size) }
 fn Trial.card(self, at: Size, id: Str) -> Card? { @world.sites[at].book.read(id).card }
 
 // Edits that undo each other before the node looks are no edit.
-fn Trial.apply(edit self, at: Size, id: Str, change: Edit) {
+fn Trial.apply(edit self, at: Size, id: Str, change: Edit, action: Action) {
   before = @card(at, id)
   @world.apply(at, id, change)
   after = @card(at, id)
   edit draft = @drafts.get_or_insert((at, id), Draft { before, after })
   draft.after = after
+  draft.actions.push(action)
   if draft.after == draft.before { @drafts.swap_remove((at, id)) }
 }
 
@@ -122,7 +159,7 @@ fn Trial.tick(edit self) {
   for (at, id) in @drafts.keys().sorted() {
     if @world.sites[at].book.has_changes() { continue }
     draft = @drafts.swap_remove((at, id)) else panic("the key was just listed")
-    @histories.get_or_insert(id, History {}).record(draft)
+    @histories.get_or_insert(id, History {}).record(draft, @world.sites[at].book.limits)
     @noticed.push((@world.now, at, id))
   }
 }
@@ -136,20 +173,59 @@ fn values_on(card: Card?) -> Map<Field, Text> {
   values
 }
 
-fn History.record(edit self, draft: Draft) {
+fn History.record(edit self, draft: Draft, limits: Limits) {
   @is_deleted = draft.after is none
   if @is_deleted { return }
   before = values_on(draft.before)
   after = values_on(draft.after)
-  @values.retain((field, _) => after.has(field) or not before.has(field))
+  @meanings.retain((field, _) => after.has(field) or not before.has(field))
   for field, typed in after {
-    if before.get(field) != typed { @values[field] = typed }
+    if before.get(field) == typed { continue }
+    @meanings[field] = match field {
+      :detail(detail) => @texts_meant(draft, detail, limits)
+      :phone(_) => [typed]
+    }
+
+    for meaning in @meanings[field] { @recent.push_unique((field, meaning)) }
   }
 }
 
-// Makes an edit that the book allows, and returns it with its values as that book stored them.
-fn Trial.edit_at_random(edit self, at: Size, id: Str) -> Edit? {
+fn History.recent_values(self, field: Field) -> List<Text> {
+  @recent.filter(each => each.0 == field).map(each => each.1)
+}
+
+fn History.texts_meant(self, draft: Draft, detail: Detail, limits: Limits) -> List<Text> {
+  seen = values_on(draft.before).get(:detail(detail)) else ""
+  var texts = @recent_values(:detail(detail))
+  texts.retain(text => shown_text(limits, detail, text) == seen)
+  for action in draft.actions {
+    match action {
+      :made(:add(card)) => texts = [shown_text(limits, detail, card.detail(detail))]
+      :made(:set(other, text)) if other == detail => texts = [text]
+      :corrected(correction) if correction.detail == detail =>
+        texts = texts.map(text => correction.applied(limits, text))
+      else => {}
+    }
+  }
+
+  texts
+}
+
+// Corrects a word of which at least four more characters stay in sight, as NOTES.md asks.
+fn Trial.correct_at_random(edit self, at: Size, id: Str, card: Card) -> Action? {
+  detail = try @rng.choice(Detail.all)
+  var words = card.detail(detail).split(' ').map(word => "{word}")
+  correction = Correction { detail, word: @rng.below(words.size), start: @fresh_start() }
+  if words[correction.word].char_count() < correction.start.size + 4 { return none }
+  words[correction.word] = correction.start + words[correction.word][correction.start.size..]
+  @apply(at, id, :set(detail, words.join(" ")), :corrected(correction))
+  :corrected(correction)
+}
+
+// Makes an edit that the book allows.
+fn Trial.edit_at_random(edit self, at: Size, id: Str) -> Action? {
   card = try @card(at, id)
+  if @rng.chance(0.35) { return @correct_at_random(at, id, card) }
   limits = copy @world.sites[at].book.limits
   change: Edit = match @rng.below(60) {
     0 => :delete
@@ -160,13 +236,15 @@ fn Trial.edit_at_random(edit self, at: Size, id: Str) -> Edit? {
     else => :remove_phone(try @rng.choice(card.phones))
   }
 
-  @apply(at, id, change) catch :omitted_detail | :too_many_phones { return none }
-  match change {
+  stored: Edit = match change {
     :set(detail, text) => :set(detail, shown_text(limits, detail, text))
     :add_phone(phone) => :add_phone(shown_phone(limits, phone))
     :change_phone(from, to) => :change_phone(from, shown_phone(limits, to))
     else => change
   }
+
+  @apply(at, id, change, :made(stored)) catch :omitted_detail | :too_many_phones { return none }
+  :made(stored)
 }
 
 fn Trial.disturb(edit self) {
@@ -199,14 +277,24 @@ fn Trial.expect_everywhere(self, id: Str, full: Card?) {
 }
 
 // The nodes lifted each edit that a person made and nothing else, and the right ones won.
-fn Trial.expect_histories(self) {
+fn Trial.settle_and_compare(edit self) {
+  @recover()
   expect @drafts.is_empty()
   expect @world.edits.map(event => (event.time, event.site, event.id)).sorted() == @noticed
-  for id, history in @histories {
+  for id in @histories.keys() {
     full = @card(0, id)
     @expect_everywhere(id, full)
+    edit history = @histories[id]
     expect (full is none) == history.is_deleted
-    if full is not none { expect values_on(full) == history.values }
+    if full is none { continue }
+    values = values_on(full)
+    expect Set.of(values.keys()) == Set.of(history.meanings.keys())
+    history.recent.clear()
+    for field, value in values {
+      expect history.meanings[field].has(value)
+      history.meanings[field] = [value]
+      history.recent.push((field, value))
+    }
   }
 }
 
@@ -226,17 +314,19 @@ fn Trial.expect_quiet(edit self) {
   for at, count in writes { expect @world.echoes.count(echo => echo.site == at) == count }
 }
 
-fn after_edit(full: Card?, change: Edit) -> Card? {
+fn after_action(full: Card?, action: Action, limits: Limits) -> Card? {
   var card = try full
-  match change {
-    :add(_) => panic("the trial adds contacts separately")
-    :delete => return none
-    :set(detail, text) => card.set_detail(detail, text)
-    :add_phone(phone) => card.phones.push(phone)
-    :change_phone(from, to) => for edit phone in card.phones {
+  match action {
+    :corrected(correction) =>
+      card.set_detail(correction.detail, correction.applied(limits, card.detail(correction.detail)))
+    :made(:add(_)) => panic("the trial adds contacts separately")
+    :made(:delete) => return none
+    :made(:set(detail, text)) => card.set_detail(detail, text)
+    :made(:add_phone(phone)) => card.phones.push(phone)
+    :made(:change_phone(from, to)) => for edit phone in card.phones {
       if phone.plain == from.plain { phone = to }
     }
-    :remove_phone(gone) => card.phones.retain(phone => phone.plain != gone.plain)
+    :made(:remove_phone(gone)) => card.phones.retain(phone => phone.plain != gone.plain)
   }
 
   card
@@ -244,12 +334,13 @@ fn after_edit(full: Card?, change: Edit) -> Card? {
 
 test "edits made one at a time act on the full contact, whatever fails in between" (seed: Int) {
   var trial = Trial(seed)
-  var full: Card? = trial.add_contact("ann")
+  var full = trial.add_contact("ann")
   trial.recover()
-  for _ in 0..20 {
+  for _ in 0..30 {
     trial.disturb()
-    if trial.edit_at_random(trial.any_book(), "ann") is some(change) {
-      full = after_edit(full, change)
+    at = trial.any_book()
+    if trial.edit_at_random(at, "ann") is some(action) {
+      full = after_action(full, action, trial.world.sites[at].book.limits)
     }
 
     for _ in 0..4 { trial.disturb() }
@@ -263,12 +354,12 @@ test "edits made one at a time act on the full contact, whatever fails in betwee
 test "edits made at the same time converge, and only a later one beats another" (seed: Int) {
   var trial = Trial(seed)
   for id in ids { _ = trial.add_contact(id) }
-  for _ in 0..trial.rng.below(120) {
+  for _ in 0..trial.rng.below(180) {
     trial.disturb()
     _ = trial.edit_at_random(trial.any_book(), ids[trial.rng.below(ids.size)])
+    if trial.rng.chance(0.05) { trial.settle_and_compare() }
   }
 
-  trial.recover()
-  trial.expect_histories()
+  trial.settle_and_compare()
   trial.expect_quiet()
 }
