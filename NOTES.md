@@ -33,6 +33,8 @@
   needs a digit.
 - A changed number takes the old one's place, and an added one follows the last one that the person
   could see. When a limited book frees a slot, the next hidden number appears in it.
+- If a number is removed and typed again before the node looks, it has only moved. The new order
+  reaches every book, but a move never beats an edit to that number elsewhere.
 - If two people change the same number to different ones at once, both new numbers are kept.
 - A book cuts and respells what a person types, and that's all that its node sees. It refuses a
   field that it omits, or a number that it has no room for, which stops the scenario.

@@ -3,12 +3,15 @@
 // The parts of a card that hold free text.
 pub type Detail = name | company | email | note
 
+// A number is never empty, since an empty value stands for a field that isn't there.
+pub type Number = Text where it.size > 0
+
 // The unit that is edited and synced. Each phone number is a field of its own, named by its plain
 // form and not by its position, so a number that a book has no room for is simply not on its card.
-pub type Field = detail(Detail) | phone(Text)
+pub type Field = detail(Detail) | phone(Number)
 
 // `plain` says which number it is, and `spelling` is how it's written.
-pub data Phone { plain: Text, spelling: Text }
+pub data Phone { plain: Number, spelling: Number }
 
 // An empty text stands for a detail that isn't there.
 pub data Card {
@@ -90,4 +93,42 @@ pub fn differences(before: Card, after: Card) -> List<Field> {
   kept = after.fields()
   fields = kept + before.fields().filter(field => not kept.has(field))
   fields.filter(field => before.value(field) != after.value(field))
+}
+
+// Whether the field is a number that's now listed below one that it used to be above.
+pub spec fn has_moved(before: Card, after: Card, field: Field) -> Bool {
+  field is :phone(plain)
+    and before.find_phone(plain) is some(was_at)
+    and any at, phone in after.phones {
+      phone.plain == plain
+        and any other in after.phones[..at] { (before.find_phone(other.plain) else -1) > was_at }
+    }
+}
+
+// Lists the numbers of `after` that are new or have moved, in its order. The others are still in
+// the order that they had.
+pub fn displaced_numbers(before: Card, after: Card) -> List<Number> {
+  claim every plain in result {
+    after.find_phone(plain) is not none
+      and (before.find_phone(plain) is none or has_moved(before, after, :phone(plain)))
+  }
+
+  var displaced = List<Number>(), lowest = -1
+  for at, phone in after.phones {
+    invariant every plain in displaced {
+      after.find_phone(plain) is not none
+        and (before.find_phone(plain) is none or has_moved(before, after, :phone(plain)))
+    }
+
+    invariant lowest == -1
+      or any other in after.phones[..at] { before.find_phone(other.plain) == lowest }
+
+    if before.find_phone(phone.plain) is some(was_at) and was_at >= lowest {
+      lowest = was_at
+    } else {
+      displaced.push(phone.plain)
+    }
+  }
+
+  displaced
 }

@@ -16,3 +16,17 @@ test "a number that only moved is no difference" {
   after = Card { ..alex(), phones: alex().phones.reversed() }
   expect differences(alex(), after).is_empty()
 }
+
+fn displaced(before: Str, after: Str) -> Text {
+  displaced_numbers(
+    Card { phones: phones(before.words().list()) },
+    Card { phones: phones(after.words().list()) },
+  ).join(" ")
+}
+
+test displaced {
+  "1 2 3", "1 3"     => ""
+  "1 2 3", "2 3 1"   => "1"
+  "1 2 3", "3 4 1 2" => "4 1 2"
+  "", "2 1"          => "2 1"
+}

@@ -1,6 +1,6 @@
 // The full contact, as the nodes share it. Each field keeps its latest edit, so copies can be
 // merged in any order and any number of times.
-import ./card { Card, Detail, Field, Phone }
+import ./card { Card, Detail, Field, Number, Phone }
 
 // A node's position in the list of books.
 pub type NodeId = Size
@@ -11,8 +11,9 @@ pub data Stamp { time: Int = 0, author: NodeId = 0 }
 Stamp is Ordered
 
 // A field's latest edit. A removed field stays, with an empty value, so that an old copy can't
-// bring it back. Numbers are sorted by `place`.
-pub data Register { stamp: Stamp, value: Text, place: List<Int> = [] }
+// bring it back. Numbers are sorted by `place`. Moving one changes `placed` and not `stamp`, so a
+// move never beats an edit to the number itself.
+pub data Register { stamp: Stamp, value: Text, placed: Stamp = Stamp {}, place: List<Int> = [] }
 
 Register is Ordered
 
@@ -33,6 +34,12 @@ pub fn Contact.value(self, field: Field) -> Str {
   if @registers.get(field) is some(register) { register.value } else { "" }
 }
 
+// Returns a field's latest edit, without its place.
+pub spec fn Contact.last_edit(self, field: Field) -> (Stamp, Text)? {
+  register = try @registers.get(field)
+  (register.stamp, register.value)
+}
+
 // Returns the card that a book with no limits would show.
 pub fn Contact.card(self) -> Card? {
   claim (result is none) == @is_deleted
@@ -51,7 +58,7 @@ pub fn Contact.card(self) -> Card? {
 }
 
 fn Contact.phones(self) -> List<Phone> {
-  var placed = List<(List<Int>, Text, Text)>()
+  var placed = List<(List<Int>, Number, Number)>()
   for field, register in @registers {
     if field is :phone(plain) and register.value != "" {
       placed.push((register.place, plain, register.value))
@@ -75,23 +82,27 @@ pub fn Contact.begin_edit(edit self, now: Int, author: NodeId, is_deleted: Bool)
 
 // Sets a field, as part of the edit that was last begun. A number keeps its place.
 pub fn Contact.set(edit self, field: Field, take value: Text) {
-  place: List<Int> = @registers.get(field)?.place else []
-  @registers[field] = Register { stamp: @stamp, value, place: copy place }
+  edit register = @registers.get_or_insert(field, Register { stamp: @stamp, value: "" })
+  register.stamp = @stamp
+  register.value = value
 }
 
-// Sets a number, and puts it directly after `previous`, or first if that's none. Its place is the
-// previous one's with the negated time added, which sorts before whatever was put there earlier. No
-// other number has to move, so no other field is touched.
-pub fn Contact.insert_phone(edit self, plain: Str, take spelling: Text, previous: Str?) {
+// Puts a number directly after `previous`, or first if that's none. Its place is the previous one's
+// with the negated time added, which sorts before whatever was put there earlier. No other number
+// has to move, so no other field is touched.
+pub fn Contact.place_phone(edit self, plain: Str, previous: Str?) {
   var prefix = List<Int>()
   if previous is some(other) {
-    register = @registers.get(:phone(other))
-      else panic("each number on a card was written from its contact, or lifted into it")
-    prefix = register.place
+    prefix = (@registers.get(:phone(other)) else unknown_number()).place
   }
 
-  place = prefix + [-@stamp.time, @stamp.author]
-  @registers[:phone(plain)] = Register { stamp: @stamp, value: spelling, place }
+  edit register = @registers.get(:phone(plain)) else unknown_number()
+  register.placed = @stamp
+  register.place = prefix + [-@stamp.time, @stamp.author]
+}
+
+fn unknown_number() -> never {
+  panic("each number on a card was written from its contact, or lifted into it")
 }
 
 pub spec fn later(ours: Register?, theirs: Register?) -> Register? {

@@ -1,3 +1,8 @@
+fn Contact.insert_phone(edit self, plain: Str, spelling: Str, previous: Str?) {
+  @set(:phone(plain), spelling)
+  @place_phone(plain, previous)
+}
+
 fn with_three_numbers() -> Contact {
   var contact = Contact.unknown()
   contact.begin_edit(1, 0, is_deleted: false)
@@ -49,6 +54,14 @@ test "numbers that two books insert at once each follow their own neighbor" {
   b.begin_edit(5, 1, is_deleted: false)
   b.insert_phone("8", "8", "2")
   expect numbers(a.merged(b)) == "7 1 2 8 3"
+}
+
+test "a move beats an older place, but never brings back a number that was removed" {
+  var moved = with_three_numbers()
+  moved.begin_edit(6, 0, is_deleted: false)
+  moved.place_phone("1", "3")
+  expect numbers(with_three_numbers().merged(moved)) == "2 3 1"
+  expect numbers(edited(5, 1, :phone("1"), "").merged(moved)) == "2 3"
 }
 
 test "an unknown contact changes nothing" {

@@ -3,7 +3,7 @@
 import ./book { Slot, Write }
 import ./card { Card, Field, differences }
 import ./contact { Contact, NodeId }
-import ./lift { Lifted, View, lift, value_on }
+import ./lift { Lifted, View, has_moved_on, lift, value_on }
 import ./limits { Limits }
 
 // A write that the node decided on, and that may or may not have reached the book.
@@ -54,7 +54,9 @@ pub fn Entry.sync(
   // Only the fields that a person changed are lifted, and each of those is.
   claim every field: Field {
     if slot.card is none or value_on(slot.card, field) == value_on(predicted, field) {
-      @contact.registers.get(field) == (old @contact).registers.get(field)
+      @contact.last_edit(field) == (old @contact).last_edit(field)
+        and (has_moved_on(predicted, slot.card, field)
+          or @contact.registers.get(field) == (old @contact).registers.get(field))
     } else {
       @contact.registers.get(field) is some(register)
         and register.stamp.time > old @contact.stamp.time

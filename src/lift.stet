@@ -1,5 +1,5 @@
 // Lifts a person's edits from a book's card into the full contact.
-import ./card { Card, Detail, Field, differences }
+import ./card { Card, Detail, Field, differences, displaced_numbers, has_moved }
 import ./contact { Contact, NodeId }
 import ./limits { Limits }
 import ./restore { restore }
@@ -11,12 +11,16 @@ pub data View {
 }
 
 // One field of the full contact, before and after a lift.
-pub data Change { field: Field, before: Text, after: Text }
+pub data Change { field: Field, before: Text, after: Text, is_move: Bool = false }
 
 pub type Lifted = added | deleted | changed(List<Change>)
 
 pub spec fn value_on(card: Card?, field: Field) -> Str {
   if card is some(shown) { shown.value(field) } else { "" }
+}
+
+pub spec fn has_moved_on(expected: Card?, seen: Card?, field: Field) -> Bool {
+  expected is some(before) and seen is some(after) and has_moved(before, after, field)
 }
 
 // Whatever differs between the card that was expected and the one that was seen is a person's edit,
@@ -35,10 +39,13 @@ pub fn lift(
   claim if (seen is none) != (old view.expected is none) { result is not none }
   claim if result is not none { contact.is_deleted == (seen is none) }
 
-  // A field that reads back as expected is left alone, and so is every field of a deleted card.
+  // A field that reads back as expected is left alone, and so is every field of a deleted card. A
+  // number that has moved only changes its place.
   claim every field: Field {
     if seen is none or value_on(seen, field) == value_on(old view.expected, field) {
-      contact.registers.get(field) == (old contact).registers.get(field)
+      contact.last_edit(field) == (old contact).last_edit(field)
+        and (has_moved_on(old view.expected, seen, field)
+          or contact.registers.get(field) == (old contact).registers.get(field))
     }
   }
 
@@ -51,9 +58,9 @@ pub fn lift(
   }
 
   view.follow_hidden_changes(contact, limits)
+  if seen == view.expected { return none }
   expected = replace(edit view.expected, seen)
   card = seen else {
-    if expected is none { return none }
     contact.begin_edit(now, author, is_deleted: true)
     view.source = Card {}
     return :deleted
@@ -61,7 +68,8 @@ pub fn lift(
 
   shown = expected else Card {}
   fields = differences(shown, card)
-  if fields.is_empty() and expected is not none { return none }
+  displaced = displaced_numbers(shown, card)
+  if fields.is_empty() and displaced.is_empty() and expected is not none { return none }
   contact.begin_edit(now, author, is_deleted: false)
   var changes = List<Change>()
   for at, field in fields {
@@ -80,14 +88,18 @@ pub fn lift(
       },
       current: before,
     )
-    if field is :phone(plain) and shown.value(field) == "" {
-      contact.insert_phone(plain, after, card.phone_before(plain))
-    } else {
-      contact.set(field, after)
-    }
-
+    contact.set(field, after)
     if field is :detail(detail) { view.source.set_detail(detail, after) }
     changes.push(Change { field, before, after })
+  }
+
+  for plain in displaced {
+    contact.place_phone(plain, card.phone_before(plain))
+    field = Field.phone(plain)
+    if shown.value(field) == card.value(field) {
+      value = contact.value(field)
+      changes.push(Change { field, before: value, after: value, is_move: true })
+    }
   }
 
   if expected is none { :added } else { :changed(changes) }

@@ -82,6 +82,7 @@ fn edit_lines(lifted: Lifted) -> List<Row> {
 }
 
 fn describe_change(change: Change) -> Text {
+  if change.is_move { return "moved \"{change.after}\"" }
   if change.before == change.after { return "agreed on \"{change.after}\"" }
   if change.before == "" { return "added \"{change.after}\"" }
   if change.after == "" { return "removed \"{change.before}\"" }

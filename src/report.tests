@@ -1,5 +1,5 @@
 import ./card { Card }
-import ./samples { alex, handset, phone }
+import ./samples { alex, handset, phone, phones }
 
 fn two_books() -> World {
   var world = World([("server", Limits {}), ("mobile", handset())], seed: 1)
@@ -79,4 +79,16 @@ test "typing a number that the handset had no room for doesn't add it again" {
   world.apply(1, "alex", :change_phone(phone("5550102"), phone("5550103")))
   world.settle()
   expect report(world).contains(`phone  agreed on "555-0103"`)
+}
+
+test "a number that's removed and typed again before the node looks moves down in every book" {
+  var world = two_books()
+  world.settle()
+  world.apply(1, "alex", :remove_phone(phone("5550101")))
+  world.apply(1, "alex", :add_phone(phone("5550101")))
+  world.settle()
+  expect world.sites[0].book.read("alex").card
+    == Card { ..alex(), phones: phones(["555-0102", "555-0101", "555-0103"]) }
+  expect world.sites[1].writes() == 1
+  expect report(world).contains(`phone  moved "555-0101"`)
 }
