@@ -69,6 +69,7 @@ data Trial {
   world: World,
   rng: random.Rng,
   next_token: Int = 100,
+  numbers: List<(Text, Phone)> = [],  // Each number that was made up, and for which contact.
   drafts: Map<(Size, Text), Draft> = Map(),
   histories: Map<Text, History> = Map(),
   noticed: List<(Int, Size, Text)> = [],  // The tick, the book and the contact of each edit.
@@ -118,9 +119,11 @@ fn Trial.fresh_start(edit self) -> Text {
   "{@next_token}".char_list().map(digit => "{Char(u8(Int(digit) + 49))}").join("")
 }
 
-fn Trial.fresh_phone(edit self) -> Phone {
+fn Trial.fresh_phone(edit self, id: Str) -> Phone {
   @next_token += 1
-  Phone { plain: "555{@next_token}", spelling: "555-{@next_token}" }
+  phone = Phone { plain: "555{@next_token}", spelling: "555-{@next_token}" }
+  @numbers.push((id, phone))
+  phone
 }
 
 // Adds a contact in any book, and returns the card as that book stored it.
@@ -132,9 +135,17 @@ fn Trial.add_contact(edit self, id: Str) -> Card? {
     if limits.room.get(detail) != 0 { card.set_detail(detail, @fresh_text()) }
   }
 
-  for _ in 0..min(3, limits.max_phones else 3) { card.phones.push(@fresh_phone()) }
+  for _ in 0..min(3, limits.max_phones else 3) { card.phones.push(@fresh_phone(id)) }
   @apply(at, id, :add(card), :made(:add(card)))
   shown_card(limits, card)
+}
+
+// Half the time, this is a number that the contact has or once had, in either of two spellings.
+fn Trial.any_phone(edit self, id: Str) -> Phone {
+  if @rng.chance(0.5) { return @fresh_phone(id) }
+  used =
+    @rng.choice(@numbers.filter(each => each.0 == id).last_items(5)) else return @fresh_phone(id)
+  if @rng.chance(0.7) { used.1 } else { Phone { ..used.1, spelling: "5-55{used.1.plain[3..]}" } }
 }
 
 fn Trial.any_book(edit self) -> Size { @rng.below(@world.sites.size) }
@@ -183,7 +194,7 @@ fn History.record(edit self, draft: Draft, limits: Limits) {
     if before.get(field) == typed { continue }
     @meanings[field] = match field {
       :detail(detail) => @texts_meant(draft, detail, limits)
-      :phone(_) => [typed]
+      :phone(_) => if limits.has_plain_numbers { @recent_values(field) + [typed] } else { [typed] }
     }
 
     for meaning in @meanings[field] { @recent.push_unique((field, meaning)) }
@@ -222,6 +233,14 @@ fn Trial.correct_at_random(edit self, at: Size, id: Str, card: Card) -> Action? 
   :corrected(correction)
 }
 
+fn Trial.any_number_edit(edit self, id: Str, card: Card) -> Edit? {
+  match @rng.below(30) {
+    0..=9 => :add_phone(@any_phone(id))
+    10..=22 => :change_phone(try @rng.choice(card.phones), @any_phone(id))
+    else => :remove_phone(try @rng.choice(card.phones))
+  }
+}
+
 // Makes an edit that the book allows.
 fn Trial.edit_at_random(edit self, at: Size, id: Str) -> Action? {
   card = try @card(at, id)
@@ -231,9 +250,7 @@ fn Trial.edit_at_random(edit self, at: Size, id: Str) -> Action? {
     0 => :delete
     1..=3 => :set(try @rng.choice(Detail.all), "")
     4..=29 => :set(try @rng.choice(Detail.all), @fresh_text())
-    30..=39 => :add_phone(@fresh_phone())
-    40..=52 => :change_phone(try @rng.choice(card.phones), @fresh_phone())
-    else => :remove_phone(try @rng.choice(card.phones))
+    else => try @any_number_edit(id, card)
   }
 
   stored: Edit = match change {
@@ -243,7 +260,10 @@ fn Trial.edit_at_random(edit self, at: Size, id: Str) -> Action? {
     else => change
   }
 
-  @apply(at, id, change, :made(stored)) catch :omitted_detail | :too_many_phones { return none }
+  @apply(at, id, change, :made(stored)) catch :omitted_detail | :too_many_phones | :repeated_phone {
+    return none
+  }
+
   :made(stored)
 }
 
@@ -314,6 +334,11 @@ fn Trial.expect_quiet(edit self) {
   for at, count in writes { expect @world.echoes.count(echo => echo.site == at) == count }
 }
 
+// A number that would look the same in the book keeps the spelling that the contact has for it.
+fn number_meant(full: Card, typed: Phone, limits: Limits) -> Phone {
+  full.phones.first_where(phone => shown_phone(limits, phone) == typed) else typed
+}
+
 fn after_action(full: Card?, action: Action, limits: Limits) -> Card? {
   var card = try full
   match action {
@@ -323,8 +348,12 @@ fn after_action(full: Card?, action: Action, limits: Limits) -> Card? {
     :made(:delete) => return none
     :made(:set(detail, text)) => card.set_detail(detail, text)
     :made(:add_phone(phone)) => card.phones.push(phone)
-    :made(:change_phone(from, to)) => for edit phone in card.phones {
-      if phone.plain == from.plain { phone = to }
+    :made(:change_phone(from, to)) => {
+      meant = number_meant(card, to, limits)
+      if to.plain != from.plain { card.phones.retain(phone => phone.plain != to.plain) }
+      for edit phone in card.phones {
+        if phone.plain == from.plain { phone = meant }
+      }
     }
     :made(:remove_phone(gone)) => card.phones.retain(phone => phone.plain != gone.plain)
   }
@@ -344,6 +373,30 @@ test "edits made one at a time act on the full contact, whatever fails in betwee
     }
 
     for _ in 0..4 { trial.disturb() }
+    trial.recover()
+    trial.expect_everywhere("ann", full)
+  }
+
+  trial.expect_quiet()
+}
+
+test "numbers stay as a person left them while the node was down, above those hidden" (seed: Int) {
+  var trial = Trial(seed)
+  var full = trial.add_contact("ann") else panic("it was just added")
+  trial.recover()
+  for _ in 0..8 {
+    at = trial.any_book()
+    limits = copy trial.world.sites[at].book.limits
+    hidden = copy full.phones[min(limits.max_phones else full.phones.size, full.phones.size)..]
+    trial.world.crash(at, none)
+    for _ in 0..6 {
+      change = trial.any_number_edit("ann", trial.card(at, "ann") else Card {}) else continue
+      trial.apply(at, "ann", change, :made(change)) catch :too_many_phones | :repeated_phone {}
+    }
+
+    left = (trial.card(at, "ann") else Card {}).phones
+    full.phones = left.map(phone => number_meant(full, phone, limits))
+      + hidden.filter(phone => left.all(other => other.plain != phone.plain))
     trial.recover()
     trial.expect_everywhere("ann", full)
   }
