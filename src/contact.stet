@@ -1,6 +1,6 @@
 // The full contact, as the nodes share it. Each field keeps its latest edit, so copies can be
 // merged in any order and any number of times.
-import ./card { Card, Detail, Field, Number, Phone }
+import ./card { Card, Field, Number, Phone }
 
 // A node's position in the list of books.
 pub type NodeId = Size
@@ -43,9 +43,13 @@ pub spec fn Contact.last_edit(self, field: Field) -> (Stamp, Text)? {
 // Returns the card that a book with no limits would show.
 pub fn Contact.card(self) -> Card? {
   claim (result is none) == @is_deleted
+
+  // It has every detail and every number that the contact holds, no other, and no number twice.
   claim if result is some(card) {
-    every detail: Detail { card.detail(detail) == @value(:detail(detail)) }
+    every field: Field { card.value(field) == @value(field) }
   }
+
+  claim if result is some(card) { card.phones.all_distinct(phone => phone.plain) }
 
   if @is_deleted { return none }
   Card {
@@ -58,14 +62,37 @@ pub fn Contact.card(self) -> Card? {
 }
 
 fn Contact.phones(self) -> List<Phone> {
+  claim every phone in result { phone.spelling == @value(:phone(phone.plain)) }
+  claim every plain: Number {
+    if @value(:phone(plain)) != "" {
+      any phone in result { phone.plain == plain }
+    }
+  }
+
+  claim result.all_distinct(phone => phone.plain)
+
   var placed = List<(List<Int>, Number, Number)>()
   for field, register in @registers {
+    invariant every each in placed {
+      not _rest.has(:phone(each.1)) and each.2 == @value(:phone(each.1))
+    }
+
+    invariant every plain: Number {
+      if not _rest.has(:phone(plain)) and @value(:phone(plain)) != "" {
+        any each in placed { each.1 == plain }
+      }
+    }
+
+    invariant placed.all_distinct(each => each.1)
+
     if field is :phone(plain) and register.value != "" {
       placed.push((register.place, plain, register.value))
     }
   }
 
+  spec unsorted = placed
   placed.sort()
+  proof permutation_distinct(placed, unsorted, each => each.1)
   placed.map(((_, plain, spelling)) => Phone { plain, spelling })
 }
 

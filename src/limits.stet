@@ -18,12 +18,29 @@ pub fn Limits.has_room_for_phones(self, count: Int) -> Bool {
   if @max_phones is some(most) { count <= most } else { true }
 }
 
+// A character takes at least one byte.
+pub spec fn Limits.has_room_for_text(self, detail: Detail, text: Str) -> Bool {
+  if @room.get(detail) is some(most) { text.size <= most } else { true }
+}
+
+pub fn Limits.respells(self) -> Bool { @is_upper_case or @is_ascii }
+
 // Writes the text in the book's alphabet, with one character for each that a person sees.
 pub fn Limits.spell(self, text: Str) -> Text {
+  claim if not @respells() { result == text }
+  claim (result == "") == (text == "")
+
+  if not @respells() { return text }
   var spelled = ""
   for character in unicode.graphemes(text) {
+    invariant (spelled == "") == (_rest.rest.size == text.size)
+    invariant _rest.rest.size <= text.size
+
     kept: Text = if @is_ascii { to_ascii(character) } else { character }
+    prove kept != ""
     for char in kept.chars {
+      invariant spelled != "" or _rest.size == kept.size
+
       spelled.push_char(if @is_upper_case { unicode.upper_char(char) } else { char })
     }
   }
@@ -39,7 +56,9 @@ fn to_ascii(character: Str) -> Text {
 }
 
 pub fn Limits.store_detail(self, detail: Detail, text: Str) -> Text {
-  claim if @omits(detail) { result == "" }
+  claim (result == "") == (text == "" or @omits(detail))
+  claim @spell(text).starts_with(result)
+  claim if @has_room_for_text(detail, @spell(text)) { result == @spell(text) }
 
   if @omits(detail) { return "" }
   spelled = @spell(text)
@@ -60,7 +79,18 @@ pub fn Limits.store(self, card: Card) -> Card {
     if @omits(detail) { result.detail(detail) == "" }
   }
 
+  claim every detail: Detail {
+    result.detail(detail) == @store_detail(detail, card.detail(detail))
+  }
+
+  // It keeps the first numbers, and drops one only if it's full.
   claim @has_room_for_phones(result.phones.size)
+  claim result.phones.size == card.phones.size
+    or (result.phones.size < card.phones.size and not @has_room_for_phones(result.phones.size + 1))
+  claim every at, phone in result.phones {
+    phone.plain == card.phones[at].plain
+      and phone.spelling == if @has_plain_numbers { phone.plain } else { card.phones[at].spelling }
+  }
 
   kept = card.phones.first_items(@max_phones else card.phones.size)
   Card {
