@@ -23,7 +23,9 @@ pub type Contact {
   pub readonly is_deleted: Bool = true,
   pub readonly registers: Map<Field, Register> = Map(),
 }
+  claim @stamp.time >= 0
   claim every _, register in @registers { register.stamp.time <= @stamp.time }
+  claim every _, register in @registers { register.placed.time <= @stamp.time }
 
 pub Contact is Equal
 
@@ -138,6 +140,13 @@ pub spec fn later(ours: Register?, theirs: Register?) -> Register? {
   if first < second { second } else { first }
 }
 
+// Whether this copy has each edit that the other has, or one that beats it.
+pub spec fn Contact.covers(self, other: Contact) -> Bool {
+  (@stamp, @is_deleted) >= (other.stamp, other.is_deleted) and every field: Field {
+    later(@registers.get(field), other.registers.get(field)) == @registers.get(field)
+  }
+}
+
 pub fn Contact.merged(self, other: Contact) -> Contact {
   claim every field: Field {
     result.registers.get(field) == later(@registers.get(field), other.registers.get(field))
@@ -145,6 +154,8 @@ pub fn Contact.merged(self, other: Contact) -> Contact {
 
   claim (result.stamp, result.is_deleted)
     == max((@stamp, @is_deleted), (other.stamp, other.is_deleted))
+
+  claim result.covers(self) and result.covers(other)
 
   var registers = copy @registers
   for field, theirs in other.registers {
@@ -156,7 +167,7 @@ pub fn Contact.merged(self, other: Contact) -> Contact {
   Contact { stamp, is_deleted, registers }
 }
 
-spec fn agree(a: Contact, b: Contact) -> Bool {
+pub spec fn agree(a: Contact, b: Contact) -> Bool {
   a.stamp == b.stamp
     and a.is_deleted == b.is_deleted
     and every field: Field { a.registers.get(field) == b.registers.get(field) }
@@ -172,4 +183,16 @@ pub proof fn repeated_message_is_ignored(ours: Contact, a: Contact) {
 
 pub proof fn nodes_that_swap_copies_agree(a: Contact, b: Contact) {
   claim agree(a.merged(b), b.merged(a))
+}
+
+pub proof fn covering_is_transitive(a: Contact, b: Contact, c: Contact) {
+  claim if a.covers(b) and b.covers(c) { a.covers(c) }
+}
+
+pub proof fn copies_that_cover_each_other_agree(a: Contact, b: Contact) {
+  claim (a.covers(b) and b.covers(a)) == agree(a, b)
+}
+
+pub proof fn only_news_changes_a_copy(ours: Contact, theirs: Contact) {
+  claim (ours.merged(theirs) == ours) == ours.covers(theirs)
 }

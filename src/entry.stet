@@ -63,6 +63,17 @@ pub fn Entry.sync(
     }
   }
 
+  // A field is erased only by a person who saw it and cleared it, and no edit is ever forgotten.
+  claim every field: Field {
+    if (old @contact).value(field) != "" and @contact.value(field) == "" {
+      slot.card is not none
+        and value_on(slot.card, field) == ""
+        and value_on(predicted, field) != ""
+    }
+  }
+
+  claim @contact.covers(old @contact)
+
   // It writes exactly when that would change what the book shows, and remembers the write.
   claim (result.write is none) == (slot.card == limits.store_or_delete(@contact.card()))
   claim @view.expected == slot.card

@@ -57,6 +57,15 @@ pub fn lift(
     }
   }
 
+  // A field becomes empty exactly when a person has cleared it.
+  claim every field: Field {
+    if seen is not none and value_on(seen, field) != value_on(old view.expected, field) {
+      (contact.value(field) == "") == (value_on(seen, field) == "")
+    }
+  }
+
+  claim contact.covers(old contact)
+
   view.follow_hidden_changes(contact, limits)
   if seen == view.expected { return none }
   expected = replace(edit view.expected, seen)
@@ -74,7 +83,9 @@ pub fn lift(
   var changes = List<Change>()
   for at, field in fields {
     invariant every done in fields[..at] {
-      contact.registers.get(done) is some(register) and register.stamp == contact.stamp
+      contact.registers.get(done) is some(register)
+        and register.stamp == contact.stamp
+        and (register.value == "") == (card.value(done) == "")
     }
 
     before: Text = contact.value(field)
@@ -125,6 +136,8 @@ data Typing { source: Str, shown: Str, typed: Str }
 // has a value that would look the same there, such as a number that the book had no room for, it
 // keeps its spelling.
 fn full_value(limits: Limits, field: Field, typing: Typing, current: Str) -> Text {
+  claim (result == "") == (typing.typed == "")
+
   if typing.typed == "" { return "" }
   match field {
     :phone(_) => if limits.has_plain_numbers and current != "" { current } else { typing.typed }

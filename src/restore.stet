@@ -14,6 +14,8 @@ const compared_overlap = 32
 // The book showed `source` as `shown`, and a person changed that to `typed`. Returns the full text
 // that they meant.
 pub fn restore(limits: Limits, detail: Detail, source: Str, shown: Str, typed: Str) -> Text {
+  claim (result == "") == (typed == "")
+
   if typed == "" { return "" }
   completed = complete(limits, detail, source, shown, typed)
   respell(limits, source, completed, typed_words: typed.trim_end().split(' ').count())
@@ -73,15 +75,28 @@ fn overlap(a: [Text], b: [Text]) -> Int {
 
 // Gives each of the first `typed_words` words its case and accents back, if `source` has that word.
 fn respell(limits: Limits, source: Str, text: Str, typed_words: Int) -> Text {
+  claim text == "" or result != ""
+
   var originals = Map<Text, Deque<Text>>()
   for word in source.split(' ') {
+    invariant every spelled, words in originals {
+      spelled == "" or every each in words { each != "" }
+    }
+
     // A stray accent would join the space before it, and no longer be the character that was typed.
     if unicode.first_graphemes(" {word}", 1) != " " { continue }
     originals.get_or_insert(limits.spell(word), Deque()).push_back(word)
   }
 
   var words = text.split(' ').map(word => "{word}")
+  prove text == "" or words.size > 1 or (words.size == 1 and words[0] != "")
   for edit word in words[..typed_words] {
+    invariant every spelled, each_list in originals {
+      spelled == "" or every each in each_list { each != "" }
+    }
+
+    invariant text == "" or words.size > 1 or (words.size == 1 and words[0] != "")
+
     edit spellings = originals.get(limits.spell(word)) else continue
     if spellings.pop_front() is some(original) { word = original }
   }
