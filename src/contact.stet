@@ -195,4 +195,5 @@ pub proof fn copies_that_cover_each_other_agree(a: Contact, b: Contact) {
 
 pub proof fn only_news_changes_a_copy(ours: Contact, theirs: Contact) {
   claim (ours.merged(theirs) == ours) == ours.covers(theirs)
+  claim (ours.merged(theirs) == theirs) == theirs.covers(ours)
 }

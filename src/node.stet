@@ -2,7 +2,7 @@
 // the disk together. The writes and messages that a step asks for happen in later steps, so a crash
 // can fall between any decision and its effect.
 import ./book { Book, ContactId, Write }
-import ./contact { Contact, NodeId }
+import ./contact { Contact, NodeId, only_news_changes_a_copy }
 import ./entry { Echo, Entry }
 import ./lift { Lifted }
 
@@ -22,7 +22,7 @@ pub data Record {
 pub data Finding { id: ContactId, echo: Echo?, lifted: Lifted? }
 
 // All that a crash loses.
-data Memory {
+pub data Memory {
   to_check: Set<ContactId> = Set(),
   writes: Map<ContactId, Write> = Map(),
   acknowledgments: List<Message> = [],
@@ -30,10 +30,32 @@ data Memory {
 }
 
 pub type Node {
-  id: NodeId,
-  peers: List<NodeId>,
+  pub readonly id: NodeId,
+  pub readonly peers: List<NodeId>,
   pub readonly saved: Map<ContactId, Record> = Map(),
-  memory: Memory = Memory {},
+  pub readonly memory: Memory = Memory {},
+}
+  // Whatever a peer is owed is due to be sent, now or later, even after a crash.
+  claim every id, record in @saved { record.owed.is_empty() or @memory.send_at.has(id) }
+
+// A contact that the node hasn't heard of has a blank record.
+pub spec fn Node.record(self, id: Str) -> Record { @saved.get(id) else Record {} }
+
+pub spec fn Node.contact(self, id: Str) -> Contact { @record(id).entry.contact }
+
+pub spec fn Node.owes(self, peer: NodeId, id: Str) -> Bool { @record(id).owed.has(peer) }
+
+// Whether the message is an update with an edit that the node doesn't have.
+pub spec fn Node.is_news(self, message: Message) -> Bool {
+  message.body is :update(theirs) and not @contact(message.id).covers(theirs)
+}
+
+// Whether the message shows that its sender has the node's latest change.
+pub spec fn Node.is_confirmed_by(self, message: Message) -> Bool {
+  match message.body {
+    :acknowledgment => message.revision == @record(message.id).revision
+    :update(theirs) => theirs.covers(@contact(message.id))
+  }
 }
 
 pub fn Node.new(id: NodeId, node_count: Size) -> Node {
@@ -93,42 +115,133 @@ pub fn Node.write_one(edit self, edit book: Book) {
 }
 
 pub fn Node.receive(edit self, message: Message, now: Int) {
+  spec before = (old self).record(message.id)
+  claim @id == old @id and @peers == old @peers
+  claim identical(@memory.writes, old @memory.writes)
+
+  // A message can only merge, and only into the contact that it names.
+  claim every id: Text {
+    id == message.id or identical(@record(id), (old self).record(id))
+  }
+
+  claim identical(@record(message.id).entry, Entry {
+    ..before.entry,
+    contact: @contact(message.id),
+  })
+
+  claim if message.body is :update(theirs) {
+    @contact(message.id) == before.entry.contact.merged(theirs)
+  }
+
+  // News is a new revision, and the book is checked against it. Anything else changes no contact,
+  // and gives the node nothing new to send or to write.
+  claim if (old self).is_news(message) {
+    @record(message.id).revision == before.revision + 1
+      and @memory.send_at.get(message.id) == now
+      and @memory.to_check.has(message.id)
+      and every id in old @memory.to_check { @memory.to_check.has(id) }
+  } else {
+    identical(@contact(message.id), before.entry.contact)
+      and @record(message.id).revision == before.revision
+      and identical(@memory.send_at, old @memory.send_at)
+      and identical(@memory.to_check, old @memory.to_check)
+  }
+
+  // Every peer is owed news. A peer stays owed until it shows that it has the latest change.
+  claim every peer: NodeId {
+    @owes(peer, message.id)
+      == ((if (old self).is_news(message) { @peers.has(peer) } else { before.owed.has(peer) })
+        and not (peer == message.from and (old self).is_confirmed_by(message)))
+  }
+
+  // Every update is acknowledged, even a repeat, and nothing else is.
+  claim if message.body is :update(_) {
+    @memory.acknowledgments == old @memory.acknowledgments + [message.acknowledgment(@id)]
+  } else {
+    @memory.acknowledgments == old @memory.acknowledgments
+  }
+
   edit record = @saved.get_or_insert(message.id, Record {})
   match message.body {
     :acknowledgment => if message.revision == record.revision { record.settle(message.from) }
     :update(theirs) => {
       merged = record.entry.contact.merged(theirs)
+      proof only_news_changes_a_copy(record.entry.contact, theirs)
+      sender_has_it_all = merged == theirs
 
       // News is passed on to everyone, since its author may be down or cut off from them.
       if merged != record.entry.contact {
+        record.entry.contact = merged
         record.owe(@peers)
         @memory.send_at[message.id] = now
         @memory.to_check.add(message.id)
       }
 
-      if merged == theirs { record.settle(message.from) }
-      record.entry.contact = merged
-      @memory.acknowledgments.push(Message {
-        from: @id,
-        to: message.from,
-        id: message.id,
-        revision: message.revision,
-        body: :acknowledgment,
-      })
+      if sender_has_it_all { record.settle(message.from) }
+      @memory.acknowledgments.push(message.acknowledgment(@id))
     }
   }
 }
 
+pub fn Message.acknowledgment(self, from: NodeId) -> Message {
+  Message { from, to: @from, id: @id, revision: @revision, body: :acknowledgment }
+}
+
 fn Record.settle(edit self, peer: NodeId) { @owed.retain(other => other != peer) }
+
+pub spec fn Node.is_owed_update(self, message: Message) -> Bool {
+  message.from == @id
+    and @owes(message.to, message.id)
+    and message.revision == @record(message.id).revision
+    and message.body is :update(sent)
+    and identical(sent, @contact(message.id))
+}
+
+spec fn has_update(messages: [Message], peer: NodeId, id: Str) -> Bool {
+  any message in messages {
+    message.to == peer and message.id == id and message.body is :update(_)
+  }
+}
 
 // Returns the messages that are due. An update is sent again each `retry_after` ticks until it's
 // acknowledged.
 pub fn Node.send(edit self, now: Int, retry_after: Int) -> List<Message> {
+  claim @id == old @id and @peers == old @peers and identical(@saved, old @saved)
+  claim identical(@memory.writes, old @memory.writes)
+  claim identical(@memory.to_check, old @memory.to_check)
+  claim @memory.acknowledgments.is_empty()
+  claim (old @memory.acknowledgments).is_prefix_of(result)
+
+  // An update only goes to a peer that's owed it, and has the latest copy.
+  claim every message in result {
+    (old @memory.acknowledgments).has(message) or @is_owed_update(message)
+  }
+
+  // Each peer that's owed a contact is sent it when that's due.
+  claim every id, at in old @memory.send_at {
+    at > now or every peer in @record(id).owed { has_update(result, peer, id) }
+  }
+
+  claim every id, at in @memory.send_at {
+    at == now + retry_after or (old @memory.send_at).get(id) == at
+  }
+
   var messages = replace(edit @memory.acknowledgments, [])
   due = @memory.send_at.filter_map((id, at) => if at <= now { some(id) } else { none })
-  for id in due {
+  prove every id, at in @memory.send_at { at > now or due.has(id) }
+  for index, id in due {
+    invariant every done in due[..index] {
+      every peer in @record(done).owed { has_update(messages, peer, done) }
+    }
+
     record = @saved[id]
-    for to in record.owed {
+    for position, to in record.owed {
+      invariant every done in due[..index] {
+        every peer in @record(done).owed { has_update(messages, peer, done) }
+      }
+
+      invariant every peer in record.owed[..position] { has_update(messages, peer, id) }
+
       body = Body.update(record.entry.contact)
       messages.push(Message { from: @id, to, id, revision: record.revision, body })
     }
