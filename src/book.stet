@@ -43,8 +43,15 @@ pub fn Book.read(self, id: Str) -> Slot { @slots.get(id) else Slot {} }
 
 pub fn Book.has_changes(self) -> Bool { not @changed.is_empty() }
 
+pub spec fn Book.has_changed(self, id: Str) -> Bool { @changed.has(id) }
+
 // Returns the contacts that anyone has changed since the last call.
-pub fn Book.take_changes(edit self) -> List<ContactId> { replace(edit @changed, Set()).into_list() }
+pub fn Book.take_changes(edit self) -> List<ContactId> {
+  claim every id: Text { result.has(id) == (old self).has_changed(id) }
+  claim identical(self, Book { ..old self, changed: @changed }) and not @has_changes()
+
+  replace(edit @changed, Set()).into_list()
+}
 
 // Returns false, and changes nothing, if a person has edited the card since the node read it.
 pub fn Book.write(edit self, write: Write) -> Bool {

@@ -2,9 +2,10 @@
 // the disk together. The writes and messages that a step asks for happen in later steps, so a crash
 // can fall between any decision and its effect.
 import ./book { Book, ContactId, Write }
-import ./contact { Contact, NodeId, only_news_changes_a_copy }
-import ./entry { Echo, Entry }
-import ./lift { Lifted }
+import ./card { Field }
+import ./contact { Contact, NodeId, covering_is_transitive, only_news_changes_a_copy }
+import ./entry { Echo, Entry, Pending }
+import ./lift { Lifted, value_on }
 
 // An update carries the sender's whole copy of a contact, and an acknowledgment repeats its
 // revision.
@@ -38,6 +39,13 @@ pub type Node {
   // Whatever a peer is owed is due to be sent, now or later, even after a crash.
   claim every id, record in @saved { record.owed.is_empty() or @memory.send_at.has(id) }
 
+  // A write is saved before it's made, so its echo can be predicted after a crash.
+  claim every id, write in @memory.writes {
+    write.id == id
+      and @saved.get(id) is some(record)
+      and record.entry.pending == Pending { card: write.card, writes_before: write.based_on.writes }
+  }
+
 // A contact that the node hasn't heard of has a blank record.
 pub spec fn Node.record(self, id: Str) -> Record { @saved.get(id) else Record {} }
 
@@ -58,7 +66,45 @@ pub spec fn Node.is_confirmed_by(self, message: Message) -> Bool {
   }
 }
 
+// Whether the node has seen the card as it is, and the card is up to date or its write is waiting.
+pub spec fn Node.has_read(self, book: Book, id: Str) -> Bool {
+  slot = book.read(id)
+  @record(id).entry.prediction(slot, book.limits) == slot.card
+    and if @memory.writes.get(id) is some(write) {
+      write.based_on == slot
+    } else {
+      slot.card == book.limits.store_or_delete(@contact(id).card())
+    }
+}
+
+// Whether the node has read the card, or will at its next scan.
+pub spec fn Node.keeps_track(self, book: Book, id: Str) -> Bool {
+  book.has_changed(id) or @memory.to_check.has(id) or @has_read(book, id)
+}
+
+// Whether the field has no edit that the node has yet to notice. Deleting a card edits no field.
+pub spec fn Node.expects(self, book: Book, id: Str, field: Field) -> Bool {
+  slot = book.read(id)
+  slot.card is none
+    or value_on(slot.card, field)
+      == value_on(@record(id).entry.prediction(slot, book.limits), field)
+}
+
+// Whether the contact is as it was, or else has moved forward and is owed to every peer.
+pub spec fn Record.follows(self, before: Record, peers: [NodeId]) -> Bool {
+  if @revision == before.revision {
+    identical(@entry.contact, before.entry.contact) and @owed == before.owed
+  } else {
+    @revision > before.revision and @entry.contact.covers(before.entry.contact) and @owed == peers
+  }
+}
+
 pub fn Node.new(id: NodeId, node_count: Size) -> Node {
+  claim result.id == id and result.saved.is_empty() and result.memory == Memory {}
+  claim every other: NodeId {
+    result.peers.has(other) == (other < node_count and other != id)
+  }
+
   var peers = List<NodeId>()
   for other in 0..node_count {
     if other != id { peers.push(other) }
@@ -69,7 +115,9 @@ pub fn Node.new(id: NodeId, node_count: Size) -> Node {
 
 // Starts again from what was saved. Any card may have changed, and any message may have been lost.
 pub fn Node.restart(edit self, book: Book, now: Int) {
-  claim identical(@saved, old @saved)
+  claim @id == old @id and @peers == old @peers and identical(@saved, old @saved)
+  claim @memory.acknowledgments.is_empty()
+  claim every id: Text { @keeps_track(book, id) }
 
   @memory = Memory { to_check: Set.of(@saved.keys() + book.slots.keys()) }
   for id, record in @saved {
@@ -79,22 +127,85 @@ pub fn Node.restart(edit self, book: Book, now: Int) {
 
 // Looks at each card that changed in the book or in the node.
 pub fn Node.scan(edit self, edit book: Book, now: Int) -> List<Finding> {
+  claim @id == old @id and @peers == old @peers
+  claim @memory.acknowledgments == old @memory.acknowledgments
+  claim identical(book.slots, old book.slots) and identical(book.limits, old book.limits)
+  claim every id: Text { @record(id).follows((old self).record(id), @peers) }
+  claim every id: Text {
+    if (old self).keeps_track(old book, id) { @has_read(book, id) }
+  }
+
+  // A field that nobody has edited is left alone.
+  claim every id: Text {
+    every field: Field {
+      if (old self).expects(old book, id, field) {
+        @expects(book, id, field)
+          and @contact(id).last_edit(field) == (old self).contact(id).last_edit(field)
+      }
+    }
+  }
+
   @memory.to_check.extend(book.take_changes())
   var findings = List<Finding>()
-  for id in replace(edit @memory.to_check, Set()).into_list() {
-    edit record = @saved.get_or_insert(id, Record {})
-    outcome = record.entry.sync(id, book.read(id), book.limits, now, @id)
-    if outcome.lifted is not none {
-      record.owe(@peers)
-      @memory.send_at[id] = now
+  ids = replace(edit @memory.to_check, Set()).into_list()
+  for at, id in ids {
+    invariant every each: Text { @record(each).follows((old self).record(each), @peers) }
+    invariant every each: Text {
+      if (old self).keeps_track(old book, each) { ids[at..].has(each) or @has_read(book, each) }
     }
 
-    @memory.writes.swap_remove(id)
-    if outcome.write is some(write) { @memory.writes[id] = write }
-    findings.push(Finding { id, echo: outcome.echo, lifted: outcome.lifted })
+    invariant every each: Text {
+      every field: Field {
+        if (old self).expects(old book, each, field) {
+          @expects(book, each, field)
+            and @contact(each).last_edit(field) == (old self).contact(each).last_edit(field)
+        }
+      }
+    }
+
+    spec before = self
+    findings.push(@check(book, id, now))
+    prove every each: Text { @record(each).follows((old self).record(each), @peers) } by {
+      following_is_transitive(@record(each), before.record(each), (old self).record(each), @peers)
+    }
   }
 
   findings
+}
+
+fn Node.check(edit self, book: Book, id: Str, now: Int) -> Finding {
+  claim @id == old @id and @peers == old @peers
+  claim @memory.acknowledgments == old @memory.acknowledgments
+  claim every other: Text {
+    other == id
+      or (identical(@record(other), (old self).record(other))
+        and @memory.writes.get(other) == (old @memory.writes).get(other))
+  }
+
+  claim @record(id).follows((old self).record(id), @peers)
+  claim @has_read(book, id)
+  claim every field: Field {
+    if (old self).expects(book, id, field) {
+      @contact(id).last_edit(field) == (old self).contact(id).last_edit(field)
+    }
+  }
+
+  edit record = @saved.get_or_insert(id, Record {})
+  outcome = record.entry.sync(id, book.read(id), book.limits, now, @id)
+  if outcome.lifted is not none {
+    record.owe(@peers)
+    @memory.send_at[id] = now
+  }
+
+  @memory.writes.swap_remove(id)
+  if outcome.write is some(write) { @memory.writes[id] = write }
+  Finding { id, echo: outcome.echo, lifted: outcome.lifted }
+}
+
+proof fn following_is_transitive(a: Record, b: Record, c: Record, peers: [NodeId]) {
+  claim if a.follows(b, peers) and b.follows(c, peers) { a.follows(c, peers) }
+
+  covering_is_transitive(a.entry.contact, b.entry.contact, c.entry.contact)
 }
 
 fn Record.owe(edit self, peers: [NodeId]) {
@@ -108,6 +219,19 @@ pub fn Node.writes_waiting(self) -> Int { @memory.writes.size }
 // there first, so the next scan deals with both.
 pub fn Node.write_one(edit self, edit book: Book) {
   require @writes_waiting() > 0
+  claim @id == old @id and @peers == old @peers and identical(@saved, old @saved)
+  claim @memory.acknowledgments == old @memory.acknowledgments
+  claim identical(book.limits, old book.limits)
+  claim every id: Text {
+    if (old self).keeps_track(old book, id) { @keeps_track(book, id) }
+  }
+
+  // What the book does to a write never looks like an edit.
+  claim every id: Text {
+    every field: Field {
+      if (old self).expects(old book, id, field) { @expects(book, id, field) }
+    }
+  }
 
   id = copy @memory.writes.key_at(@memory.writes.size - 1)
   _ = book.write(@memory.writes[id])
