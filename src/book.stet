@@ -1,6 +1,6 @@
 // A simulated address book. People edit it, and its sync node reads and writes it. It never says
 // which of them changed a card.
-import ./card { Card, Detail, Phone }
+import ./card { Card, Detail, Field, Phone }
 import ./limits { Limits }
 
 // Names one contact in every book. The book that adds a contact chooses it, and it's never reused.
@@ -21,6 +21,17 @@ pub type Edit =
   | add_phone(Phone)
   | change_phone(from: Phone, to: Phone)
   | remove_phone(Phone)
+
+// Whether the person types in this field, or removes it.
+pub spec fn Edit.touches(self, field: Field) -> Bool {
+  match self {
+    :add(_) => true
+    :delete => false
+    :set(detail, _) => field == :detail(detail)
+    :add_phone(phone) | :remove_phone(phone) => field == :phone(phone.plain)
+    :change_phone(from, to) => field == :phone(from.plain) or field == :phone(to.plain)
+  }
+}
 
 pub table Refusal | message: Str {
   id_taken        | "that contact id has been used already"
@@ -73,6 +84,15 @@ pub fn Book.write(edit self, write: Write) -> Bool {
 // which to type a field that it can't store.
 pub fn Book.apply(edit self, id: Str, change: Edit) {
   claim if fails { identical(self, old self) }
+  claim identical(@limits, old @limits) and @read(id).writes == (old self).read(id).writes
+  claim every other: Text { other == id or @read(other) == (old self).read(other) }
+  claim every other: Text {
+    @has_changed(other) == ((old self).has_changed(other) or (succeeds and other == id))
+  }
+
+  claim if succeeds {
+    changes_only_what_it_touches(change, (old self).read(id).card, @read(id).card)
+  }
 
   slot = @read(id)
   card = edited(@limits, slot.card, change)
@@ -80,7 +100,16 @@ pub fn Book.apply(edit self, id: Str, change: Edit) {
   @changed.add(id)
 }
 
+pub spec fn changes_only_what_it_touches(change: Edit, before: Card?, after: Card?) -> Bool {
+  card = after else return change is :delete
+  every field: Field {
+    change.touches(field) or (before is some(was) and card.value(field) == was.value(field))
+  }
+}
+
 fn edited(limits: Limits, before: Card?, change: Edit) -> Card? {
+  claim if succeeds { changes_only_what_it_touches(change, before, result) }
+
   if change is :add(_) and before is not none { fail Refusal.id_taken }
   if change is not :add(_) and before is none { fail Refusal.no_such_contact }
   var card = before else Card {}

@@ -1,10 +1,11 @@
 // The spec's three promises, proved of a book and its node's rules working together. Each function
 // plays out a story from any state of both, with any limits, and returns whether the promise held.
-import ./book { Book, Edit }
+import ./book { Book, ContactId, Edit }
 import ./card { Card, Detail, Field, Number }
 import ./contact { Contact, NodeId }
 import ./entry { Entry }
 import ./limits { Limits }
+import ./node { Message, Node }
 
 // The card has all of the contact that the book has room for, and nothing else.
 pub spec fn shows(limits: Limits, card: Card?, contact: Contact) -> Bool {
@@ -113,4 +114,58 @@ pub fn writing_stops(take entry: Entry, take book: Book, id: Str, now: Int, node
   echo = entry.sync(id, slot, book.limits, now, node)
   again = entry.sync(id, slot, book.limits, now, node)
   echo.write is none and echo.lifted is none and again.write is none and again.lifted is none
+}
+
+// All that can happen to a book and its node.
+pub type Happening =
+  | person_edits(ContactId, Edit)
+  | message_arrives(Message)
+  | node_scans
+  | node_writes
+  | node_sends
+  | node_restarts
+
+spec fn Happening.touches(self, id: Str, field: Field) -> Bool {
+  self is :person_edits(edited, change) and edited == id and change.touches(field)
+}
+
+// Plays out any happenings in any order, so a person may edit while a write is waiting, after one
+// was lost in a crash, or before its echo is read. Returns the contact as the messages alone would
+// have left it. A field that no person touched ends up the same, whatever the book does to it.
+pub fn only_messages_change_an_untouched_field(
+  edit node: Node,
+  edit book: Book,
+  story: [(Int, Happening)],
+  id: Str,
+  field: Field,
+) -> Contact {
+  spec is_untouched = (old node).expects(old book, id, field)
+    and every (_, each) in story { not each.touches(id, field) }
+  claim if is_untouched { node.contact(id).last_edit(field) == result.last_edit(field) }
+
+  var heard = if node.saved.get(id) is some(record) {
+    record.entry.contact
+  } else {
+    Contact.unknown()
+  }
+
+  for (now, happening) in story {
+    invariant if is_untouched {
+      node.expects(book, id, field) and node.contact(id).last_edit(field) == heard.last_edit(field)
+    }
+
+    match happening {
+      :person_edits(edited, change) => book.apply(edited, change) catch _ {}
+      :message_arrives(message) => {
+        node.receive(message, now)
+        if message.id == id and message.body is :update(theirs) { heard = heard.merged(theirs) }
+      }
+      :node_scans => _ = node.scan(edit book, now)
+      :node_writes => if node.writes_waiting() > 0 { node.write_one(edit book) }
+      :node_sends => _ = node.send(now, retry_after: 1)
+      :node_restarts => node.restart(book, now)
+    }
+  }
+
+  heard
 }
