@@ -147,6 +147,13 @@ pub spec fn Contact.covers(self, other: Contact) -> Bool {
   }
 }
 
+pub spec fn Contact.is_merge_of(self, a: Contact, b: Contact) -> Bool {
+  (@stamp, @is_deleted) == max((a.stamp, a.is_deleted), (b.stamp, b.is_deleted))
+    and every field: Field {
+      @registers.get(field) == later(a.registers.get(field), b.registers.get(field))
+    }
+}
+
 pub fn Contact.merged(self, other: Contact) -> Contact {
   claim every field: Field {
     result.registers.get(field) == later(@registers.get(field), other.registers.get(field))

@@ -97,11 +97,11 @@ fn Trial.new(seed: Int) -> Trial {
   }
 
   var world = World(books, seed)
-  world.network.faults = Faults {
+  world.set_faults(Faults {
     loss: Percent(rng.below(50)),
     duplicates: 20,
     delay: u32(rng.below(8)),
-  }
+  })
 
   world.crash_chance = rng.below(30)
   Trial { world, rng }
@@ -273,8 +273,8 @@ fn Trial.disturb(edit self) {
     0 => @world.crash(at, none)
     1 => @world.crash(at, @rng.choice(CrashPoint.all))
     2..=4 => @world.restart(at)
-    5 => @world.network.cut(at, @any_book())
-    6..=7 => @world.network.mend(at, @any_book())
+    5 => @world.cut(at, @any_book())
+    6..=7 => @world.mend(at, @any_book())
     else => {}
   }
 
@@ -284,7 +284,7 @@ fn Trial.disturb(edit self) {
 fn Trial.recover(edit self) {
   for at in 0..@world.sites.size {
     @world.restart(at)
-    for other in 0..at { @world.network.mend(at, other) }
+    for other in 0..at { @world.mend(at, other) }
   }
 
   while not @world.is_settled() { @tick() }

@@ -36,6 +36,13 @@ pub fn Network.connects(self, a: NodeId, b: NodeId) -> Bool { not @cut_links.has
 
 pub fn Network.is_empty(self) -> Bool { @arriving_at.is_empty() }
 
+// Whether the message is on its way.
+pub spec fn Network.carries(self, message: Message) -> Bool {
+  any _, messages in @arriving_at {
+    any each in messages { identical(each, message) }
+  }
+}
+
 // The most ticks that a message and its reply can take.
 pub fn Network.round_trip(self) -> Int { 2 * (Int(@faults.delay) + 1) }
 
@@ -47,6 +54,10 @@ pub fn Network.send(
   now: Int,
   edit rng: random.Rng,
 ) {
+  claim every each: Message {
+    if @carries(each) { (old self).carries(each) or identical(each, message) }
+  }
+
   @sent += 1
   if not is_listening
       or not @connects(message.from, message.to)
@@ -64,12 +75,21 @@ pub fn Network.send(
 }
 
 fn Network.schedule(edit self, take message: Message, now: Int, edit rng: random.Rng) {
+  claim every each: Message {
+    if @carries(each) { (old self).carries(each) or identical(each, message) }
+  }
+
   at = now + 1 + rng.between(0, @faults.delay)
   @arriving_at.get_or_insert(at, []).push(message)
 }
 
 // Returns the messages that arrive at this tick. Call it for every tick.
 pub fn Network.deliver(edit self, now: Int, is_listening: fn(NodeId) -> Bool) -> List<Message> {
+  claim every each in result { (old self).carries(each) }
+  claim every each: Message {
+    if @carries(each) { (old self).carries(each) }
+  }
+
   var messages = @arriving_at.swap_remove(now) else return []
   due = messages.size
   messages.retain(message => is_listening(message.to) and @connects(message.from, message.to))

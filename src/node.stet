@@ -46,6 +46,8 @@ pub type Node {
       and record.entry.pending == Pending { card: write.card, writes_before: write.based_on.writes }
   }
 
+  claim every message in @memory.acknowledgments { message.body is :acknowledgment }
+
 // A contact that the node hasn't heard of has a blank record.
 pub spec fn Node.record(self, id: Str) -> Record { @saved.get(id) else Record {} }
 
@@ -128,7 +130,7 @@ pub fn Node.restart(edit self, book: Book, now: Int) {
 // Looks at each card that changed in the book or in the node.
 pub fn Node.scan(edit self, edit book: Book, now: Int) -> List<Finding> {
   claim @id == old @id and @peers == old @peers
-  claim @memory.acknowledgments == old @memory.acknowledgments
+  claim identical(@memory.acknowledgments, old @memory.acknowledgments)
   claim identical(book.slots, old book.slots) and identical(book.limits, old book.limits)
   claim every id: Text { @record(id).follows((old self).record(id), @peers) }
   claim every id: Text {
@@ -175,7 +177,7 @@ pub fn Node.scan(edit self, edit book: Book, now: Int) -> List<Finding> {
 
 fn Node.check(edit self, book: Book, id: Str, now: Int) -> Finding {
   claim @id == old @id and @peers == old @peers
-  claim @memory.acknowledgments == old @memory.acknowledgments
+  claim identical(@memory.acknowledgments, old @memory.acknowledgments)
   claim every other: Text {
     other == id
       or (identical(@record(other), (old self).record(other))
@@ -220,7 +222,7 @@ pub fn Node.writes_waiting(self) -> Int { @memory.writes.size }
 pub fn Node.write_one(edit self, edit book: Book) {
   require @writes_waiting() > 0
   claim @id == old @id and @peers == old @peers and identical(@saved, old @saved)
-  claim @memory.acknowledgments == old @memory.acknowledgments
+  claim identical(@memory.acknowledgments, old @memory.acknowledgments)
   claim identical(book.limits, old book.limits)
   claim every id: Text {
     if (old self).keeps_track(old book, id) { @keeps_track(book, id) }

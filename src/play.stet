@@ -21,13 +21,13 @@ fn perform(edit world: World, command: Command) {
   match command {
     :apply(at, id, change) => world.apply(at, id, change)
     :faults(network, crash_chance) => {
-      world.network.faults = network
+      world.set_faults(network)
       world.crash_chance = crash_chance
     }
     :crash(at, point) => world.crash(at, point)
     :restart(at) => world.restart(at)
-    :cut(a, b) => world.network.cut(a, b)
-    :mend(a, b) => world.network.mend(a, b)
+    :cut(a, b) => world.cut(a, b)
+    :mend(a, b) => world.mend(a, b)
     :run(ticks) => for _ in 0..ticks { world.tick() }
     :settle => world.settle()
     :show => {}

@@ -1,12 +1,15 @@
 // Runs the books, their nodes and the network, a tick at a time. The same seed gives the same run.
 import random
+import ./agreement {
+  are_consistent, is_truthful, keeps_messages_truthful, receiving_is_safe, working_alone_is_safe,
+}
 import ./book { Book, ContactId, Edit, Refusal }
 import ./contact { NodeId }
 import ./entry { Echo }
 import ./lift { Lifted }
 import ./limits { Limits }
-import ./network { Network, Percent, happens }
-import ./node { Node }
+import ./network { Faults, Network, Percent, happens }
+import ./node { Message, Node }
 
 // The longest that a node stays down after a crash that happened by chance.
 const longest_reboot = 5
@@ -28,7 +31,7 @@ pub data Site {
 pub data Event<T> { time: Int, site: NodeId, id: ContactId, what: T }
 
 pub type World {
-  pub network: Network = Network(),
+  pub readonly network: Network = Network(),
   pub crash_chance: Percent = 0,  // For each tick in which a node has work.
   pub readonly sites: List<Site>,
   pub readonly now: Int = 0,
@@ -37,10 +40,29 @@ pub type World {
   used_ids: Set<ContactId> = Set(),
   rng: random.Rng,
 }
+  claim are_consistent(@sites)
+  claim every message: Message {
+    if @network.carries(message) { is_truthful(@sites, message) }
+  }
+  claim every site in @sites {
+    every id: Text { site.node.keeps_track(site.book, id) }
+  }
 
 pub fn World.new(books: [(Text, Limits)], seed: Int) -> World {
   var sites = List<Site>()
   for id, (name, limits) in books {
+    invariant sites.size == id
+    invariant every at, site in sites {
+      site.node.id == at
+        and site.node.saved.is_empty()
+        and site.book.slots.is_empty()
+        and site.node.memory.writes.is_empty()
+        and site.node.memory.acknowledgments.is_empty()
+        and every other: NodeId {
+          site.node.peers.has(other) == (other < books.size and other != at)
+        }
+    }
+
     sites.push(Site { name, book: Book(limits), node: Node(id, books.size) })
   }
 
@@ -51,46 +73,71 @@ pub fn World.new(books: [(Text, Limits)], seed: Int) -> World {
 pub fn World.apply(edit self, at: NodeId, id: Str, change: Edit) {
   if change is :add(_) and @used_ids.has(id) { fail Refusal.id_taken }
   @sites[at].book.apply(id, change)
+  proof working_alone_is_safe(old @sites, @sites)
   @used_ids.add(id)
 }
 
+pub fn World.set_faults(edit self, faults: Faults) { @network.faults = faults }
+
+pub fn World.cut(edit self, a: NodeId, b: NodeId) { @network.cut(a, b) }
+
+pub fn World.mend(edit self, a: NodeId, b: NodeId) { @network.mend(a, b) }
+
 // Stops a node until `restart`, either now or at its next write.
 pub fn World.crash(edit self, at: NodeId, point: CrashPoint?) {
-  edit site = @sites[at]
-  if point is none { site.stop(:down) } else { site.crash_point = point }
+  if point is none { return @stop(at, :down) }
+  @sites[at].crash_point = point
+  proof working_alone_is_safe(old @sites, @sites)
 }
 
-fn Site.stop(edit self, power: Power) {
-  if @power is :up { @crashes += 1 }
-  @power = power
+fn World.stop(edit self, at: NodeId, power: Power) {
+  edit site = @sites[at]
+  if site.power is :up { site.crashes += 1 }
+  site.power = power
+  proof working_alone_is_safe(old @sites, @sites)
 }
 
 // A node that's running loses its memory too. A crash that's still to come is called off.
 pub fn World.restart(edit self, at: NodeId) {
+  @start(at)
+  spec started = @sites
   @sites[at].crash_point = none
-  @sites[at].start(@now)
+  proof working_alone_is_safe(started, @sites)
 }
 
-fn Site.start(edit self, now: Int) {
-  @node.restart(@book, now)
-  @power = :up
+fn World.start(edit self, at: NodeId) {
+  edit site = @sites[at]
+  site.node.restart(site.book, @now)
+  site.power = :up
+  proof working_alone_is_safe(old @sites, @sites)
 }
 
 pub fn World.tick(edit self) {
   @now += 1
-  for edit site in @sites {
-    if site.power is :rebooting(until) and until <= @now { site.start(@now) }
+  for at in 0..@sites.size {
+    if @sites[at].power is :rebooting(until) and until <= @now { @start(at) }
   }
 
   var has_received = List.filled(@sites.size, false)
-  for message in @network.deliver(@now, to => @sites[to].power is :up) {
-    @sites[message.to].node.receive(message, @now)
+  messages = @network.deliver(@now, to => @sites[to].power is :up)
+  for message in messages {
+    invariant every each in messages { is_truthful(@sites, each) }
+
+    @receive(message)
     has_received[message.to] = true
   }
 
   for at in 0..@sites.size {
     if @sites[at].power is :up { @run_node(at, has_received[at]) }
   }
+}
+
+fn World.receive(edit self, message: Message) {
+  proved require is_truthful(@sites, message)
+  claim keeps_messages_truthful(old @sites, @sites)
+
+  @sites[message.to].node.receive(message, @now)
+  proof receiving_is_safe(old @sites, @sites, message)
 }
 
 // A node either scans or writes in one tick, so a person can edit between any two of those.
@@ -101,11 +148,22 @@ fn World.run_node(edit self, at: NodeId, has_received: Bool) {
   if @sites[at].power is not :up { return }
   if will_crash {
     until = @now + @rng.between(1, longest_reboot)
-    return @sites[at].stop(:rebooting(until))
+    return @stop(at, :rebooting(until))
   }
 
+  @send(at)
+}
+
+fn World.send(edit self, at: NodeId) {
   // The reply to an update is back within a round trip, unless one of them was lost.
-  for message in take @sites[at].node.send(@now, retry_after: @network.round_trip()) {
+  messages = @sites[at].node.send(@now, retry_after: @network.round_trip())
+  proof working_alone_is_safe(old @sites, @sites)
+  prove every message in messages { is_truthful(@sites, message) }
+  for message in take messages {
+    invariant every each: Message {
+      if @network.carries(each) { is_truthful(@sites, each) }
+    }
+
     is_listening = @sites[message.to].power is :up
     @network.send(message, is_listening, @now, edit @rng)
   }
@@ -113,21 +171,31 @@ fn World.run_node(edit self, at: NodeId, has_received: Bool) {
 
 // A node that's about to crash makes only some of its writes.
 fn World.write(edit self, at: NodeId, will_crash: Bool) {
-  edit site = @sites[at]
-  waiting = site.node.writes_waiting()
-  count = match site.crash_point {
+  waiting = @sites[at].node.writes_waiting()
+  count = match @sites[at].crash_point {
     some(:before_write) => 0
     some(:after_write) => 1
     none => if will_crash { @rng.between(0, waiting) } else { waiting }
   }
 
-  for _ in 0..count { site.node.write_one(edit site.book) }
-  if site.crash_point.take() is not none { site.stop(:down) }
+  for _ in 0..count { @write_one(at) }
+  spec written = @sites
+  crash_point = @sites[at].crash_point.take()
+  proof working_alone_is_safe(written, @sites)
+  if crash_point is not none { @stop(at, :down) }
+}
+
+fn World.write_one(edit self, at: NodeId) {
+  edit site = @sites[at]
+  site.node.write_one(edit site.book)
+  proof working_alone_is_safe(old @sites, @sites)
 }
 
 fn World.scan(edit self, at: NodeId) {
   edit site = @sites[at]
-  for finding in site.node.scan(edit site.book, @now) {
+  findings = site.node.scan(edit site.book, @now)
+  proof working_alone_is_safe(old @sites, @sites)
+  for finding in findings {
     if finding.echo is some(what) {
       @echoes.push(Event { time: @now, site: at, id: finding.id, what })
     }

@@ -1,5 +1,4 @@
 import ./card { Card }
-import ./network { Faults }
 import ./samples { alex, alex_on_handset, handset, phone, phones }
 
 const server = 0
@@ -35,7 +34,7 @@ test "a contact reaches each book in one write, and no damage comes back" {
 
 test "a number that's changed on the handset spreads, whatever fails" {
   var world = office(seed: each(0..50))
-  world.network.faults = Faults { loss: 40, duplicates: 30, delay: 6 }
+  world.set_faults(Faults { loss: 40, duplicates: 30, delay: 6 })
   world.crash_chance = 30
   world.settle()
   world.change_second_number()
@@ -77,7 +76,7 @@ test "a correction made after a lost write doesn't bring back a hidden part that
 
 test "a change goes around a cut link, by way of the handset, with nothing lost" {
   var world = office()
-  world.network.cut(server, laptop)
+  world.cut(server, laptop)
   world.settle()
   expect world.alex(laptop) == alex()
 }

@@ -1,0 +1,201 @@
+// Why the nodes agree once nothing is owed. These facts hold of the whole system after every step,
+// whichever messages are lost, repeated or late.
+import ./contact { NodeId, covering_is_transitive }
+import ./node { Message, Node }
+import ./world { Site }
+
+// An update has no more than its sender has, and all of that if it's of the latest revision. An
+// acknowledgment of the latest revision comes from a node that has it.
+pub spec fn is_truthful(sites: [Site], message: Message) -> Bool {
+  if message.from >= sites.size or message.to >= sites.size { return false }
+  sender = sites[message.from].node
+  recipient = sites[message.to].node
+  id = message.id
+  match message.body {
+    :update(sent) => sender.contact(id).covers(sent)
+      and (message.revision < sender.record(id).revision
+        or (message.revision == sender.record(id).revision and sent.covers(sender.contact(id))))
+    :acknowledgment => message.revision < recipient.record(id).revision
+      or (message.revision == recipient.record(id).revision
+        and sender.contact(id).covers(recipient.contact(id)))
+  }
+}
+
+// Each node knows its own position, and that all the others are its peers.
+pub spec fn are_introduced(sites: [Site]) -> Bool {
+  every at, site in sites {
+    site.node.id == at
+      and every other: NodeId {
+        site.node.peers.has(other) == (other < sites.size and other != at)
+      }
+      and every id: Text {
+        every peer in site.node.record(id).owed { site.node.peers.has(peer) }
+      }
+  }
+}
+
+// A peer stays owed until it really has the latest change.
+pub spec fn owe_what_is_missing(sites: [Site]) -> Bool {
+  every a, ours in sites {
+    every b, theirs in sites {
+      every id: Text {
+        a == b or ours.node.owes(b, id) or theirs.node.contact(id).covers(ours.node.contact(id))
+      }
+    }
+  }
+}
+
+pub spec fn acknowledge_truthfully(sites: [Site]) -> Bool {
+  every site in sites {
+    every message in site.node.memory.acknowledgments { is_truthful(sites, message) }
+  }
+}
+
+pub spec fn are_consistent(sites: [Site]) -> Bool {
+  are_introduced(sites) and owe_what_is_missing(sites) and acknowledge_truthfully(sites)
+}
+
+// Each copy is as it was, or has moved forward to a new revision.
+spec fn has_grown(before: Node, after: Node) -> Bool {
+  every id: Text {
+    if after.record(id).revision == before.record(id).revision {
+      identical(after.contact(id), before.contact(id))
+    } else {
+      after.record(id).revision > before.record(id).revision
+        and after.contact(id).covers(before.contact(id))
+    }
+  }
+}
+
+proof fn message_stays_truthful(before: [Site], after: [Site], message: Message) {
+  require after.size == before.size
+  require every at in 0..before.size { has_grown(before[at].node, after[at].node) }
+  require is_truthful(before, message)
+  claim is_truthful(after, message)
+
+  was = before[message.from].node.contact(message.id)
+  has = after[message.from].node.contact(message.id)
+  match message.body {
+    :update(sent) => covering_is_transitive(has, was, sent)
+    :acknowledgment => covering_is_transitive(has, was, before[message.to].node.contact(message.id))
+  }
+}
+
+// Whatever could truthfully have been said still can be, so a message may be late or repeated.
+pub spec fn keeps_messages_truthful(before: [Site], after: [Site]) -> Bool {
+  every message: Message {
+    if is_truthful(before, message) { is_truthful(after, message) }
+  }
+}
+
+proof fn growth_keeps_messages_truthful(before: [Site], after: [Site]) {
+  require after.size == before.size
+  require every at in 0..before.size { has_grown(before[at].node, after[at].node) }
+  claim keeps_messages_truthful(before, after)
+
+  prove every message: Message {
+    if is_truthful(before, message) { is_truthful(after, message) }
+  } by {
+    message_stays_truthful(before, after, message)
+  }
+}
+
+// What any step does to a node, other than receiving a message.
+pub spec fn has_worked_alone(before: Node, after: Node) -> Bool {
+  after.id == before.id
+    and after.peers == before.peers
+    and (after.memory.acknowledgments.is_empty()
+      or identical(after.memory.acknowledgments, before.memory.acknowledgments))
+    and every id: Text { after.record(id).follows(before.record(id), before.peers) }
+}
+
+pub proof fn working_alone_is_safe(before: [Site], after: [Site]) {
+  require are_consistent(before), after.size == before.size
+  require every at in 0..before.size { has_worked_alone(before[at].node, after[at].node) }
+  claim are_consistent(after)
+  claim keeps_messages_truthful(before, after)
+
+  growth_keeps_messages_truthful(before, after)
+  prove every a in 0..after.size {
+    every b in 0..after.size {
+      every id: Text {
+        a == b
+          or after[a].node.owes(b, id)
+          or after[b].node.contact(id).covers(after[a].node.contact(id))
+      }
+    }
+  } by {
+    covering_is_transitive(
+      after[b].node.contact(id),
+      before[b].node.contact(id),
+      before[a].node.contact(id),
+    )
+  }
+}
+
+// What receiving a message does to a node's contacts, and to what it owes and acknowledges.
+pub spec fn has_received(before: Node, after: Node, message: Message) -> Bool {
+  id = message.id
+  is_news = before.is_news(message)
+  after.id == before.id
+    and after.peers == before.peers
+    and every other: Text {
+      other == id or identical(after.record(other), before.record(other))
+    }
+    and if is_news and message.body is :update(theirs) {
+      after.record(id).revision == before.record(id).revision + 1
+        and after.contact(id).is_merge_of(before.contact(id), theirs)
+    } else {
+      after.record(id).revision == before.record(id).revision
+        and identical(after.contact(id), before.contact(id))
+    }
+    and every peer: NodeId {
+      after.owes(peer, id)
+        == ((if is_news { after.peers.has(peer) } else { before.owes(peer, id) })
+          and not (peer == message.from and before.is_confirmed_by(message)))
+    }
+    and every each in after.memory.acknowledgments {
+      (any earlier in before.memory.acknowledgments { identical(earlier, each) })
+        or (message.body is :update(_) and each == message.acknowledgment(after.id))
+    }
+}
+
+pub proof fn receiving_is_safe(before: [Site], after: [Site], message: Message) {
+  require are_consistent(before), is_truthful(before, message), after.size == before.size
+  require every at in 0..before.size {
+    at == message.to or identical(after[at].node, before[at].node)
+  }
+
+  require has_received(before[message.to].node, after[message.to].node, message)
+  claim are_consistent(after)
+  claim keeps_messages_truthful(before, after)
+
+  id = message.id
+  was = before[message.to].node.contact(id)
+  has = after[message.to].node.contact(id)
+  sender = before[message.from].node.contact(id)
+  growth_keeps_messages_truthful(before, after)
+  if message.body is :update(sent) {
+    covering_is_transitive(has, sent, sender)
+    covering_is_transitive(sender, sent, was)
+    prove if sent.covers(was) { sent.covers(has) }
+    covering_is_transitive(sender, sent, has)
+    prove is_truthful(after, message.acknowledgment(message.to))
+  }
+
+  prove every a in 0..after.size {
+    every b in 0..after.size {
+      every each: Text {
+        a == b
+          or after[a].node.owes(b, each)
+          or after[b].node.contact(each).covers(after[a].node.contact(each))
+      }
+    }
+  } by {
+    covering_is_transitive(
+      after[b].node.contact(each),
+      before[b].node.contact(each),
+      before[a].node.contact(each),
+    )
+  }
+}
