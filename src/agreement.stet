@@ -1,6 +1,7 @@
 // Why the nodes agree once nothing is owed. These facts hold of the whole system after every step,
 // whichever messages are lost, repeated or late.
-import ./contact { NodeId, covering_is_transitive }
+import ./card { Field }
+import ./contact { NodeId, Stamp, covering_is_transitive }
 import ./node { Message, Node }
 import ./world { Site }
 
@@ -53,6 +54,39 @@ pub spec fn acknowledge_truthfully(sites: [Site]) -> Bool {
 
 pub spec fn are_consistent(sites: [Site]) -> Bool {
   are_introduced(sites) and owe_what_is_missing(sites) and acknowledge_truthfully(sites)
+}
+
+// Every node has the same copy of the contact, and every book's card is up to date with it.
+pub spec fn is_in_sync(sites: [Site], id: Str) -> Bool {
+  every site in sites {
+    site.node.is_up_to_date(site.book, id)
+      and every other in sites { site.node.contact(id).covers(other.node.contact(id)) }
+  }
+}
+
+// Every node has this edit to the field, and no book has another that has yet to be noticed.
+pub spec fn all_hold(sites: [Site], id: Str, field: Field, latest: (Stamp, Text)?) -> Bool {
+  every site in sites {
+    site.node.expects(site.book, id, field) and site.node.contact(id).last_edit(field) == latest
+  }
+}
+
+// The contact is still in sync, and no book has taken a write for it.
+pub spec fn stays_quiet(before: [Site], after: [Site], id: Str) -> Bool {
+  is_in_sync(after, id)
+    and after.size == before.size
+    and every at in 0..after.size { after[at].book.read(id) == before[at].book.read(id) }
+}
+
+// What holds of every step that isn't a person's edit.
+pub spec fn invents_nothing(before: [Site], after: [Site]) -> Bool {
+  every id: Text {
+    (not is_in_sync(before, id) or stays_quiet(before, after, id)) and every field: Field {
+      every latest: (Stamp, Text)? {
+        if all_hold(before, id, field, latest) { all_hold(after, id, field, latest) }
+      }
+    }
+  }
 }
 
 // Each copy is as it was, or has moved forward to a new revision.
@@ -139,6 +173,9 @@ pub spec fn has_received(before: Node, after: Node, message: Message) -> Bool {
   is_news = before.is_news(message)
   after.id == before.id
     and after.peers == before.peers
+    and identical(after.memory.writes, before.memory.writes)
+    and identical(after.record(id).entry.view, before.record(id).entry.view)
+    and identical(after.record(id).entry.pending, before.record(id).entry.pending)
     and every other: Text {
       other == id or identical(after.record(other), before.record(other))
     }
@@ -197,5 +234,89 @@ pub proof fn receiving_is_safe(before: [Site], after: [Site], message: Message) 
       before[b].node.contact(each),
       before[a].node.contact(each),
     )
+  }
+}
+
+// What one site's step does to a card that's up to date, and to a field that nobody has edited.
+pub spec fn is_steady(before: Site, after: Site, id: Str) -> Bool {
+  (not before.node.is_up_to_date(before.book, id)
+      or (after.node.is_up_to_date(after.book, id)
+        and identical(after.node.contact(id), before.node.contact(id))
+        and after.book.read(id) == before.book.read(id)))
+    and every field: Field {
+      if before.node.expects(before.book, id, field) {
+        after.node.expects(after.book, id, field)
+          and after.node.contact(id).last_edit(field) == before.node.contact(id).last_edit(field)
+      }
+    }
+}
+
+pub proof fn steady_step_invents_nothing(before: [Site], after: [Site], at: NodeId) {
+  require after.size == before.size, at < before.size
+  require every other in 0..before.size { other == at or identical(after[other], before[other]) }
+  require every id: Text { is_steady(before[at], after[at], id) }
+  claim invents_nothing(before, after)
+}
+
+// An update has no more than its sender has, so it can't bring an edit that no node holds.
+pub proof fn receiving_invents_nothing(before: [Site], after: [Site], message: Message) {
+  require is_truthful(before, message), after.size == before.size
+  require every at in 0..before.size { at == message.to or identical(after[at], before[at]) }
+  require has_received(before[message.to].node, after[message.to].node, message)
+  require identical(after[message.to].book, before[message.to].book)
+  claim invents_nothing(before, after)
+
+  id = message.id
+  was = before[message.to].node
+  has = after[message.to].node
+  if message.body is :update(sent) {
+    covering_is_transitive(was.contact(id), before[message.from].node.contact(id), sent)
+  }
+
+  prove if is_in_sync(before, id) { not was.is_news(message) }
+  prove every each: Text {
+    if is_in_sync(before, each) { identical(has.record(each).entry, was.record(each).entry) }
+  }
+
+  prove every each: Text {
+    if is_in_sync(before, each) { has.is_up_to_date(after[message.to].book, each) }
+  }
+
+  prove every each: Text {
+    if is_in_sync(before, each) { stays_quiet(before, after, each) }
+  }
+
+  prove every field: Field {
+    if was.contact(id).last_edit(field) == before[message.from].node.contact(id).last_edit(field) {
+      has.contact(id).last_edit(field) == was.contact(id).last_edit(field)
+    }
+  }
+}
+
+// The node's cards are up to date, and it owes nothing.
+pub spec fn is_at_rest(sites: [Site], at: Int) -> Bool {
+  site = sites.get(at) else return false
+  every id: Text {
+    site.node.is_up_to_date(site.book, id)
+      and every other in 0..sites.size { other == at or not site.node.owes(other, id) }
+  }
+}
+
+pub proof fn resting_nodes_are_in_sync(sites: [Site]) {
+  require owe_what_is_missing(sites), every at in 0..sites.size { is_at_rest(sites, at) }
+  claim every id: Text { is_in_sync(sites, id) }
+
+  prove every at in 0..sites.size {
+    every id: Text { sites[at].node.is_up_to_date(sites[at].book, id) }
+  } by {
+    prove is_at_rest(sites, at)
+  }
+
+  prove every a in 0..sites.size {
+    every b in 0..sites.size {
+      every id: Text { sites[b].node.contact(id).covers(sites[a].node.contact(id)) }
+    }
+  } by {
+    prove is_at_rest(sites, a)
   }
 }

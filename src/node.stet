@@ -79,6 +79,10 @@ pub spec fn Node.has_read(self, book: Book, id: Str) -> Bool {
     }
 }
 
+pub spec fn Node.is_up_to_date(self, book: Book, id: Str) -> Bool {
+  @has_read(book, id) and not @memory.writes.has(id)
+}
+
 // Whether the node has read the card, or will at its next scan.
 pub spec fn Node.keeps_track(self, book: Book, id: Str) -> Bool {
   book.has_changed(id) or @memory.to_check.has(id) or @has_read(book, id)
@@ -118,7 +122,7 @@ pub fn Node.new(id: NodeId, node_count: Size) -> Node {
 // Starts again from what was saved. Any card may have changed, and any message may have been lost.
 pub fn Node.restart(edit self, book: Book, now: Int) {
   claim @id == old @id and @peers == old @peers and identical(@saved, old @saved)
-  claim @memory.acknowledgments.is_empty()
+  claim @memory.acknowledgments.is_empty() and @memory.writes.is_empty()
   claim every id: Text { @keeps_track(book, id) }
 
   @memory = Memory { to_check: Set.of(@saved.keys() + book.slots.keys()) }
@@ -135,6 +139,13 @@ pub fn Node.scan(edit self, edit book: Book, now: Int) -> List<Finding> {
   claim every id: Text { @record(id).follows((old self).record(id), @peers) }
   claim every id: Text {
     if (old self).keeps_track(old book, id) { @has_read(book, id) }
+  }
+
+  // A card that's up to date causes no change and no write.
+  claim every id: Text {
+    if (old self).is_up_to_date(old book, id) {
+      @is_up_to_date(book, id) and identical(@contact(id), (old self).contact(id))
+    }
   }
 
   // A field that nobody has edited is left alone.
@@ -154,6 +165,12 @@ pub fn Node.scan(edit self, edit book: Book, now: Int) -> List<Finding> {
     invariant every each: Text { @record(each).follows((old self).record(each), @peers) }
     invariant every each: Text {
       if (old self).keeps_track(old book, each) { ids[at..].has(each) or @has_read(book, each) }
+    }
+
+    invariant every each: Text {
+      if (old self).is_up_to_date(old book, each) {
+        @is_up_to_date(book, each) and identical(@contact(each), (old self).contact(each))
+      }
     }
 
     invariant every each: Text {
@@ -186,6 +203,10 @@ fn Node.check(edit self, book: Book, id: Str, now: Int) -> Finding {
 
   claim @record(id).follows((old self).record(id), @peers)
   claim @has_read(book, id)
+  claim if (old self).is_up_to_date(book, id) {
+    @is_up_to_date(book, id) and identical(@contact(id), (old self).contact(id))
+  }
+
   claim every field: Field {
     if (old self).expects(book, id, field) {
       @contact(id).last_edit(field) == (old self).contact(id).last_edit(field)
@@ -226,6 +247,13 @@ pub fn Node.write_one(edit self, edit book: Book) {
   claim identical(book.limits, old book.limits)
   claim every id: Text {
     if (old self).keeps_track(old book, id) { @keeps_track(book, id) }
+  }
+
+  claim @writes_waiting() == (old self).writes_waiting() - 1
+  claim every id: Text {
+    if (old self).is_up_to_date(old book, id) {
+      @is_up_to_date(book, id) and book.read(id) == (old book).read(id)
+    }
   }
 
   // What the book does to a write never looks like an edit.
@@ -390,6 +418,8 @@ pub fn Node.owed_to(self, peer: NodeId) -> Int {
 // Whether a running node owes the peer anything. This only looks at the contacts that are being
 // sent.
 pub fn Node.is_sending_to(self, peer: NodeId) -> Bool {
+  claim result == any id: Text { @owes(peer, id) }
+
   @memory.send_at.any((id, _) => @saved[id].owed.has(peer))
 }
 

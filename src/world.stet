@@ -1,7 +1,9 @@
 // Runs the books, their nodes and the network, a tick at a time. The same seed gives the same run.
 import random
 import ./agreement {
-  are_consistent, is_truthful, keeps_messages_truthful, receiving_is_safe, working_alone_is_safe,
+  are_consistent, invents_nothing, is_at_rest, is_in_sync, is_truthful, keeps_messages_truthful,
+  receiving_invents_nothing, receiving_is_safe, resting_nodes_are_in_sync,
+  steady_step_invents_nothing, working_alone_is_safe,
 }
 import ./book { Book, ContactId, Edit, Refusal }
 import ./contact { NodeId }
@@ -85,12 +87,16 @@ pub fn World.mend(edit self, a: NodeId, b: NodeId) { @network.mend(a, b) }
 
 // Stops a node until `restart`, either now or at its next write.
 pub fn World.crash(edit self, at: NodeId, point: CrashPoint?) {
+  claim invents_nothing(old @sites, @sites)
+
   if point is none { return @stop(at, :down) }
   @sites[at].crash_point = point
   proof working_alone_is_safe(old @sites, @sites)
 }
 
 fn World.stop(edit self, at: NodeId, power: Power) {
+  claim invents_nothing(old @sites, @sites)
+
   edit site = @sites[at]
   if site.power is :up { site.crashes += 1 }
   site.power = power
@@ -99,6 +105,8 @@ fn World.stop(edit self, at: NodeId, power: Power) {
 
 // A node that's running loses its memory too. A crash that's still to come is called off.
 pub fn World.restart(edit self, at: NodeId) {
+  claim invents_nothing(old @sites, @sites)
+
   @start(at)
   spec started = @sites
   @sites[at].crash_point = none
@@ -106,6 +114,8 @@ pub fn World.restart(edit self, at: NodeId) {
 }
 
 fn World.start(edit self, at: NodeId) {
+  claim invents_nothing(old @sites, @sites)
+
   edit site = @sites[at]
   site.node.restart(site.book, @now)
   site.power = :up
@@ -113,8 +123,12 @@ fn World.start(edit self, at: NodeId) {
 }
 
 pub fn World.tick(edit self) {
+  claim invents_nothing(old @sites, @sites)
+
   @now += 1
   for at in 0..@sites.size {
+    invariant invents_nothing(old @sites, @sites)
+
     if @sites[at].power is :rebooting(until) and until <= @now { @start(at) }
   }
 
@@ -122,12 +136,15 @@ pub fn World.tick(edit self) {
   messages = @network.deliver(@now, to => @sites[to].power is :up)
   for message in messages {
     invariant every each in messages { is_truthful(@sites, each) }
+    invariant invents_nothing(old @sites, @sites)
 
     @receive(message)
     has_received[message.to] = true
   }
 
   for at in 0..@sites.size {
+    invariant invents_nothing(old @sites, @sites)
+
     if @sites[at].power is :up { @run_node(at, has_received[at]) }
   }
 }
@@ -135,13 +152,17 @@ pub fn World.tick(edit self) {
 fn World.receive(edit self, message: Message) {
   proved require is_truthful(@sites, message)
   claim keeps_messages_truthful(old @sites, @sites)
+  claim invents_nothing(old @sites, @sites)
 
   @sites[message.to].node.receive(message, @now)
   proof receiving_is_safe(old @sites, @sites, message)
+  proof receiving_invents_nothing(old @sites, @sites, message)
 }
 
 // A node either scans or writes in one tick, so a person can edit between any two of those.
 fn World.run_node(edit self, at: NodeId, has_received: Bool) {
+  claim invents_nothing(old @sites, @sites)
+
   has_work = has_received or not @sites[at].node.is_idle(@sites[at].book)
   will_crash = has_work and happens(edit @rng, @crash_chance)
   if @sites[at].node.writes_waiting() > 0 { @write(at, will_crash) } else { @scan(at) }
@@ -155,6 +176,8 @@ fn World.run_node(edit self, at: NodeId, has_received: Bool) {
 }
 
 fn World.send(edit self, at: NodeId) {
+  claim invents_nothing(old @sites, @sites)
+
   // The reply to an update is back within a round trip, unless one of them was lost.
   messages = @sites[at].node.send(@now, retry_after: @network.round_trip())
   proof working_alone_is_safe(old @sites, @sites)
@@ -171,6 +194,8 @@ fn World.send(edit self, at: NodeId) {
 
 // A node that's about to crash makes only some of its writes.
 fn World.write(edit self, at: NodeId, will_crash: Bool) {
+  claim invents_nothing(old @sites, @sites)
+
   waiting = @sites[at].node.writes_waiting()
   count = match @sites[at].crash_point {
     some(:before_write) => 0
@@ -178,7 +203,12 @@ fn World.write(edit self, at: NodeId, will_crash: Bool) {
     none => if will_crash { @rng.between(0, waiting) } else { waiting }
   }
 
-  for _ in 0..count { @write_one(at) }
+  for _ in 0..count {
+    invariant invents_nothing(old @sites, @sites)
+
+    @write_one(at)
+  }
+
   spec written = @sites
   crash_point = @sites[at].crash_point.take()
   proof working_alone_is_safe(written, @sites)
@@ -186,15 +216,20 @@ fn World.write(edit self, at: NodeId, will_crash: Bool) {
 }
 
 fn World.write_one(edit self, at: NodeId) {
+  claim invents_nothing(old @sites, @sites)
+
   edit site = @sites[at]
   site.node.write_one(edit site.book)
   proof working_alone_is_safe(old @sites, @sites)
 }
 
 fn World.scan(edit self, at: NodeId) {
+  claim invents_nothing(old @sites, @sites)
+
   edit site = @sites[at]
   findings = site.node.scan(edit site.book, @now)
   proof working_alone_is_safe(old @sites, @sites)
+  proof steady_step_invents_nothing(old @sites, @sites, at)
   for finding in findings {
     if finding.echo is some(what) {
       @echoes.push(Event { time: @now, site: at, id: finding.id, what })
@@ -206,23 +241,57 @@ fn World.scan(edit self, at: NodeId) {
   }
 }
 
+// Whether no node has been left down, and no link is cut.
+pub spec fn World.is_whole(self) -> Bool {
+  every a, site in @sites {
+    site.power is not :down and every b in 0..a { @network.connects(a, b) }
+  }
+}
+
 // Whether nothing more can happen until someone edits a book, restarts a node or mends a link.
 pub fn World.is_settled(self) -> Bool {
+  claim if result and @is_whole() {
+    every id: Text { is_in_sync(@sites, id) }
+  }
+
   if not @network.is_empty() { return false }
   for at, site in @sites {
+    invariant if @is_whole() {
+      every done in 0..at { is_at_rest(@sites, done) }
+    }
+
     if site.power is :down { continue }
     if site.power is not :up or not site.node.is_idle(site.book) { return false }
     for other, peer in @sites {
+      invariant if @is_whole() {
+        every done in 0..other {
+          done == at or every id: Text { not site.node.owes(done, id) }
+        }
+      }
+
       can_arrive = peer.power is not :down and @network.connects(at, other)
       if can_arrive and site.node.is_sending_to(other) { return false }
     }
+  }
+
+  prove if @is_whole() {
+    every id: Text { is_in_sync(@sites, id) }
+  } by {
+    resting_nodes_are_in_sync(@sites)
   }
 
   true
 }
 
 pub fn World.settle(edit self) {
-  while not @is_settled() { @tick() }
+  claim invents_nothing(old @sites, @sites)
+  claim @is_settled()
+
+  while not @is_settled() {
+    invariant invents_nothing(old @sites, @sites)
+
+    @tick()
+  }
 }
 
 // Counts the writes that a book has taken from its node.
