@@ -78,14 +78,17 @@ pub spec fn stays_quiet(before: [Site], after: [Site], id: Str) -> Bool {
     and every at in 0..after.size { after[at].book.read(id) == before[at].book.read(id) }
 }
 
+pub spec fn keeps_field(before: [Site], after: [Site], id: Str, field: Field) -> Bool {
+  every latest: (Stamp, Text)? {
+    if all_hold(before, id, field, latest) { all_hold(after, id, field, latest) }
+  }
+}
+
 // What holds of every step that isn't a person's edit.
 pub spec fn invents_nothing(before: [Site], after: [Site]) -> Bool {
   every id: Text {
-    (not is_in_sync(before, id) or stays_quiet(before, after, id)) and every field: Field {
-      every latest: (Stamp, Text)? {
-        if all_hold(before, id, field, latest) { all_hold(after, id, field, latest) }
-      }
-    }
+    (not is_in_sync(before, id) or stays_quiet(before, after, id))
+      and every field: Field { keeps_field(before, after, id, field) }
   }
 }
 

@@ -32,6 +32,13 @@ pub spec fn Entry.prediction(self, slot: Slot, limits: Limits) -> Card? {
   }
 }
 
+// Whether the card is just what a book with these limits makes of the contact.
+pub spec fn is_stored(limits: Limits, card: Card?, contact: Contact) -> Bool {
+  contact.card() returns _
+    and limits.store_or_delete(contact.card()) returns _
+    and card == limits.store_or_delete(contact.card())
+}
+
 // Reads the book's slot, lifts any edits, and decides whether to write. The caller has to drop any
 // earlier write for this contact that it hasn't made yet.
 pub fn Entry.sync(

@@ -4,7 +4,7 @@
 import ./book { Book, ContactId, Write }
 import ./card { Field }
 import ./contact { Contact, NodeId, covering_is_transitive, only_news_changes_a_copy }
-import ./entry { Echo, Entry, Pending }
+import ./entry { Echo, Entry, Pending, is_stored }
 import ./lift { Lifted, value_on }
 
 // An update carries the sender's whole copy of a contact, and an acknowledgment repeats its
@@ -38,6 +38,7 @@ pub type Node {
 }
   // Whatever a peer is owed is due to be sent, now or later, even after a crash.
   claim every id, record in @saved { record.owed.is_empty() or @memory.send_at.has(id) }
+  claim every id, _ in @memory.send_at { @saved.has(id) }
 
   // A write is saved before it's made, so its echo can be predicted after a crash.
   claim every id, write in @memory.writes {
@@ -75,7 +76,7 @@ pub spec fn Node.has_read(self, book: Book, id: Str) -> Bool {
     and if @memory.writes.get(id) is some(write) {
       write.based_on == slot
     } else {
-      slot.card == book.limits.store_or_delete(@contact(id).card())
+      is_stored(book.limits, slot.card, @contact(id))
     }
 }
 

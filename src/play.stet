@@ -1,4 +1,6 @@
 // Plays a scenario in a simulated world.
+import ./agreement { is_in_sync, keeps_field, stays_quiet }
+import ./card { Field }
 import ./report { report }
 import ./scenario { Command, LineError, Scenario }
 import ./world { World }
@@ -17,7 +19,19 @@ pub fn play<E>(scenario: Scenario, seed: Int, print: fn(Str) fails E) {
   print(report(world))
 }
 
-fn perform(edit world: World, command: Command) {
+pub fn perform(edit world: World, command: Command) {
+  claim every id: Text {
+    if is_in_sync(old world.sites, id) and not command.edits(id) {
+      stays_quiet(old world.sites, world.sites, id)
+    }
+  }
+
+  claim every id: Text {
+    every field: Field {
+      command.touches(id, field) or keeps_field(old world.sites, world.sites, id, field)
+    }
+  }
+
   match command {
     :apply(at, id, change) => world.apply(at, id, change)
     :faults(network, crash_chance) => {
@@ -28,7 +42,7 @@ fn perform(edit world: World, command: Command) {
     :restart(at) => world.restart(at)
     :cut(a, b) => world.cut(a, b)
     :mend(a, b) => world.mend(a, b)
-    :run(ticks) => for _ in 0..ticks { world.tick() }
+    :run(ticks) => world.run(ticks)
     :settle => world.settle()
     :show => {}
   }

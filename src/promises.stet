@@ -1,37 +1,11 @@
 // The spec's three promises, proved of a book and its node's rules working together. Each function
-// plays out a story from any state of both, with any limits, and returns whether the promise held.
+// plays out a story from any state of both, with any limits. world_promises.stet carries them as
+// far as the other books' cards.
 import ./book { Book, ContactId, Edit }
-import ./card { Card, Detail, Field, Number }
+import ./card { Detail, Field }
 import ./contact { Contact, NodeId }
 import ./entry { Entry }
-import ./limits { Limits }
 import ./node { Message, Node }
-
-// The card has all of the contact that the book has room for, and nothing else.
-pub spec fn shows(limits: Limits, card: Card?, contact: Contact) -> Bool {
-  shown = card else return contact.is_deleted
-  not contact.is_deleted
-    and every detail: Detail {
-      (shown.detail(detail) == "") == (contact.value(:detail(detail)) == "" or limits.omits(detail))
-    }
-    and every detail: Detail {
-      shown.detail(detail) == limits.store_detail(detail, contact.value(:detail(detail)))
-    }
-    and every phone in shown.phones {
-      contact.value(:phone(phone.plain)) != ""
-        and phone.spelling
-          == if limits.has_plain_numbers { phone.plain } else { contact.value(:phone(phone.plain)) }
-    }
-    and every plain: Number {
-      contact.value(:phone(plain)) == ""
-        or shown.find_phone(plain) is not none
-        or not limits.has_room_for_phones(shown.phones.size + 1)
-    }
-}
-
-pub proof fn written_card_shows_the_contact(limits: Limits, contact: Contact) {
-  claim shows(limits, limits.store_or_delete(contact.card()), contact)
-}
 
 // The node looks at the card, and makes the write that it decides on, if any.
 fn bring_up_to_date(edit entry: Entry, edit book: Book, id: Str, now: Int, node: NodeId) {

@@ -2,7 +2,7 @@
 import shlex
 import unicode
 import ./book { ContactId, Edit }
-import ./card { Card, Detail, Phone }
+import ./card { Card, Detail, Field, Phone }
 import ./contact { NodeId }
 import ./limits { Limits }
 import ./network { Faults, Percent }
@@ -18,6 +18,12 @@ pub type Command =
   | run(ticks: u32)
   | settle
   | show
+
+pub spec fn Command.edits(self, id: Str) -> Bool { self is :apply(_, edited, _) and edited == id }
+
+pub spec fn Command.touches(self, id: Str, field: Field) -> Bool {
+  self is :apply(_, edited, change) and edited == id and change.touches(field)
+}
 
 pub data Step { line: Int, command: Command }
 pub data Scenario { books: List<(Text, Limits)> = [], steps: List<Step> = [] }

@@ -1,11 +1,12 @@
 // Runs the books, their nodes and the network, a tick at a time. The same seed gives the same run.
 import random
 import ./agreement {
-  are_consistent, invents_nothing, is_at_rest, is_in_sync, is_truthful, keeps_messages_truthful,
-  receiving_invents_nothing, receiving_is_safe, resting_nodes_are_in_sync,
+  are_consistent, invents_nothing, is_at_rest, is_in_sync, is_truthful, keeps_field, stays_quiet,
+  keeps_messages_truthful, receiving_invents_nothing, receiving_is_safe, resting_nodes_are_in_sync,
   steady_step_invents_nothing, working_alone_is_safe,
 }
 import ./book { Book, ContactId, Edit, Refusal }
+import ./card { Field }
 import ./contact { NodeId }
 import ./entry { Echo }
 import ./lift { Lifted }
@@ -73,6 +74,16 @@ pub fn World.new(books: [(Text, Limits)], seed: Int) -> World {
 
 // A person edits a book.
 pub fn World.apply(edit self, at: NodeId, id: Str, change: Edit) {
+  claim every other: Text {
+    if other != id and is_in_sync(old @sites, other) { stays_quiet(old @sites, @sites, other) }
+  }
+
+  claim every each: Text {
+    every field: Field {
+      (each == id and change.touches(field)) or keeps_field(old @sites, @sites, each, field)
+    }
+  }
+
   if change is :add(_) and @used_ids.has(id) { fail Refusal.id_taken }
   @sites[at].book.apply(id, change)
   proof working_alone_is_safe(old @sites, @sites)
@@ -281,6 +292,16 @@ pub fn World.is_settled(self) -> Bool {
   }
 
   true
+}
+
+pub fn World.run(edit self, ticks: Int) {
+  claim invents_nothing(old @sites, @sites)
+
+  for _ in 0..ticks {
+    invariant invents_nothing(old @sites, @sites)
+
+    @tick()
+  }
 }
 
 pub fn World.settle(edit self) {
