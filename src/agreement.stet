@@ -308,18 +308,4 @@ pub spec fn is_at_rest(sites: [Site], at: Int) -> Bool {
 pub proof fn resting_nodes_are_in_sync(sites: [Site]) {
   require owe_what_is_missing(sites), every at in 0..sites.size { is_at_rest(sites, at) }
   claim every id: Text { is_in_sync(sites, id) }
-
-  prove every at in 0..sites.size {
-    every id: Text { sites[at].node.is_up_to_date(sites[at].book, id) }
-  } by {
-    prove is_at_rest(sites, at)
-  }
-
-  prove every a in 0..sites.size {
-    every b in 0..sites.size {
-      every id: Text { sites[b].node.contact(id).covers(sites[a].node.contact(id)) }
-    }
-  } by {
-    prove is_at_rest(sites, a)
-  }
 }

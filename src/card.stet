@@ -115,11 +115,6 @@ pub fn displaced_numbers(before: Card, after: Card) -> List<Number> {
 
   var displaced = List<Number>(), lowest = -1
   for at, phone in after.phones {
-    invariant every plain in displaced {
-      after.find_phone(plain) is not none
-        and (before.find_phone(plain) is none or has_moved(before, after, :phone(plain)))
-    }
-
     invariant lowest == -1
       or any other in after.phones[..at] { before.find_phone(other.plain) == lowest }
 

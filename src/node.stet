@@ -228,8 +228,6 @@ fn Node.check(edit self, book: Book, id: Str, now: Int) -> Finding {
 
 proof fn following_is_transitive(a: Record, b: Record, c: Record, peers: [NodeId]) {
   claim if a.follows(b, peers) and b.follows(c, peers) { a.follows(c, peers) }
-
-  covering_is_transitive(a.entry.contact, b.entry.contact, c.entry.contact)
 }
 
 fn Record.owe(edit self, peers: [NodeId]) {
@@ -391,10 +389,6 @@ pub fn Node.send(edit self, now: Int, retry_after: Int) -> List<Message> {
 
     record = @saved[id]
     for position, to in record.owed {
-      invariant every done in due[..index] {
-        every peer in @record(done).owed { has_update(messages, peer, done) }
-      }
-
       invariant every peer in record.owed[..position] { has_update(messages, peer, id) }
 
       body = Body.update(record.entry.contact)

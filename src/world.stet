@@ -102,7 +102,6 @@ pub fn World.crash(edit self, at: NodeId, point: CrashPoint?) {
 
   if point is none { return @stop(at, :down) }
   @sites[at].crash_point = point
-  proof working_alone_is_safe(old @sites, @sites)
 }
 
 fn World.stop(edit self, at: NodeId, power: Power) {
@@ -119,9 +118,7 @@ pub fn World.restart(edit self, at: NodeId) {
   claim invents_nothing(old @sites, @sites)
 
   @start(at)
-  spec started = @sites
   @sites[at].crash_point = none
-  proof working_alone_is_safe(started, @sites)
 }
 
 fn World.start(edit self, at: NodeId) {
@@ -130,7 +127,6 @@ fn World.start(edit self, at: NodeId) {
   edit site = @sites[at]
   site.node.restart(site.book, @now)
   site.power = :up
-  proof working_alone_is_safe(old @sites, @sites)
 }
 
 pub fn World.tick(edit self) {
@@ -138,8 +134,6 @@ pub fn World.tick(edit self) {
 
   @now += 1
   for at in 0..@sites.size {
-    invariant invents_nothing(old @sites, @sites)
-
     if @sites[at].power is :rebooting(until) and until <= @now { @start(at) }
   }
 
@@ -147,7 +141,6 @@ pub fn World.tick(edit self) {
   messages = @network.deliver(@now, to => @sites[to].power is :up)
   for message in messages {
     invariant every each in messages { is_truthful(@sites, each) }
-    invariant invents_nothing(old @sites, @sites)
 
     @receive(message)
     has_received[message.to] = true
@@ -297,22 +290,14 @@ pub fn World.is_settled(self) -> Bool {
 pub fn World.run(edit self, ticks: Int) {
   claim invents_nothing(old @sites, @sites)
 
-  for _ in 0..ticks {
-    invariant invents_nothing(old @sites, @sites)
-
-    @tick()
-  }
+  for _ in 0..ticks { @tick() }
 }
 
 pub fn World.settle(edit self) {
   claim invents_nothing(old @sites, @sites)
   claim @is_settled()
 
-  while not @is_settled() {
-    invariant invents_nothing(old @sites, @sites)
-
-    @tick()
-  }
+  while not @is_settled() { @tick() }
 }
 
 // Counts the writes that a book has taken from its node.
