@@ -64,6 +64,15 @@ test "a move beats an older place, but never brings back a number that was remov
   expect numbers(edited(5, 1, :phone("1"), "").merged(moved)) == "2 3"
 }
 
+test "the later of two moves wins, even if it goes less far" {
+  var first = with_three_numbers(), second = with_three_numbers()
+  first.begin_edit(5, 1, is_deleted: false)
+  first.place_phone("1", "3")
+  second.begin_edit(6, 0, is_deleted: false)
+  second.place_phone("1", "2")
+  expect numbers(first.merged(second)) == "2 1 3"
+}
+
 test "an unknown contact changes nothing" {
   expect Contact.unknown().merged(with_three_numbers()) == with_three_numbers()
 }

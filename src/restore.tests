@@ -36,6 +36,24 @@ test in_room {
   5, "", "Bartholomew"                                  => "Barth"
 }
 
+test "a first name of another length keeps the surname, wherever the book cuts that" {
+  room = each(12..=40)
+  first = each("Al", "Alexandra", "Alexandrine", "Dr Alexandria", "Bo Alexandria Li")
+  is_plain = each(true, false)
+  limits = Limits {
+    room: Map.of_pairs([(:name, room)]),
+    is_ascii: is_plain,
+    is_upper_case: is_plain,
+  }
+
+  rest = " Núñez-Smythe of Kent"
+  seen = limits.store_detail(:name, "Alexandria{rest}")["Alexandria".size..]
+
+  // If the new name pushes the surname off the card, the node can't tell that it was still typed.
+  if room <= first.size + 1 { return }
+  expect retyped(limits, "Alexandria{rest}", "{first}{seen}").ends_with(rest)
+}
+
 test "untouched words get their case and accents back" {
   limits = Limits { is_ascii: true, is_upper_case: true }
   expect retyped(limits, "José María García", "Josie Maria Garza") == "JOSIE María GARZA"

@@ -1,9 +1,9 @@
 // Runs the books, their nodes and the network, a tick at a time. The same seed gives the same run.
 import random
 import ./agreement {
-  are_consistent, invents_nothing, is_at_rest, is_in_sync, is_truthful, keeps_field, stays_quiet,
+  are_consistent, invents_nothing, is_at_rest, is_in_sync, is_truthful, keeps_field,
   keeps_messages_truthful, receiving_invents_nothing, receiving_is_safe, resting_nodes_are_in_sync,
-  steady_step_invents_nothing, working_alone_is_safe,
+  stays_quiet, steady_step_invents_nothing, working_alone_is_safe,
 }
 import ./book { Book, ContactId, Edit, Refusal }
 import ./card { Field }

@@ -74,6 +74,17 @@ test "a correction made after a lost write doesn't bring back a hidden part that
   expect world.alex(server)?.name == "ALEXA Morgan"
 }
 
+// Otherwise the crashes in the random runs would only be pauses.
+test "a node that comes back by itself has lost the write that was waiting" {
+  var world = office()
+  while world.sites[mobile].node.writes_waiting() == 0 { world.tick() }
+  world.stop(mobile, :rebooting(world.now + 1))
+  world.tick()
+  expect world.sites[mobile].power is :up and world.alex(mobile) is none
+  world.settle()
+  expect world.alex(mobile) == alex_on_handset()
+}
+
 test "a change goes around a cut link, by way of the handset, with nothing lost" {
   var world = office()
   world.cut(server, laptop)
