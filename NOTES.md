@@ -5,7 +5,10 @@
 - **What does an edit to a shortened text mean?** The spec says that it's lifted into the full
   contact, but not how. A correction keeps the part that the person couldn't see, and only clearing
   the text or typing another one replaces it all. Telling those apart is a guess, which leans toward
-  keeping text.
+  keeping text. It still loses text if a correction pushes every old word off the card. With
+  `name=12`, changing "Alexandria M" to "Alexandrina M" leaves "Alexandrina ", which can't be told
+  from a whole new name, so the surname goes from every book. Should the hidden words stay whenever a
+  full field begins as it did? That would be wrong for someone who typed "Alexandrina Jones".
 - **Who wins when two people edit the same field before hearing of each other?** The edit that a
   node noticed later does, and on a tie, the one in the book that was declared later. Deleting a
   contact competes in the same way with any edit to it.
@@ -35,6 +38,8 @@
   could see. When a limited book frees a slot, the next hidden number appears in it.
 - If a number is removed and typed again before the node looks, it has only moved. The new order
   reaches every book, but a move never beats an edit to that number elsewhere.
+- A node only sees what a card ends up as. Edits that undo each other before it looks are no edit,
+  and edits to a card that's deleted before it looks are lost with it.
 - If two people change the same number to different ones at once, both new numbers are kept.
 - A book cuts and respells what a person types, and that's all that its node sees. It refuses a
   field that it omits, or a number that it has no room for, which stops the scenario.

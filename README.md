@@ -92,32 +92,59 @@ and `settle` can take very long with every fault near 99 percent.
 
 ## What's proved, and what's only tested
 
-Proved of one node and its book, for any limits, cards and saved state, in calls that return:
+The proofs are about the steps that the command really takes, in calls that return. They don't say
+that a run ends.
 
-- A card that reads back as predicted changes nothing in the full contact. Otherwise only the fields
-  that differ from the prediction change, and only a deleted card deletes a contact.
-- Once the node has brought a card up to date, no edit changes a detail that the book omits or a
-  number that stays off the card, and adding, changing or removing a number leaves the full name
-  exactly as it was.
-- The node writes only when that would change what the book shows. With no new edit or message, a
-  write's echo causes no other write and nothing to pass on.
-- A book refuses a write if its card is no longer what the node read.
+Proved of all the books together, for any limits, edits, crashes and bad messages:
 
-It's also proved that merging copies of a contact gives the same fields in any order, and however
-often one is repeated.
+- Once a contact is in sync, a field that nobody types in or removes keeps its full value at every
+  node, whatever else people do to the contact. So editing a number leaves the full name alone.
+- When the books have settled, with no node down and no link cut, every node has the same copy of
+  each contact. Each book has a card for it unless it's deleted, and the card lacks a field only if
+  the book omits that field or is full of other numbers. It has no number that the contact lacks.
+- Once a contact is in sync, no book takes a write for it until a person edits it.
+- A node owes each peer a contact until that peer really has its latest change.
+
+Proved of one node and its book:
+
+- The value of a field that no person touches changes only as the node's messages say. That holds if
+  people edit the rest of the card while a write is waiting, was lost in a crash or is yet unread.
+- A card that reads back as predicted changes nothing. On any other that's still there, each field
+  that differs gets an edit that beats all that the node has heard of. No other field changes, except
+  in the place of a number that's now out of order.
+- Reading a card empties a field only if a person who could see it cleared it, and deletes a contact
+  only if the card was deleted. Once a card is up to date, no edit changes a detail that the book
+  omits, or a number that stays off the card.
+- A message can only merge, in any order and however often it's repeated. One with no news changes
+  no contact, and gives the node no new update to send and no card to check. Every update is
+  acknowledged, and whatever is owed is sent when it's due, with the latest copy.
+- The node decides to write only when that would change what the book shows, and a book refuses the
+  write if its card is no longer what the node read.
+- A book keeps its first numbers, as many as it has room for. It keeps the start of a text, and all
+  of one whose size in bytes is within its limit. It respells a text only if it's declared to.
 
 Only tested:
 
-- That edits reach every book and the whole system goes quiet, despite crashes, cut links and lost,
-  repeated or late messages. Random runs with two to four books are compared with a plain model.
-- The value that an edit is lifted to, including the hidden part of a shortened text, and the order
-  of numbers.
-- Exactly how a book cuts and respells. The proofs take it that a book does what it declares.
-- Reading scenarios, and the report.
+- That a book accepts an edit, that the books do settle, and so that an edit ever arrives.
+- Which of two edits wins, and whether a deletion does. Random runs with two to four books, under
+  every fault, are compared with a plain model that knows the winner.
+- The value that an edit is lifted to. The proofs only say that it's empty exactly when the person
+  cleared the field, so keeping the hidden part of a corrected text is only tested.
+- The order of numbers, and so which of them a limited book shows. After edits in one book it's
+  compared with the model. After edits in several at once, the runs only check that the books agree.
+- Just where a book cuts a text that's too long, and how it respells. The proofs take it that a book
+  does what it declares, and that a node saves each step whole.
+- Reading scenarios, and the report, including its lists of edits and echoes.
+
+Checked at run time, with a panic: that each number on a card is one that its contact knows of,
+and some indexes and counters.
 
 ## The code
 
 A node's rules are in src/entry.stet (echoes and writes), lift.stet and restore.stet (edits),
-contact.stet (merging) and node.stet (messages and restarts). promises.stet proves them together
-with a book. book.stet, network.stet and world.stet are the simulation, and scenario.stet, play.stet
-and report.stet are the command.
+contact.stet (merging) and node.stet (messages and restarts). book.stet, network.stet and world.stet
+are the simulation, and scenario.stet, play.stet and report.stet are the command.
+
+promises.stet states the promises for one node and its book, and world_promises.stet for all the
+books. agreement.stet has the facts that each step of the world has to keep, and model.tests has the
+random runs.
