@@ -38,6 +38,88 @@ test "a number that's edited on a handset leaves the rest of the contact whole" 
   })
 }
 
+// Plays the scenario, and returns the books' cards and how often each book was written to.
+fn cards_and_writes(lines: [Str]) -> (List<Text>, List<Int>) {
+  result = run_command("", input: lines.join("\n"))
+  expect result.exit_code == 0 and result.stdout.starts_with("== Tick 8: in sync ==")
+  headings = result.stdout.lines().filter(line => line.starts_with("  node up, "))
+  (final_cards(result.stdout), headings.filter_map(line => line.words().get(2)?.to_int()))
+}
+
+// The server adds a name, and someone types over it on a handset with that much room.
+fn after_typing(room: Size, name: Str, typed: Str) -> (List<Text>, List<Int>) {
+  cards_and_writes([
+    "book server",
+    "book handset name={room}",
+    "add server c name=\"{name}\"",
+    "settle",
+    "set handset c name=\"{typed}\"",
+    "settle",
+  ])
+}
+
+test "correcting a first name on a handset keeps the surname" with scenarios {
+  with_tool(() => {
+    expect after_typing(12, "Chris Williams", "Christopher Willia")
+      == (["c name Christopher Williams", "c name Christopher"], [1, 1])
+    expect after_typing(8, "Katherine Nguyen", "Kate")
+      == (["c name Kate Nguyen", "c name Kate Ngu"], [1, 2])
+    expect after_typing(12, "Chris Lee", "Christopher Lee")
+      == (["c name Christopher Lee", "c name Christopher"], [1, 1])
+    expect after_typing(10, "Chris van der Meulen", "Christopher van ")
+      == (["c name Christophe van der Meulen", "c name Christophe"], [1, 1])
+    expect after_typing(12, "Alexandria Montgomery-Smythe", "Alexandrina Jones")
+      == (["c name Alexandrina Montgomery-Smythe", "c name Alexandrina"], [1, 1])
+  })
+}
+
+test "a middle name that's changed while the node is down leaves the other words" with scenarios {
+  with_tool(() => {
+    (cards, writes) = cards_and_writes([
+      "book server",
+      "book handset name=12 upper ascii",
+      "book car name=8",
+      `add server c name="Zoë Jo Richardson Díaz"`,
+      "settle",
+      "crash handset",
+      `set handset c name="ZOE JOANNAH RICHA"`,
+      "restart handset",
+      "settle",
+    ])
+    expect cards == ["c name Zoë JOANNAH Richardson Díaz", "c name ZOE JOANNAH", "c name Zoë JOAN"]
+    expect writes == [1, 1, 2]
+  })
+}
+
+test "a whole new name replaces the old one, and a company isn't changed by the word"
+    with scenarios {
+  with_tool(() => {
+    (cards, writes) = cards_and_writes([
+      "book server",
+      "book handset name=12 company=10",
+      `add server a name="Alexandria Montgomery-Smythe" company="Acme Holdings International"`,
+      `add server b name="Maria Garcia Lopez" company="Acme Holdings International"`,
+      "settle",
+      "set handset a name=Reception",
+      "set handset a company=Volkswagen",
+      `set handset b name="Bob Jones"`,
+      `set handset b company="Acme Ltd"`,
+      "settle",
+    ])
+    expect cards == [
+      "a name Reception",
+      "company Volkswagen",
+      "b name Bob Jones",
+      "company Acme Ltd International",
+      "a name Reception",
+      "company Volkswagen",
+      "b name Bob Jones",
+      "company Acme Ltd I",
+    ]
+    expect writes == [2, 3]
+  })
+}
+
 test "a bad day ends the same way with any seed" with scenarios {
   seed = each(1..=8)
   with_tool(() => {
