@@ -5,6 +5,7 @@ import ./book { Edit }
 import ./card { Card, Detail, Field, Phone }
 import ./limits { Limits }
 import ./network { Faults, Percent }
+import ./samples { with_word }
 import ./world { CrashPoint, World }
 
 const ids: List<Text> = ["ann", "bo"]
@@ -375,6 +376,41 @@ test "edits made one at a time act on the full contact, whatever fails in betwee
     for _ in 0..4 { trial.disturb() }
     trial.recover()
     trial.expect_everywhere("ann", full)
+  }
+
+  trial.expect_quiet()
+}
+
+// A word of 1 to 14 letters, which begins with a letter that none of `name`'s words do.
+fn Trial.new_word(edit self, name: Str) -> Text {
+  initials = "ABCDFGHJKL".char_list().filter(letter => not name.contains("{letter}"))
+  initial = @rng.choice(initials) else panic("a name has fewer words than that")
+  var word = "{initial}"
+  for at in 0..@rng.below(14) {
+    word.push_char(if at % 2 == 0 { 'é' } else { initial })
+  }
+
+  word
+}
+
+test "changing a word of a name in any book leaves its other words, and writing stops" (seed: Int) {
+  var trial = Trial(seed), name = trial.new_word("")
+  for _ in 0..trial.rng.between(1, 3) { name += " {trial.new_word(name)}" }
+  trial.apply(0, "ann", :add(Card { name }), :made(:add(Card { name })))
+  trial.recover()
+  for _ in 0..12 {
+    trial.disturb()
+    at = trial.any_book()
+    shown = (trial.card(at, "ann") else panic("nobody deletes it")).name
+    if shown == "" { continue }
+    position = trial.rng.below(shown.words().count())
+    change = Edit.set(:name, with_word(shown, position, trial.new_word(name)))
+    trial.apply(at, "ann", change, :made(change))
+    kept = (trial.card(at, "ann") else panic("nobody deletes it")).name
+    name = with_word(name, position, kept.split(' ').list()[position])
+    for _ in 0..4 { trial.disturb() }
+    trial.recover()
+    trial.expect_everywhere("ann", Card { name })
   }
 
   trial.expect_quiet()

@@ -1,4 +1,4 @@
-import ./samples { handset }
+import ./samples { handset, with_word }
 
 // A person types over the name that a book with these limits shows for `full`.
 fn retyped(limits: Limits, full: Str, typed: Str) -> Text {
@@ -49,9 +49,41 @@ test "a first name of another length keeps the surname, wherever the book cuts t
   rest = " Núñez-Smythe of Kent"
   seen = limits.store_detail(:name, "Alexandria{rest}")["Alexandria".size..]
 
-  // If the new name pushes the surname off the card, the node can't tell that it was still typed.
-  if room <= first.size + 1 { return }
+  // This leaves "Bo Alexandria L" or more, which has several new words and none of the surname.
+  if first == "Bo Alexandria Li" and 15 <= room <= 17 { return }
   expect retyped(limits, "Alexandria{rest}", "{first}{seen}").ends_with(rest)
+}
+
+// No two of these words begin alike, so a card never ends in a word of the name by chance.
+const names: List<Text> = [
+  "Madonna",
+  "Chris Lee",
+  "Katherine Nguyen",
+  "Zoë Jo Richardson Díaz",
+  "Chris van der Meulen",
+  "J R Tolkien",
+  "Ann Marie  O'Neil-Smythe",
+  " José 李 García ",
+]
+
+test "changing one word of a name changes only that word, wherever the book cuts the name" {
+  name = copy names[each(0..names.size)]
+  is_plain = each(true, false)
+  new_word = each("B", "Bea", "Björn", "Beatrice", "Bartholomew", "Bartholomew-Fitzgerald")
+  for room in 1..=30 {
+    limits = Limits {
+      room: Map.of_pairs([(:name, room)]),
+      is_ascii: is_plain,
+      is_upper_case: is_plain,
+    }
+
+    shown = limits.store_detail(:name, name)
+    for at, word in shown.split(' ').list() {
+      if word == "" { continue }
+      typed = limits.store_detail(:name, with_word(shown, at, new_word))
+      expect retyped(limits, name, typed) == with_word(name, at, typed.split(' ').list()[at])
+    }
+  }
 }
 
 test "untouched words get their case and accents back" {

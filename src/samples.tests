@@ -28,3 +28,10 @@ pub fn handset() -> Limits {
 pub fn alex_on_handset() -> Card {
   Card { name: "ALEXANDRIA M", company: "CAFE ZOE", phones: phones(["5550101", "5550102"]) }
 }
+
+// Returns the text with `word` in place of what follows its first `at` spaces, up to the next.
+pub fn with_word(text: Str, at: Size, word: Str) -> Text {
+  var words = text.split(' ').map(each => "{each}")
+  words[at] = word
+  words.join(" ")
+}
