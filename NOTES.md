@@ -2,20 +2,12 @@
 
 ## Open questions about the spec
 
-- **What does an edit to a shortened text mean?** The spec says that it's lifted into the full
-  contact, but not how. A correction keeps the part that the person couldn't see, and only clearing
-  the text or typing another one replaces it all. Telling those apart is a guess, which leans toward
-  keeping text. It still loses text if a correction pushes every old word off the card. With
-  `name=12`, changing "Alexandria M" to "Alexandrina M" leaves "Alexandrina ", which can't be told
-  from a whole new name, so the surname goes from every book. Should the hidden words stay whenever a
-  full field begins as it did? That would be wrong for someone who typed "Alexandrina Jones".
-- **Who wins when two people edit the same field before hearing of each other?** The edit that a
-  node noticed later does, and on a tie, the one in the book that was declared later. Deleting a
-  contact competes in the same way with any edit to it.
-- **What may a node ask of its book?** A book declares its limits truthfully, refuses a write if the
-  card has changed since the node read it, and counts the writes that it has taken for each card.
-  It never says who changed what. Without the count, a write that was lost in a crash would look
-  just like one that a person undid while the node was down.
+- **Should rule 6 beat completion when a name ends in the old text only by chance?** Completion
+  comes first, as the owner asked, and then a word can still be lost. With `name=9`, changing Jo to
+  Jefferson in "Jo Anderson" leaves "Jefferson", since both end in "erson". With `name=13`, changing
+  Chris to Christopher in "Chris Wendy Williams" leaves "Christopher W" on the card, which becomes
+  "Christopher Williams". Putting rule 6 first would keep those words, but would turn "Ann Marie
+  Smith" into "Ann Smith Smith" when someone who sees "Ann Marie" types "Ann Smith".
 
 ## Rules that must always hold
 
@@ -27,9 +19,17 @@
    late, unless a deletion or another edit to the same field beats it.
 5. Once people stop editing and changes arrive, every book shows the same contacts, as far as its
    limits allow, and the books stop writing.
+6. Changing one word of a name in a book that shortens it never erases the name's other words from
+   another book, and once that correction arrives, the books stop writing. The one exception is the
+   open question above.
 
 ## Other rules
 
+- When two people edit the same field before hearing of each other, the edit that a node noticed
+  later wins, and on a tie, the one in the book that was declared later. Deleting a contact competes
+  in the same way with any edit to it.
+- A book declares its limits truthfully, refuses a write if the card has changed since the node read
+  it, and counts the writes that it has taken for each card. It never says who changed what.
 - A contact has the same id in every book, and an id is never used twice, even after a deletion.
   Cards that were added separately are never matched up as one person.
 - Numbers that differ only in spaces and `( ) - . /` are the same number. A card has it once, and it
@@ -43,10 +43,16 @@
 - If two people change the same number to different ones at once, both new numbers are kept.
 - A book cuts and respells what a person types, and that's all that its node sees. It refuses a
   field that it omits, or a number that it has no room for, which stops the scenario.
-- An edited text keeps its hidden part if it still ends in a word of the full text, or in four of its
-  characters, at the cut, at the end of a hidden word, or anywhere if the field is full. Otherwise it
-  keeps the wholly hidden words if any visible word was kept. Untouched words get their case and
-  accents back.
+- An edited text is completed with its hidden part if it still ends in a word of the full text, or in
+  four of its characters, at the cut, at the end of a hidden word, or anywhere if the field is full.
+- Otherwise an edit to a name changes one word if the card's last word is new, every word before it
+  is unchanged, and either the field is full or the card has as many words as before. Words are what
+  spaces separate, and a word is new if it differs from the one that the card had at its position.
+  The new word, as the book kept it, replaces the word at that position in the full name, and all
+  the others stay exactly as they were, even if the old name fitted. The spaces before the new word
+  are as typed, and those after it are the full name's, unless the book had room for both names.
+- Any other edit to a text keeps the wholly hidden words if any visible word was kept, and else
+  replaces it all. In every edit, untouched words get their case and accents back.
 - Typing what another book's value would look like here keeps that value's full spelling.
 - Deleting a card in any book deletes the contact everywhere. An edit that beats the deletion brings
   the whole contact back.

@@ -74,3 +74,11 @@ test "two corrections in a row, with no write between them, keep the hidden part
 
   expect contact.value(:detail(:name)) == "LEXI Montgomery-Smythe"
 }
+
+test "a first name that's changed twice, with no write between, keeps the surname" {
+  var contact = full_alex(), view = View { expected: alex_on_handset(), source: alex() }
+  for name in ["ALEXANDRINA ", "LEXI", "SANDRA"] {
+    _ = lift(edit contact, edit view, Card { ..alex_on_handset(), name }, handset(), 2, 1)
+    expect contact.value(:detail(:name)) == "{name.trim_end()} Montgomery-Smythe"
+  }
+}

@@ -54,6 +54,18 @@ fn Correction.applied(self, limits: Limits, full: Str) -> Text {
   words.join(" ")
 }
 
+// The card showed the name `full` as `seen`, and now has `typed`. If that changes one word, returns
+// the name with just that word changed.
+fn with_one_word_changed(limits: Limits, full: Str, seen: Str, typed: Str) -> Text? {
+  before = seen.words().list()
+  after = typed.words().list()
+  word = try after.last()
+  at = after.size - 1
+  is_full = limits.room.get(:name) == typed.char_count()
+  is_new = at < before.size and before[at] != word and before[..at] == after[..at]
+  if is_new and (is_full or after.size == before.size) { with_word(full, at, word) } else { none }
+}
+
 // Edits to one card that its node has yet to notice. `before` is the card that they began from.
 data Draft { before: Card?, after: Card?, actions: List<Action> = [] }
 
@@ -108,7 +120,7 @@ fn Trial.new(seed: Int) -> Trial {
   Trial { world, rng }
 }
 
-// No two texts share the start of a word or an ending, so each is a whole new value.
+// No two texts share the start of a word or an ending, so none is taken for a correction.
 fn Trial.fresh_text(edit self) -> Text {
   @next_token += 1
   "{@next_token}é{@next_token}x{@next_token} {@next_token}o{@next_token}É{@next_token}"
@@ -210,6 +222,14 @@ fn History.texts_meant(self, draft: Draft, detail: Detail, limits: Limits) -> Li
   seen = values_on(draft.before).get(:detail(detail)) else ""
   var texts = @recent_values(:detail(detail))
   texts.retain(text => shown_text(limits, detail, text) == seen)
+
+  // Corrections alone leave a text that still ends in the old one, which comes first.
+  if detail is :name and draft.actions.any(action => action is :made(:set(:name, _))) {
+    typed = draft.after?.name else ""
+    names = texts.filter_map(name => with_one_word_changed(limits, name, seen, typed))
+    if not names.is_empty() { return names }
+  }
+
   for action in draft.actions {
     match action {
       :made(:add(card)) => texts = [shown_text(limits, detail, card.detail(detail))]
@@ -347,6 +367,10 @@ fn after_action(full: Card?, action: Action, limits: Limits) -> Card? {
       card.set_detail(correction.detail, correction.applied(limits, card.detail(correction.detail)))
     :made(:add(_)) => panic("the trial adds contacts separately")
     :made(:delete) => return none
+    :made(:set(:name, typed)) => {
+      seen = shown_text(limits, :name, card.name)
+      card.name = with_one_word_changed(limits, card.name, seen, typed) else typed
+    }
     :made(:set(detail, text)) => card.set_detail(detail, text)
     :made(:add_phone(phone)) => card.phones.push(phone)
     :made(:change_phone(from, to)) => {

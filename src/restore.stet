@@ -17,25 +17,55 @@ pub fn restore(limits: Limits, detail: Detail, source: Str, shown: Str, typed: S
   claim (result == "") == (typed == "")
 
   if typed == "" { return "" }
-  completed = complete(limits, detail, source, shown, typed)
-  respell(limits, source, completed, typed_words: typed.trim_end().split(' ').count())
-}
-
-// Adds the part of `source` that the person couldn't see, unless they replaced the whole text.
-fn complete(limits: Limits, detail: Detail, source: Str, shown: Str, typed: Str) -> Text {
-  room = limits.room.get(detail) else return typed
+  typed_words = typed.trim_end().split(' ').count()
+  room = limits.room.get(detail) else return respell(limits, source, typed, typed_words)
   full = characters(source)
   spelled = full.map(character => limits.spell(character))
-  cut = unicode.grapheme_count(shown)
-  ending = characters(typed)
-  if resume_point(spelled, cut, ending, is_full: ending.size >= room) is some(at) {
-    return "{typed}{full[at..].join("")}"
+  before = characters(shown)
+  after = characters(typed)
+  is_full = after.size >= room
+  if resume_point(spelled, before.size, after, is_full) is some(at) {
+    return respell(limits, source, "{typed}{full[at..].join("")}", typed_words)
   }
 
-  // The last word was changed or removed. The words after it stay if any word in sight did.
+  // If the book had room for both names, the card has all that was meant.
+  is_cut = is_full or before.size < full.size
+  if detail is :name and is_cut and changed_word(spelled, before, after, is_full) is some(change) {
+    (was, now) = change
+    var start = full[..was.start].join("")
+    if after[..now.start] != spelled[..was.start] {
+      // The person also changed the spaces before the word.
+      respaced = after[..now.start].join("")
+      start = respell(limits, source, respaced, respaced.split(' ').count())
+    }
+
+    return "{start}{now.text}{full[was.end..].join("")}"
+  }
+
+  respell(limits, source, with_hidden_words(full, shown, typed), typed_words)
+}
+
+// Finds the one word that a person changed, if the card now ends with it. Returns that word of the
+// full name, and the one that replaces it.
+fn changed_word(spelled: [Text], shown: [Text], typed: [Text], is_full: Bool) -> (Word, Word)? {
+  before = words_of(shown)
+  after = words_of(typed)
+  last = try after.last()
+  position = after.size - 1
+  if not (is_full or after.size == before.size) { return none }
+  if before.get(position)?.text == last.text { return none }
+  for at, word in after[..position] {
+    if before.get(at)?.text != word.text { return none }
+  }
+
+  (try words_of(spelled).get(position), last)
+}
+
+// The last word was changed or removed. The words after it stay if any word in sight did.
+fn with_hidden_words(full: [Text], shown: Str, typed: Str) -> Text {
   shown_words = Set.of(shown.words().list())
   if not typed.words().any(word => shown_words.has(word)) { return typed }
-  for at in cut..full.size {
+  for at in unicode.grapheme_count(shown)..full.size {
     if starts_word(full, at) { return "{typed.trim_end()} {full[at..].join("")}" }
   }
 
@@ -45,6 +75,21 @@ fn complete(limits: Limits, detail: Detail, source: Str, shown: Str, typed: Str)
 fn characters(text: Str) -> List<Text> { unicode.graphemes(text).map(character => "{character}") }
 
 fn starts_word(text: [Text], at: Int) -> Bool { at == 0 or text[at - 1] == " " }
+
+// What spaces separate. `start` and `end` count characters.
+data Word { text: Text, start: Int, end: Int } where not text.is_empty()
+
+fn words_of(text: [Text]) -> List<Word> {
+  var words = List<Word>(), start = 0
+  for end in 0..=text.size {
+    if end < text.size and text[end] != " " { continue }
+    word = text[start..end].join("")
+    if word != "" { words.push(Word { text: word, start, end }) }
+    start = end + 1
+  }
+
+  words
+}
 
 // Finds where the typed text leaves off in the full one. That's usually at the cut, or after a
 // hidden word that the person typed out. If the field is full it may be anywhere, since the book

@@ -17,6 +17,7 @@ test on_handset {
   "Alexandra Montgomery-Smythe" => "ALEXANDRA Montgomery-Smythe"
   "Dr Alexandria M"             => "DR Alexandria Montgomery-Smythe"
   "Alexandria J"                => "Alexandria J"
+  "Alexandrina M"               => "ALEXANDRINA Montgomery-Smythe"
   "William"                     => "WILLIAM"
   "Santos Maria"                => "SANTOS MARIA"
   ""                            => ""
@@ -86,6 +87,43 @@ test "changing one word of a name changes only that word, wherever the book cuts
   }
 }
 
+test "a name that still ends in the old text is completed, though its last word is new" {
+  expect in_room(8, "Katherine Nguyen", "Catherin") == "Catherine Nguyen"
+  expect in_room(12, "Chris Williams", "Chris Gillia") == "Chris Gilliams"
+
+  // These two end in it by chance, and lose a word. NOTES.md asks the owner about them.
+  expect in_room(9, "Jo Anderson", "Jefferson") == "Jefferson"
+  expect in_room(13, "Chris Wendy Williams", "Christopher W") == "Christopher Williams"
+}
+
+test "an edit that isn't to one word replaces what was in sight" {
+  expect in_room(12, "Chris Williams", "Kit") == "Kit"
+  expect in_room(12, "Chris Williams", "Bob Robertson") == "Bob Robertso"
+  expect in_room(12, "Ann Jo Richardson Díaz", "Ann Bea") == "Ann Bea Díaz"
+  expect in_room(12, "Chris Williams", "            ") == "            "
+  expect in_room(12, "Christopher Williams", "Christopher") == "Christopher Williams"
+}
+
+test "a word that's added to a name is kept" {
+  expect in_room(12, "Chris", "Chris Williams") == "Chris Willia"
+}
+
+test "only a name is changed by the word" {
+  detail = each(Detail.company, :email, :note)
+  limits = Limits { room: Map.of_pairs([(detail, 12)]) }
+  expect restore(limits, detail, "Chris Williams", "Chris Willia", "Christopher ") == "Christopher "
+}
+
+test "the new word is as the book kept it, and the others are as they were" {
+  expect retyped(handset(), "Chris Maximiliano", "Maximiliano Maximi") == "MAXIMILIANO Maximiliano"
+  expect retyped(handset(), "\u{301}Zoë Jo Díaz", "?Zoe Johanna") == "\u{301}Zoë JOHANNA Díaz"
+}
+
+test "spaces that are typed before the new word are kept" {
+  expect retyped(handset(), "Zoë  Jo Díaz Ruiz", "Zoe Josephine") == "Zoë JOSEPHIN Díaz Ruiz"
+  expect in_room(12, "Chris Williams", " Christopher") == " Christopher Williams"
+}
+
 test "untouched words get their case and accents back" {
   limits = Limits { is_ascii: true, is_upper_case: true }
   expect retyped(limits, "José María García", "Josie Maria Garza") == "JOSIE María GARZA"
@@ -115,6 +153,16 @@ table Piece | text: Str {
 fn text_of(pieces: [Piece]) -> Text { pieces.map(piece => piece.text).join("") }
 
 type Room = Size where 1 <= it <= 12
+
+test "a book with room for both texts means exactly what was typed" (
+  detail: Detail,
+  full: List<Piece>,
+  typed: List<Piece>,
+) {
+  (before, after) = (text_of(full), text_of(typed))
+  limits = Limits { room: Map.of_pairs([(detail, max(before.size, after.size) + 1)]) }
+  expect restore(limits, detail, before, before, after) == after
+}
 
 test "the restored text still begins with what was typed" (
   room: Room,
