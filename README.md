@@ -90,6 +90,27 @@ NOTES.md says how conflicts and edits to shortened texts are decided. 20,000 con
 books in about 7 seconds. A restart rereads every card, so frequent crashes slow a large run down,
 and `settle` can take very long with every fault near 99 percent.
 
+## Editing a text that a book has shortened
+
+Changing one word of a name changes only that word. With `name=12`, "Chris Williams" shows as "Chris
+Willia". Change Chris to Christopher, and the surname drops off the card, but a book with room gets
+"Christopher Williams".
+
+A node only sees what the book kept, so it can't always know what you meant:
+
+- A new name can look like one changed word. "Alexandrina Jones" typed over "Alexandria M" keeps the
+  old surname, since the book kept none of "Jones".
+- A word that the book cuts arrives cut. With `name=10`, Christopher arrives as "Christophe".
+- A name that still ends in the old text is completed from there, even if that's by chance, and the
+  words in between are lost. With `name=9`, changing Jo to Jefferson in "Jo Anderson" leaves just
+  "Jefferson", since both end in "erson".
+- A retyped company or note can keep hidden words, or lose them. With `company=10`, typing "Acme Ltd"
+  over "Acme Holdings International" gives "Acme Ltd International", and typing "Volkswagen" replaces
+  it all. An email is treated in the same way.
+
+To replace a text exactly, edit it in a book that has room for both the old text and the new, with
+some to spare.
+
 ## What's proved, and what's only tested
 
 The proofs are about the steps that the command really takes, in calls that return. They don't say
@@ -129,7 +150,9 @@ Only tested:
 - Which of two edits wins, and whether a deletion does. Random runs with two to four books, under
   every fault, are compared with a plain model that knows the winner.
 - The value that an edit is lifted to. The proofs only say that it's empty exactly when the person
-  cleared the field, so keeping the hidden part of a corrected text is only tested.
+  cleared the field, so keeping the hidden part of a corrected text is only tested. So is that
+  changing one word of a name keeps the others: for several names at every cut, and in random runs
+  under every fault, which also check that the books then stop writing.
 - The order of numbers, and so which of them a limited book shows. After edits in one book it's
   compared with the model. After edits in several at once, the runs only check that the books agree.
 - Just where a book cuts a text that's too long, and how it respells. The proofs take it that a book
