@@ -91,6 +91,20 @@ test "a middle name that's changed while the node is down leaves the other words
   })
 }
 
+test "changing one of two words that an ASCII book shows alike keeps the other" with scenarios {
+  with_tool(() => {
+    (cards, _) = cards_and_writes([
+      "book server",
+      "book handset ascii",
+      `add server c name="山田 太郎"`,
+      "settle",
+      `set handset c name="Yamada ??"`,
+      "settle",
+    ])
+    expect cards == ["c name Yamada 太郎", "c name Yamada ??"]
+  })
+}
+
 test "a whole new name replaces the old one, and a company isn't changed by the word"
     with scenarios {
   with_tool(() => {
