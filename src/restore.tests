@@ -131,6 +131,54 @@ test "untouched words get their case and accents back" {
   expect retyped(limits, "李 明", "? ? Jr") == "李 明 JR"
 }
 
+// A book that's ASCII and upper case shows several of these alike.
+table Twin | text: Str {
+  yamada   | "山田"
+  taro     | "太郎"
+  boris    | "Борис"
+  orlov    | "Орлов"
+  le       | "Le"
+  hat      | "Lê"
+  lower    | "le"
+}
+
+const plain_book = Limits { is_ascii: true, is_upper_case: true }
+
+// A person edits `full` in a book that respells it, and leaves every word of `meant` that's there.
+fn expect_meant(detail: Detail, full: [Str], meant: [Str]) {
+  (source, text) = (full.join(" "), meant.join(" "))
+  expect restore(plain_book, detail, source, plain_book.spell(source), plain_book.spell(text))
+    == text
+}
+
+test "words that aren't changed stay as they were, whichever others look like them" (
+  detail: Detail,
+  words: List<(Twin, Bool)>,
+) {
+  expect_meant(
+    detail,
+    words.map(((word, _)) => word.text),
+    words.map(((word, is_changed)) => if is_changed { "NEW" } else { word.text }),
+  )
+}
+
+// The words around the passage show where it was, so the edit has only one meaning.
+test "words around a passage that's rewritten or removed stay as they were" (
+  detail: Detail,
+  start: List<Twin>,
+  passage: List<Twin>,
+  end: List<Twin>,
+  new_words: u8,
+) {
+  before = start.map(word => word.text) + ["Here"]
+  after = ["there"] + end.map(word => word.text)
+  expect_meant(
+    detail,
+    before + passage.map(word => word.text) + after,
+    before + List.filled(new_words % 4, "NEW") + after,
+  )
+}
+
 test "a stray accent isn't moved behind a space" {
   limits = Limits { room: Map.of_pairs([(:name, 5)]), is_ascii: true }
   expect retyped(limits, "\u{301}AnnAnn", "Bob ?") == "Bob ?AnnAnn"
