@@ -53,6 +53,9 @@
   are as typed, and those after it are the full name's, unless the book had room for both names.
 - Any other edit to a text keeps the wholly hidden words if any visible word was kept, and else
   replaces it all. In every edit, untouched words get their case and accents back.
+- Words that a book shows alike are told apart by their places. Those that the text still begins or
+  ends with are matched first. Between them, the ones that are gone are those whose places other
+  words have taken, or else the last.
 - Typing what another book's value would look like here keeps that value's full spelling.
 - Deleting a card in any book deletes the contact everywhere. An edit that beats the deletion brings
   the whole contact back.

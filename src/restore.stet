@@ -4,6 +4,7 @@
 import unicode
 import ./card { Detail }
 import ./limits { Limits }
+import ./respell { respell, shared_end }
 
 // An ending of this many characters is taken to be the same text, even if it starts inside a word.
 const convincing_overlap = 4
@@ -36,7 +37,7 @@ pub fn restore(limits: Limits, detail: Detail, source: Str, shown: Str, typed: S
     if after[..now.start] != spelled[..was.start] {
       // The person also changed the spaces before the word.
       respaced = after[..now.start].join("")
-      start = respell(limits, source, respaced, respaced.split(' ').count())
+      start = respell(limits, start, respaced, respaced.split(' ').count())
     }
 
     return "{start}{now.text}{full[was.end..].join("")}"
@@ -101,50 +102,11 @@ fn resume_point(spelled: [Text], cut: Int, typed: [Text], is_full: Bool) -> Int?
   for end in 1..=spelled.size {
     ends_hidden_word = end > cut and (end == spelled.size or spelled[end] == " ")
     if not (is_full or end == cut or ends_hidden_word) { continue }
-    size = overlap(spelled[..end], typed)
+    size = shared_end(spelled[..end], typed.last_items(compared_overlap))
     is_whole_word = size >= last_word_size and starts_word(spelled, end - last_word_size)
     if is_whole_word or size >= convincing_overlap { matches.push((end, size)) }
   }
 
   best = try matches.min_by(((end, size)) => (-size, (end - cut).abs()))
   best.0
-}
-
-// Counts the characters that both texts end with.
-fn overlap(a: [Text], b: [Text]) -> Int {
-  most = min(min(a.size, b.size), compared_overlap)
-  var size = 0
-  while size < most and a[a.size - 1 - size] == b[b.size - 1 - size] { size += 1 }
-  size
-}
-
-// Gives each of the first `typed_words` words its case and accents back, if `source` has that word.
-fn respell(limits: Limits, source: Str, text: Str, typed_words: Int) -> Text {
-  claim text == "" or result != ""
-
-  var originals = Map<Text, Deque<Text>>()
-  for word in source.split(' ') {
-    invariant every spelled, words in originals {
-      spelled == "" or every each in words { each != "" }
-    }
-
-    // A stray accent would join the space before it, and no longer be the character that was typed.
-    if unicode.first_graphemes(" {word}", 1) != " " { continue }
-    originals.get_or_insert(limits.spell(word), Deque()).push_back(word)
-  }
-
-  var words = text.split(' ').map(word => "{word}")
-  prove text == "" or words.size > 1 or (words.size == 1 and words[0] != "")
-  for edit word in words[..typed_words] {
-    invariant every spelled, each_list in originals {
-      spelled == "" or every each in each_list { each != "" }
-    }
-
-    invariant text == "" or words.size > 1 or (words.size == 1 and words[0] != "")
-
-    edit spellings = originals.get(limits.spell(word)) else continue
-    if spellings.pop_front() is some(original) { word = original }
-  }
-
-  words.join(" ")
 }

@@ -179,6 +179,11 @@ test "words around a passage that's rewritten or removed stay as they were" (
   )
 }
 
+test "a word that's completed keeps its hidden part, though a removed word looked like it" {
+  limits = Limits { room: Map.of_pairs([(:name, 9)]), is_ascii: true }
+  expect retyped(limits, "Mrs. 山田 花子", "Mrs. ?") == "Mrs. 花子"
+}
+
 test "a stray accent isn't moved behind a space" {
   limits = Limits { room: Map.of_pairs([(:name, 5)]), is_ascii: true }
   expect retyped(limits, "\u{301}AnnAnn", "Bob ?") == "Bob ?AnnAnn"
