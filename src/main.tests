@@ -73,6 +73,20 @@ test "correcting a first name on a handset keeps the surname" with scenarios {
   })
 }
 
+test "correcting a first name keeps a middle name that looks like the surname" with scenarios {
+  with_tool(() => {
+    expect after_typing(13, "Chris Wendy Williams", "Christopher Wendy W")
+      == (["c name Christopher Wendy Williams", "c name Christopher W"], [1, 1])
+  })
+}
+
+test "correcting a first name keeps a hidden surname that ends like the middle one" with scenarios {
+  with_tool(() => {
+    expect after_typing(13, "Ann Anderson Jefferson", "Amy Anderson ")
+      == (["c name Amy Anderson Jefferson", "c name Amy Anderson"], [1, 2])
+  })
+}
+
 test "a middle name that's changed while the node is down leaves the other words" with scenarios {
   with_tool(() => {
     (cards, writes) = cards_and_writes([
