@@ -9,6 +9,10 @@ fn in_room(room: Size, full: Str, typed: Str) -> Text {
   retyped(Limits { room: Map.of_pairs([(:name, room)]) }, full, typed)
 }
 
+fn name_book(room: Size, is_plain: Bool) -> Limits {
+  Limits { room: Map.of_pairs([(:name, room)]), is_ascii: is_plain, is_upper_case: is_plain }
+}
+
 // The handset shows "ALEXANDRIA M".
 fn on_handset(typed: Str) -> Text { retyped(handset(), "Alexandria Montgomery-Smythe", typed) }
 
@@ -41,12 +45,7 @@ test "a first name of another length keeps the surname, wherever the book cuts t
   room = each(12..=40)
   first = each("Al", "Alexandra", "Alexandrine", "Dr Alexandria", "Bo Alexandria Li")
   is_plain = each(true, false)
-  limits = Limits {
-    room: Map.of_pairs([(:name, room)]),
-    is_ascii: is_plain,
-    is_upper_case: is_plain,
-  }
-
+  limits = name_book(room, is_plain)
   rest = " Núñez-Smythe of Kent"
   seen = limits.store_detail(:name, "Alexandria{rest}")["Alexandria".size..]
 
@@ -72,18 +71,62 @@ test "changing one word of a name changes only that word, wherever the book cuts
   is_plain = each(true, false)
   new_word = each("B", "Bea", "Björn", "Beatrice", "Bartholomew", "Bartholomew-Fitzgerald")
   for room in 1..=30 {
-    limits = Limits {
-      room: Map.of_pairs([(:name, room)]),
-      is_ascii: is_plain,
-      is_upper_case: is_plain,
-    }
-
+    limits = name_book(room, is_plain)
     shown = limits.store_detail(:name, name)
     for at, word in shown.split(' ').list() {
       if word == "" { continue }
       typed = limits.store_detail(:name, with_word(shown, at, new_word))
       expect retyped(limits, name, typed) == with_word(name, at, typed.split(' ').list()[at])
     }
+  }
+}
+
+// These begin or end alike, and an ASCII book shows the last four as question marks.
+table Lookalike | text: Str {
+  w             | "W"
+  wendy         | "Wendy"
+  williams      | "Williams"
+  anna          | "Anna"
+  anderson      | "Anderson"
+  jefferson     | "Jefferson"
+  yamada        | "山田"
+  taro          | "太郎"
+  boris         | "Борис"
+  orlov         | "Орлов"
+}
+
+// Each of these begins or ends like one of those.
+const replacements: List<Text> = ["Wu", "Wanda", "Joanna", "Henderson"]
+
+test "changing a word before the card's last changes only that word, however alike the others are" (
+  words: [Lookalike; 4],
+  is_plain: Bool,
+) {
+  name = words.map(word => word.text).join(" ")
+  for room in 1..=40 {
+    limits = name_book(room, is_plain)
+    shown = limits.store_detail(:name, name)
+    for at in 0..shown.words().count() {
+      for new_word in replacements {
+        // A scenario drops a space at the end of what's typed.
+        typed = limits.store_detail(:name, with_word(shown, at, new_word).trim_end())
+        if typed.words().count() <= at + 1 { continue }
+        expect retyped(limits, name, typed) == with_word(name, at, limits.spell(new_word))
+      }
+    }
+  }
+}
+
+test "typing just what the card shows changes nothing, with or without its last space" (
+  detail: Detail,
+  words: [Lookalike; 4],
+  is_ascii: Bool,
+) {
+  text = words.map(word => word.text).join(" ")
+  for room in 1..=40 {
+    limits = Limits { room: Map.of_pairs([(detail, room)]), is_ascii }
+    shown = limits.store_detail(detail, text)
+    expect restore(limits, detail, text, shown, shown.trim_end()) == text
   }
 }
 
@@ -223,12 +266,7 @@ test "the restored text still begins with what was typed" (
   full: List<Piece>,
   typed: List<Piece>,
 ) {
-  limits = Limits {
-    room: Map.of_pairs([(:name, room)]),
-    is_ascii: is_plain,
-    is_upper_case: is_plain,
-  }
-
+  limits = name_book(room, is_plain)
   restored = retyped(limits, text_of(full), text_of(typed))
   expect limits.spell(restored).starts_with(limits.store_detail(:name, text_of(typed)).trim_end())
 }
