@@ -2,12 +2,11 @@
 
 ## Open questions about the spec
 
-- **Should rule 6 beat completion when a name ends in the old text only by chance?** Completion
-  comes first, as the owner asked, and then a word can still be lost. With `name=9`, changing Jo to
-  Jefferson in "Jo Anderson" leaves "Jefferson", since both end in "erson". With `name=13`, changing
-  Chris to Christopher in "Chris Wendy Williams" leaves "Christopher W" on the card, which becomes
-  "Christopher Williams". Putting rule 6 first would keep those words, but would turn "Ann Marie
-  Smith" into "Ann Smith Smith" when someone who sees "Ann Marie" types "Ann Smith".
+- **Should rule 6 beat completion when a name's new word ends in the old text only by chance?**
+  Completion comes first, as the owner asked, so a word can still be lost if the card ends with the
+  changed one. With `name=9`, changing Jo to Jefferson in "Jo Anderson" leaves "Jefferson", since
+  both end in "erson". Putting rule 6 first would keep Anderson, but would turn "Ann Marie Smith"
+  into "Ann Smith Smith" when someone who sees "Ann Marie" types "Ann Smith".
 
 ## Rules that must always hold
 
@@ -45,6 +44,10 @@
   field that it omits, or a number that it has no room for, which stops the scenario.
 - An edited text is completed with its hidden part if it still ends in a word of the full text, or in
   four of its characters, at the cut, at the end of a hidden word, or anywhere if the field is full.
+- If one word of a name is new, and the card goes on after it as the name did, the name is completed
+  from that place, even where a later word looks the same. That takes a full field, or all the words
+  that were in sight.
+- Dropping just the space at a cut leaves the full text as it was.
 - Otherwise an edit to a name changes one word if the card's last word is new, every word before it
   is unchanged, and either the field is full or the card has as many words as before. Words are what
   spaces separate, and a word is new if it differs from the one that the card had at its position.

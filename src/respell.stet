@@ -56,7 +56,7 @@ fn match_in_order(before: [Text], after: [Text]) -> List<Int?> {
 }
 
 // Counts the items that both lists begin with.
-fn shared_start(a: [Text], b: [Text]) -> Int {
+pub fn shared_start(a: [Text], b: [Text]) -> Int {
   var size = 0
   while size < min(a.size, b.size) and a[size] == b[size] { size += 1 }
   size

@@ -4,7 +4,7 @@
 import unicode
 import ./card { Detail }
 import ./limits { Limits }
-import ./respell { respell, shared_end }
+import ./respell { respell, shared_end, shared_start }
 
 // An ending of this many characters is taken to be the same text, even if it starts inside a word.
 const convincing_overlap = 4
@@ -25,30 +25,56 @@ pub fn restore(limits: Limits, detail: Detail, source: Str, shown: Str, typed: S
   before = characters(shown)
   after = characters(typed)
   is_full = after.size >= room
+  has_hidden_part = before.size < full.size
+
+  // Dropping the space at the cut changes no word.
+  if has_hidden_part and source != "" and typed == shown.trim_end() { return source }
+
+  // If the book had room for both names, the card has all that was meant.
+  is_cut_name = detail is :name and (is_full or has_hidden_part)
+  if is_cut_name and changed_earlier_word(spelled, before, after, is_full) is some(change) {
+    return with_new_word(limits, full, after, change)
+  }
+
   if resume_point(spelled, before.size, after, is_full) is some(at) {
     return respell(limits, source, "{typed}{full[at..].join("")}", typed_words)
   }
 
-  // If the book had room for both names, the card has all that was meant.
-  is_cut = is_full or before.size < full.size
-  if detail is :name and is_cut and changed_word(spelled, before, after, is_full) is some(change) {
-    (was, now) = change
-    var start = full[..was.start].join("")
-    if after[..now.start] != spelled[..was.start] {
-      // The person also changed the spaces before the word.
-      respaced = after[..now.start].join("")
-      start = respell(limits, start, respaced, respaced.split(' ').count())
-    }
-
-    return "{start}{now.text}{full[was.end..].join("")}"
+  if is_cut_name and changed_last_word(spelled, before, after, is_full) is some(change) {
+    return with_new_word(limits, full, after, change)
   }
 
   respell(limits, source, with_hidden_words(full, shown, typed), typed_words)
 }
 
-// Finds the one word that a person changed, if the card now ends with it. Returns that word of the
-// full name, and the one that replaces it.
-fn changed_word(spelled: [Text], shown: [Text], typed: [Text], is_full: Bool) -> (Word, Word)? {
+// A word of the full name, and the word on the card that replaces it.
+data WordChange { was: Word, now: Word }
+
+// Finds the one word that a person changed, if the card goes on after it as the name did. The name
+// is then completed from there, and not from another word that happens to look the same.
+fn changed_earlier_word(
+  spelled: [Text],
+  shown: [Text],
+  typed: [Text],
+  is_full: Bool,
+) -> WordChange? {
+  before = words_of(shown)
+  after = words_of(typed)
+  position = shared_start(before.map(word => word.text), after.map(word => word.text))
+  if position >= after.size - 1 or after.size > before.size { return none }
+  was = try words_of(spelled).get(position)
+  now = after[position]
+
+  // If the next word has moved up, this one was removed.
+  if now.text == before[position + 1].text { return none }
+  rest = typed[now.end..]
+  if shared_start(rest, spelled[was.end..]) < rest.size { return none }
+  has_all_in_sight = rest.size >= before[before.size - 1].end - before[position].end
+  if is_full or has_all_in_sight { WordChange { was, now } } else { none }
+}
+
+// Finds the one word that a person changed, if the card now ends with it.
+fn changed_last_word(spelled: [Text], shown: [Text], typed: [Text], is_full: Bool) -> WordChange? {
   before = words_of(shown)
   after = words_of(typed)
   last = try after.last()
@@ -59,7 +85,20 @@ fn changed_word(spelled: [Text], shown: [Text], typed: [Text], is_full: Bool) ->
     if before.get(at)?.text != word.text { return none }
   }
 
-  (try words_of(spelled).get(position), last)
+  WordChange { was: try words_of(spelled).get(position), now: last }
+}
+
+fn with_new_word(limits: Limits, full: [Text], typed: [Text], change: WordChange) -> Text {
+  claim result != ""
+
+  var start = full[..change.was.start].join("")
+  typed_start = typed[..change.now.start].join("")
+  if typed_start != limits.spell(start) {
+    // The person also changed the spaces before the word.
+    start = respell(limits, start, typed_start, typed_start.split(' ').count())
+  }
+
+  "{start}{change.now.text}{full[change.was.end..].join("")}"
 }
 
 // The last word was changed or removed. The words after it stay if any word in sight did.

@@ -134,9 +134,8 @@ test "a name that still ends in the old text is completed, though its last word 
   expect in_room(8, "Katherine Nguyen", "Catherin") == "Catherine Nguyen"
   expect in_room(12, "Chris Williams", "Chris Gillia") == "Chris Gilliams"
 
-  // These two end in it by chance, and lose a word. NOTES.md asks the owner about them.
+  // This ends in it by chance, and loses a word. NOTES.md asks the owner about it.
   expect in_room(9, "Jo Anderson", "Jefferson") == "Jefferson"
-  expect in_room(13, "Chris Wendy Williams", "Christopher W") == "Christopher Williams"
 }
 
 test "an edit that isn't to one word replaces what was in sight" {
@@ -147,7 +146,12 @@ test "an edit that isn't to one word replaces what was in sight" {
   expect in_room(12, "Christopher Williams", "Christopher") == "Christopher Williams"
 }
 
+test "a word that's removed from a name isn't taken for a changed one" {
+  expect in_room(7, "A Wendy Williams", "Wendy Williams") == "Wendy Williams"
+}
+
 test "a word that's added to a name is kept" {
+  expect in_room(9, "Ann Marie Mason", "Ann Jo Marie") == "Ann Jo Marie Mason"
   expect in_room(12, "Chris", "Chris Williams") == "Chris Willia"
 }
 
