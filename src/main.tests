@@ -87,6 +87,15 @@ test "correcting a first name keeps a hidden surname that ends like the middle o
   })
 }
 
+test "a new surname that begins like the first name doesn't repeat the name" with scenarios {
+  with_tool(() => {
+    expect after_typing(9, "Michael Jones", "Michael Miller")
+      == (["c name Michael M", "c name Michael M"], [1, 1])
+    expect after_typing(12, "Mary Smith", "Mary Smith Miller")
+      == (["c name Mary Smith M", "c name Mary Smith M"], [1, 1])
+  })
+}
+
 test "a middle name that's changed while the node is down leaves the other words" with scenarios {
   with_tool(() => {
     (cards, writes) = cards_and_writes([
