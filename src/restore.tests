@@ -117,6 +117,24 @@ test "changing a word before the card's last changes only that word, however ali
   }
 }
 
+test "changing or adding the card's last word gives a name no word that nobody typed" (
+  words: [Lookalike; 3],
+  is_plain: Bool,
+) {
+  name = words.map(word => word.text).join(" ")
+  for room in 1..=40 {
+    limits = name_book(room, is_plain)
+    shown = limits.store_detail(:name, name)
+    for at in 0..=shown.words().count() {
+      for new_word in replacements {
+        typed = limits.store_detail(:name, with_word("{shown} ", at, new_word).trim_end())
+        if typed.words().count() != at + 1 { continue }
+        expect retyped(limits, name, typed).words().count() <= max(words.size, at + 1)
+      }
+    }
+  }
+}
+
 test "typing just what the card shows changes nothing, with or without its last space" (
   detail: Detail,
   words: [Lookalike; 4],
