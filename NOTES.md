@@ -44,6 +44,7 @@
   field that it omits, or a number that it has no room for, which stops the scenario.
 - An edited text is completed with its hidden part if it still ends in a word of the full text, or in
   four of its characters, at the cut, at the end of a hidden word, or anywhere if the field is full.
+  A name is never completed from one of its first words that's still in place on the card.
 - If one word of a name is new, and the card goes on after it as the name did, the name is completed
   from that place, even where a later word looks the same. That takes a full field, or all the words
   that were in sight.

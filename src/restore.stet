@@ -36,7 +36,9 @@ pub fn restore(limits: Limits, detail: Detail, source: Str, shown: Str, typed: S
     return with_new_word(limits, full, after, change)
   }
 
-  if resume_point(spelled, before.size, after, is_full) is some(at) {
+  // Completing a name from a word that's still on the card would repeat it. A note may well repeat.
+  skipped = if detail is :name { unchanged_start(spelled, after) } else { 0 }
+  if resume_point(spelled, skipped, before.size, after, is_full) is some(at) {
     return respell(limits, source, "{typed}{full[at..].join("")}", typed_words)
   }
 
@@ -60,7 +62,7 @@ fn changed_earlier_word(
 ) -> WordChange? {
   before = words_of(shown)
   after = words_of(typed)
-  position = shared_start(before.map(word => word.text), after.map(word => word.text))
+  position = shared_words(before, after)
   if position >= after.size - 1 or after.size > before.size { return none }
   was = try words_of(spelled).get(position)
   now = after[position]
@@ -80,11 +82,7 @@ fn changed_last_word(spelled: [Text], shown: [Text], typed: [Text], is_full: Boo
   last = try after.last()
   position = after.size - 1
   if not (is_full or after.size == before.size) { return none }
-  if before.get(position)?.text == last.text { return none }
-  for at, word in after[..position] {
-    if before.get(at)?.text != word.text { return none }
-  }
-
+  if shared_words(before, after) != position { return none }
   WordChange { was: try words_of(spelled).get(position), now: last }
 }
 
@@ -131,14 +129,28 @@ fn words_of(text: [Text]) -> List<Word> {
   words
 }
 
-// Finds where the typed text leaves off in the full one. That's usually at the cut, or after a
-// hidden word that the person typed out. If the field is full it may be anywhere, since the book
-// has cut the text afresh.
-fn resume_point(spelled: [Text], cut: Int, typed: [Text], is_full: Bool) -> Int? {
+// Counts the words that both lists begin with.
+fn shared_words(a: [Word], b: [Word]) -> Int {
+  shared_start(a.map(word => word.text), b.map(word => word.text))
+}
+
+// Counts the characters of the full text's first words, and of the space after them, that the typed
+// text still has before its last word.
+fn unchanged_start(spelled: [Text], typed: [Text]) -> Int {
+  before = words_of(spelled)
+  after = words_of(typed)
+  count = min(shared_words(before, after), after.size - 1)
+  if count > 0 { before[count - 1].end + 1 } else { 0 }
+}
+
+// Finds where the typed text leaves off in the full one, past its first `skipped` characters.
+// That's usually at the cut, or after a hidden word that the person typed out. If the field is full
+// it may be anywhere, since the book has cut the text afresh.
+fn resume_point(spelled: [Text], skipped: Int, cut: Int, typed: [Text], is_full: Bool) -> Int? {
   last_word_at = typed[..typed.size - 1].find_last_where(character => character == " ") else -1
   last_word_size = typed.size - last_word_at - 1
   var matches = List<(Int, Int)>()
-  for end in 1..=spelled.size {
+  for end in skipped + 1..=spelled.size {
     ends_hidden_word = end > cut and (end == spelled.size or spelled[end] == " ")
     if not (is_full or end == cut or ends_hidden_word) { continue }
     size = shared_end(spelled[..end], typed.last_items(compared_overlap))
