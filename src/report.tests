@@ -92,3 +92,15 @@ test "a number that's removed and typed again before the node looks moves down i
   expect world.sites[1].writes() == 1
   expect report(world).contains(`phone  moved "555-0101"`)
 }
+
+test "a write that was distorted, and edited before it was read back, isn't called undistorted" {
+  var world = World([("server", Limits {}), ("mobile", handset())], seed: 1)
+  world.apply(0, "alex", :add(Card { name: "Alexandria Montgomery" }))
+  world.crash(1, :after_write)
+  world.settle()
+  world.apply(1, "alex", :set(:name, "Alexa M"))
+  world.restart(1)
+  world.settle()
+  expect report(world)
+    .contains("tick 4  mobile  alex  card  distorted, and edited before it was read\n")
+}
