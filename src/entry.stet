@@ -32,6 +32,13 @@ pub spec fn Entry.prediction(self, slot: Slot, limits: Limits) -> Card? {
   }
 }
 
+// Whether the book keeps every field of the last write just as it was written.
+spec fn Entry.is_written_exactly(self, limits: Limits) -> Bool {
+  @pending is some(pending)
+    and pending.card is some(written)
+    and every field: Field { limits.store(written).value(field) == written.value(field) }
+}
+
 // Whether the card is just what a book with these limits makes of the contact.
 pub spec fn is_stored(limits: Limits, card: Card?, contact: Contact) -> Bool {
   contact.card() returns _
@@ -54,6 +61,11 @@ pub fn Entry.sync(
   // An echo is never an edit.
   claim if slot.card == predicted { result.lifted is none }
   claim if result.lifted is none { identical(@contact, old @contact) }
+
+  // An echo with no distortion is of a write that had none.
+  claim if result.echo is some(:of_card(found)) and found.is_empty() {
+    (old self).is_written_exactly(limits)
+  }
 
   // A contact is only deleted by a person who deletes its card.
   claim if result.lifted is not none { @contact.is_deleted == (slot.card is none) }
@@ -104,6 +116,9 @@ pub fn Entry.sync(
 fn Entry.settle_pending(edit self, slot: Slot, limits: Limits) -> Echo? {
   claim @view.expected == (old self).prediction(slot, limits)
   claim @pending is none and identical(@contact, old @contact)
+  claim if result is some(:of_card(found)) and found.is_empty() {
+    (old self).is_written_exactly(limits)
+  }
 
   pending = try @pending.take()
   if slot.writes <= pending.writes_before { return none }
