@@ -64,5 +64,6 @@
 - Deleting a card in any book deletes the contact everywhere. An edit that beats the deletion brings
   the whole contact back.
 - Every write that a book takes is listed as one echo when it's read back, even if it wasn't
-  distorted.
+  distorted. A field that a person has edited since is left out. If that leaves no distortion to
+  list, the echo says that the write was distorted and then edited.
 - A contact with nothing that a book can store is a blank card there.

@@ -19,7 +19,10 @@ pub data Entry {
 pub data Distortion { field: Field, wrote: Text, read: Text }
 
 // The node's own write, coming back from the book as a change.
-pub type Echo = of_deletion | of_card(List<Distortion>)
+pub type Echo =
+  | of_deletion
+  | of_card(List<Distortion>)
+  | edited_over  // A person has since edited every field that the book distorted.
 
 pub data Outcome { echo: Echo?, lifted: Lifted?, write: Write? }
 
@@ -129,12 +132,21 @@ fn Entry.settle_pending(edit self, slot: Slot, limits: Limits) -> Echo? {
 
   predicted = limits.store(written)
   @view = View { expected: predicted, source: written }
-  :of_card(distortions(written, predicted, seen: slot.card else predicted))
+  echo_of(written, predicted, seen: slot.card else predicted)
 }
 
 // Leaves out any field that a person has edited since the write.
-fn distortions(written: Card, predicted: Card, seen: Card) -> List<Distortion> {
-  differences(predicted, written)
-    .filter(field => seen.value(field) == predicted.value(field))
-    .map(field => Distortion { field, wrote: written.value(field), read: seen.value(field) })
+fn echo_of(written: Card, predicted: Card, seen: Card) -> Echo {
+  claim if result is :of_card(found) and found.is_empty() {
+    every field: Field { predicted.value(field) == written.value(field) }
+  }
+
+  distorted = differences(predicted, written)
+  unedited = distorted.filter(field => seen.value(field) == predicted.value(field))
+  if unedited.is_empty() and not distorted.is_empty() { return :edited_over }
+  :of_card(unedited.map(field => Distortion {
+    field,
+    wrote: written.value(field),
+    read: seen.value(field),
+  }))
 }

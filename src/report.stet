@@ -1,7 +1,7 @@
 // Shows each book, each edit that was lifted, and every echo that was suppressed.
 import unicode
 import ./card { Detail }
-import ./entry { Echo }
+import ./entry { Distortion, Echo }
 import ./lift { Change, Lifted }
 import ./limits { Limits }
 import ./world { Event, Site, World }
@@ -90,12 +90,17 @@ fn describe_change(change: Change) -> Text {
 }
 
 fn echo_lines(echo: Echo) -> List<Row> {
-  :of_card(distortions) = echo else return [line("card", "deleted by the node")]
-  if distortions.is_empty() { return [line("card", "written with no distortion")] }
-  distortions.map(each => {
-    read = if each.read == "" { "nothing" } else { "\"{each.read}\"" }
-    line(each.field.label(), "wrote \"{each.wrote}\", read {read}")
-  })
+  match echo {
+    :of_deletion => [line("card", "deleted by the node")]
+    :edited_over => [line("card", "distorted, and edited before it was read")]
+    :of_card(distortions) if distortions.is_empty() => [line("card", "written with no distortion")]
+    :of_card(distortions) => distortions.map(each => distortion_line(each))
+  }
+}
+
+fn distortion_line(distortion: Distortion) -> Row {
+  read = if distortion.read == "" { "nothing" } else { "\"{distortion.read}\"" }
+  line(distortion.field.label(), "wrote \"{distortion.wrote}\", read {read}")
 }
 
 fn event_rows<T>(world: World, event: Event<T>, lines: [Row]) -> List<Row> {
