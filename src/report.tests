@@ -104,3 +104,21 @@ test "a write that was distorted, and edited before it was read back, isn't call
   expect report(world)
     .contains("tick 4  mobile  alex  card  distorted, and edited before it was read\n")
 }
+
+test "an edit to a number that another book has just removed says which number it was" {
+  var world = two_books()
+  world.settle()
+  world.apply(0, "alex", :remove_phone(phone("555-0101")))
+  world.tick()
+  world.apply(1, "alex", :remove_phone(phone("5550101")))
+  is_typed_again = each(true, false)
+  if is_typed_again { world.apply(1, "alex", :add_phone(phone("5550101"))) }
+  world.settle()
+  expect report(world).contains(
+    if is_typed_again {
+      `moved "5550101", which is already removed`
+    } else {
+      `agreed on removing "5550101"`
+    }
+  )
+}
