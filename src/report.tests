@@ -122,3 +122,10 @@ test "an edit to a number that another book has just removed says which number i
     }
   )
 }
+
+test "every change to a number says which number it was" {
+  (before, after) = (each("", "555-0101", "5550101"), each("", "555-0101", "5550101"))
+  is_move = before == after and each(true, false)
+  text = describe_change(Change { field: :phone("5550101"), before, after, is_move })
+  expect text.replace("-", "").contains(`"5550101"`)
+}
