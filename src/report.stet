@@ -82,6 +82,12 @@ fn edit_lines(lifted: Lifted) -> List<Row> {
 }
 
 fn describe_change(change: Change) -> Text {
+  if change.field is :phone(plain) and change.before == "" and change.after == "" {
+    // Another book has removed the number, so the contact has no spelling for it.
+    if change.is_move { return "moved \"{plain}\", which is already removed" }
+    return "agreed on removing \"{plain}\""
+  }
+
   if change.is_move { return "moved \"{change.after}\"" }
   if change.before == change.after { return "agreed on \"{change.after}\"" }
   if change.before == "" { return "added \"{change.after}\"" }
