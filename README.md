@@ -60,8 +60,9 @@ output.
 
 ## Scenarios
 
-Each line is one command. Words are quoted as in a shell, and `#` begins a comment. The books come
-first. Time only passes in `run` and `settle`, so edits with neither between them are concurrent.
+Each line is one command. Words are quoted as in a shell, and `#` begins a comment. Spaces at the
+ends of a text are dropped, even in quotes. The books come first. Time only passes in `run` and
+`settle`, so edits with neither between them are concurrent.
 
 | Command | What it does |
 |-|-|
@@ -100,23 +101,31 @@ A node only sees what the book kept, so it can't always know what you meant:
 
 - A new name can look like one changed word. "Alexandrina Jones" typed over "Alexandria M" keeps the
   old surname, since the book kept none of "Jones".
+- So can an added word, if it pushes the next one off the card. Adding Robert to "Chris Willia"
+  leaves "Chris Robert", and Williams is lost.
 - A word that the book cuts arrives cut. With `name=10`, Christopher arrives as "Christophe".
-- A name that still ends in the old text is completed from there, even if that's by chance, and the
-  words in between are lost. With `name=9`, changing Jo to Jefferson in "Jo Anderson" leaves just
-  "Jefferson", since both end in "erson".
+- A word that's edited in an `upper` or `ascii` book arrives as that book spells it, question marks
+  and all. Words that you leave alone keep their spelling. But if two look alike there, as in
+  "?? ??", and you remove one, or change one while adding or removing other words, the wrong one may
+  be kept.
+- If the card ends with a new word that looks like the old text, even by chance, the name is
+  completed from there, and the words in between are lost. With `name=9`, changing Jo to Jefferson in
+  "Jo Anderson" leaves just "Jefferson", since both end in "erson".
 - A retyped company or note can keep hidden words, or lose them. With `company=10`, typing "Acme Ltd"
   over "Acme Holdings International" gives "Acme Ltd International", and typing "Volkswagen" replaces
-  it all. An email is treated in the same way.
+  it all. Words can also be repeated, if what you add is cut just where it looks like an earlier one.
+  An email is treated in the same way, so one that's cut before its "@" can lose its domain.
 
-To replace a text exactly, edit it in a book that has room for both the old text and the new, with
-some to spare.
+To replace a text exactly, edit it in a book that doesn't respell it, and has room for both the old
+text and the new, with some to spare.
 
 ## What's proved, and what's only tested
 
 The proofs are about the steps that the command really takes, in calls that return. They don't say
 that a run ends.
 
-Proved of all the books together, for any limits, edits, crashes and bad messages:
+Proved of all the books together, for any limits, edits and crashes, and whichever messages are lost,
+repeated or late:
 
 - Once a contact is in sync, a field that nobody types in or removes keeps its full value at every
   node, whatever else people do to the contact. So editing a number leaves the full name alone.
@@ -141,6 +150,7 @@ Proved of one node and its book:
   acknowledged, and whatever is owed is sent when it's due, with the latest copy.
 - The node decides to write only when that would change what the book shows, and a book refuses the
   write if its card is no longer what the node read.
+- The node records a write as undistorted only if the book kept every field just as it was written.
 - A book keeps its first numbers, as many as it has room for. It keeps the start of a text, and all
   of one whose size in bytes is within its limit. It respells a text only if it's declared to.
 
@@ -151,8 +161,9 @@ Only tested:
   every fault, are compared with a plain model that knows the winner.
 - The value that an edit is lifted to. The proofs only say that it's empty exactly when the person
   cleared the field, so keeping the hidden part of a corrected text is only tested. So is that
-  changing one word of a name keeps the others: for several names at every cut, and in random runs
-  under every fault, which also check that the books then stop writing.
+  changing one word of a name keeps the others: for names at every cut, including some whose words
+  look alike, and in random runs under every fault, which also check that the books then stop
+  writing. So is that untouched words get their case and accents back.
 - The order of numbers, and so which of them a limited book shows. After edits in one book it's
   compared with the model. After edits in several at once, the runs only check that the books agree.
 - Just where a book cuts a text that's too long, and how it respells. The proofs take it that a book
@@ -164,9 +175,9 @@ and some indexes and counters.
 
 ## The code
 
-A node's rules are in src/entry.stet (echoes and writes), lift.stet and restore.stet (edits),
-contact.stet (merging) and node.stet (messages and restarts). book.stet, network.stet and world.stet
-are the simulation, and scenario.stet, play.stet and report.stet are the command.
+A node's rules are in src/entry.stet (echoes and writes), lift.stet, restore.stet and respell.stet
+(edits), contact.stet (merging) and node.stet (messages and restarts). book.stet, network.stet and
+world.stet are the simulation, and scenario.stet, play.stet and report.stet are the command.
 
 promises.stet states the promises for one node and its book, and world_promises.stet for all the
 books. agreement.stet has the facts that each step of the world has to keep, and model.tests has the
