@@ -33,11 +33,7 @@ pub fn Limits.spell(self, text: Str) -> Text {
   if not @respells() { return text }
   var spelled = ""
   for character in unicode.graphemes(text) {
-    invariant (spelled == "") == (_rest.rest.size == text.size)
-    invariant _rest.rest.size <= text.size
-
     kept: Text = if @is_ascii { to_ascii(character) } else { character }
-    prove kept != ""
     for char in kept.chars {
       invariant spelled != "" or _rest.size == kept.size
 

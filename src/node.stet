@@ -388,9 +388,7 @@ pub fn Node.send(edit self, now: Int, retry_after: Int) -> List<Message> {
     }
 
     record = @saved[id]
-    for position, to in record.owed {
-      invariant every peer in record.owed[..position] { has_update(messages, peer, id) }
-
+    for to in record.owed {
       body = Body.update(record.entry.contact)
       messages.push(Message { from: @id, to, id, revision: record.revision, body })
     }

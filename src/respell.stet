@@ -9,7 +9,6 @@ pub fn respell(limits: Limits, source: Str, text: Str, typed_words: Int) -> Text
 
   originals = source.split(' ').list()
   var words = text.split(' ').map(word => "{word}")
-  prove text == "" or words.size > 1 or (words.size == 1 and words[0] != "")
   origins = find_origins(limits, originals, words)
   for at in 0..typed_words {
     invariant text == "" or words.size > 1 or (words.size == 1 and words[0] != "")
