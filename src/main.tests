@@ -157,6 +157,31 @@ test "a whole new name replaces the old one, and a company isn't changed by the 
   })
 }
 
+test "a company or a note neither repeats nor loses words" with scenarios {
+  with_tool(() => {
+    (cards, writes) = cards_and_writes([
+      "book server",
+      "book handset company=12 note=32 ascii",
+      `add server a company="Новый Завод Урала" note="Met at the trade show in May."`,
+      `add server b company="Fox & Sons"`,
+      "settle",
+      `set handset a company="Old ?????"`,
+      `set handset a note="Met at the trade show in May. Manager of the west office"`,
+      `set handset b company="Fox & Sons Supplies"`,
+      "settle",
+    ])
+    expect cards == [
+      "a company Old Завод Урала",
+      "note Met at the trade show in May. Ma",
+      "b company Fox & Sons S",
+      "a company Old ????? ??",
+      "note Met at the trade show in May. Ma",
+      "b company Fox & Sons S",
+    ]
+    expect writes == [2, 3]
+  })
+}
+
 test "a bad day ends the same way with any seed" with scenarios {
   seed = each(1..=8)
   with_tool(() => {
