@@ -1,17 +1,22 @@
 import ./samples { handset, with_word }
 
-// A person types over the name that a book with these limits shows for `full`.
-fn retyped(limits: Limits, full: Str, typed: Str) -> Text {
-  restore(limits, :name, full, limits.store_detail(:name, full), limits.store_detail(:name, typed))
+// A person types over the text that a book with these limits shows for `full`.
+fn retyped_in(limits: Limits, detail: Detail, full: Str, typed: Str) -> Text {
+  shown = limits.store_detail(detail, full)
+  restore(limits, detail, full, shown, limits.store_detail(detail, typed))
 }
+
+fn retyped(limits: Limits, full: Str, typed: Str) -> Text { retyped_in(limits, :name, full, typed) }
 
 fn in_room(room: Size, full: Str, typed: Str) -> Text {
   retyped(Limits { room: Map.of_pairs([(:name, room)]) }, full, typed)
 }
 
-fn name_book(room: Size, is_plain: Bool) -> Limits {
-  Limits { room: Map.of_pairs([(:name, room)]), is_ascii: is_plain, is_upper_case: is_plain }
+fn short_book(detail: Detail, room: Size, is_plain: Bool) -> Limits {
+  Limits { room: Map.of_pairs([(detail, room)]), is_ascii: is_plain, is_upper_case: is_plain }
 }
+
+fn name_book(room: Size, is_plain: Bool) -> Limits { short_book(:name, room, is_plain) }
 
 // The handset shows "ALEXANDRIA M".
 fn on_handset(typed: Str) -> Text { retyped(handset(), "Alexandria Montgomery-Smythe", typed) }
@@ -99,37 +104,57 @@ table Lookalike | text: Str {
 const replacements: List<Text> = ["Wu", "Wanda", "Joanna", "Henderson"]
 
 test "changing a word before the card's last changes only that word, however alike the others are" (
+  detail: Detail,
   words: [Lookalike; 4],
   is_plain: Bool,
 ) {
-  name = words.map(word => word.text).join(" ")
+  text = words.map(word => word.text).join(" ")
   for room in 1..=40 {
-    limits = name_book(room, is_plain)
-    shown = limits.store_detail(:name, name)
+    limits = short_book(detail, room, is_plain)
+    shown = limits.store_detail(detail, text)
     for at in 0..shown.words().count() {
       for new_word in replacements {
         // A scenario drops a space at the end of what's typed.
-        typed = limits.store_detail(:name, with_word(shown, at, new_word).trim_end())
+        typed = limits.store_detail(detail, with_word(shown, at, new_word).trim_end())
         if typed.words().count() <= at + 1 { continue }
-        expect retyped(limits, name, typed) == with_word(name, at, limits.spell(new_word))
+        expect retyped_in(limits, detail, text, typed)
+          == with_word(text, at, limits.spell(new_word))
       }
     }
   }
 }
 
-test "changing or adding the card's last word gives a name no word that nobody typed" (
+test "changing or adding the card's last word gives a text no word that nobody typed" (
+  detail: Detail,
   words: [Lookalike; 3],
   is_plain: Bool,
 ) {
-  name = words.map(word => word.text).join(" ")
+  text = words.map(word => word.text).join(" ")
   for room in 1..=40 {
-    limits = name_book(room, is_plain)
-    shown = limits.store_detail(:name, name)
+    limits = short_book(detail, room, is_plain)
+    shown = limits.store_detail(detail, text)
     for at in 0..=shown.words().count() {
       for new_word in replacements {
-        typed = limits.store_detail(:name, with_word("{shown} ", at, new_word).trim_end())
+        typed = limits.store_detail(detail, with_word("{shown} ", at, new_word).trim_end())
         if typed.words().count() != at + 1 { continue }
-        expect retyped(limits, name, typed).words().count() <= max(words.size, at + 1)
+        expect retyped_in(limits, detail, text, typed).words().count() <= max(words.size, at + 1)
+      }
+    }
+  }
+}
+
+test "adding words to a text that's shown whole gives it no word that nobody typed" (
+  detail: Detail,
+  words: [Lookalike; 3],
+  is_plain: Bool,
+) {
+  text = words.map(word => word.text).join(" ")
+  for room in text.char_count()..=text.char_count() + 12 {
+    limits = short_book(detail, room, is_plain)
+    for joint in [" ", ", ", "-"] {
+      for added in Lookalike.all {
+        typed = limits.store_detail(detail, "{text}{joint}{added.text} Jr")
+        expect limits.spell(retyped_in(limits, detail, text, typed)).trim_end() == typed.trim_end()
       }
     }
   }
