@@ -11,13 +11,6 @@
   the book kept it, as the owner asked. So adding a comma to "?? ??" turns "山田 太郎" into
   "??, 太郎" in every book, which sits badly with rule 3. The letters that weren't touched could be
   put back, though with only question marks to go by, that would sometimes be a guess.
-- **Should a company, an email or a note be protected as a name is?** The owner accepted that they
-  can keep or lose hidden words. It goes further than that. With `email=10`, correcting "alexandria"
-  to "alexandra" drops "@example.com" from every book. With `note=17`, adding "Carol knows" to "Call
-  after six." gives "Call after six. Call after six.", since the book kept only the "C". With
-  `company=12 ascii`, changing the first word of "Новый Завод Урала" loses the second. The rules for
-  names would mend the last two, and the first if "@" ended a word. But a note that really begins
-  again with its first word would then lose text.
 - **Should a scenario keep spaces at the ends of a text?** They're dropped, even in quotes. So with
   `name=12`, typing "Christopher " over "Chris Willia" doesn't fill the field, and counts as a whole
   new name. Keeping them would keep Williams, but a stray space would then be an edit.
@@ -35,6 +28,7 @@
 6. Changing one word of a name in a book that shortens it never erases the name's other words from
    another book, and once that correction arrives, the books stop writing. The one exception is the
    first open question above.
+7. Adding words to the end of a text that a book shows whole never gives it words that nobody typed.
 
 ## Other rules
 
@@ -57,12 +51,13 @@
 - A book cuts and respells what a person types, and that's all that its node sees. It refuses a
   field that it omits, or a number that it has no room for, which stops the scenario.
 - Dropping just the space at a cut leaves the full text as it was.
-- If one word of a name is new, and the card goes on after it as the name did, the name is completed
+- If one word of a text is new, and the card goes on after it as the text did, the text is completed
   from that place, even where a later word looks the same. That takes a full field, or all the words
   that were in sight.
 - Otherwise a text is completed with its hidden part if it still ends in a word of the full text, or
   in four of its characters, at the cut, at the end of a hidden word, or anywhere if the field is
-  full. A name is never completed from one of its first words that's still in place on the card.
+  full. It's never completed from one of its first words that's still in place on the card, and
+  not at all if the card showed it whole and still begins with it.
 - Otherwise an edit to a name changes one word if the card's last word is new, every word before it
   is unchanged, and either the field is full or the card has as many words as before. Words are what
   spaces separate, and a word is new if it differs from the one that the card had at its position.

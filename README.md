@@ -113,8 +113,9 @@ A node only sees what the book kept, so it can't always know what you meant:
   "Jo Anderson" leaves just "Jefferson", since both end in "erson".
 - A retyped company or note can keep hidden words, or lose them. With `company=10`, typing "Acme Ltd"
   over "Acme Holdings International" gives "Acme Ltd International", and typing "Volkswagen" replaces
-  it all. Words can also be repeated, if what you add is cut just where it looks like an earlier one.
-  An email is treated in the same way, so one that's cut before its "@" can lose its domain.
+  it all. An email is treated in the same way, so one that's cut before its "@" can lose its domain.
+- A note that really begins again with its first word can lose text, since no text is completed from
+  a first word that's still in place.
 
 To replace a text exactly, edit it in a book that doesn't respell it, and has room for both the old
 text and the new, with some to spare.
@@ -163,7 +164,8 @@ Only tested:
   cleared the field, so keeping the hidden part of a corrected text is only tested. So is that
   changing one word of a name keeps the others: for names at every cut, including some whose words
   look alike, and in random runs under every fault, which also check that the books then stop
-  writing. So is that untouched words get their case and accents back.
+  writing. So is that untouched words get their case and accents back, and that adding to a text
+  that's shown whole gives it no words that nobody typed.
 - The order of numbers, and so which of them a limited book shows. After edits in one book it's
   compared with the model. After edits in several at once, the runs only check that the books agree.
 - Just where a book cuts a text that's too long, and how it respells. The proofs take it that a book

@@ -30,29 +30,32 @@ pub fn restore(limits: Limits, detail: Detail, source: Str, shown: Str, typed: S
   // Dropping the space at the cut changes no word.
   if has_hidden_part and source != "" and typed == shown.trim_end() { return source }
 
-  // If the book had room for both names, the card has all that was meant.
-  is_cut_name = detail is :name and (is_full or has_hidden_part)
-  if is_cut_name and changed_earlier_word(spelled, before, after, is_full) is some(change) {
+  // If the book had room for both texts, the card has all that was meant.
+  is_cut = is_full or has_hidden_part
+  if is_cut and changed_earlier_word(spelled, before, after, is_full) is some(change) {
     return with_new_word(limits, full, after, change)
   }
 
-  // Completing a name from a word that's still on the card would repeat it. A note may well repeat.
-  skipped = if detail is :name { unchanged_start(spelled, after) } else { 0 }
+  // Completing a text from a word that's still on the card would repeat it.
+  is_all_on_card = not has_hidden_part and typed.starts_with(shown.trim_end())
+  skipped = if is_all_on_card { full.size } else { unchanged_start(spelled, after) }
   if resume_point(spelled, skipped, before.size, after, is_full) is some(at) {
     return respell(limits, source, "{typed}{full[at..].join("")}", typed_words)
   }
 
-  if is_cut_name and changed_last_word(spelled, before, after, is_full) is some(change) {
+  if is_cut
+      and detail is :name
+      and changed_last_word(spelled, before, after, is_full) is some(change) {
     return with_new_word(limits, full, after, change)
   }
 
   respell(limits, source, with_hidden_words(full, shown, typed), typed_words)
 }
 
-// A word of the full name, and the word on the card that replaces it.
+// A word of the full text, and the word on the card that replaces it.
 data WordChange { was: Word, now: Word }
 
-// Finds the one word that a person changed, if the card goes on after it as the name did. The name
+// Finds the one word that a person changed, if the card goes on after it as the text did. The text
 // is then completed from there, and not from another word that happens to look the same.
 fn changed_earlier_word(
   spelled: [Text],
