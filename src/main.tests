@@ -128,6 +128,41 @@ test "changing one of two words that an ASCII book shows alike keeps the other" 
   })
 }
 
+test "touching a word in an ASCII book doesn't spread its question marks" with scenarios {
+  with_tool(() => {
+    (cards, writes) = cards_and_writes([
+      "book server",
+      "book handset ascii",
+      `add server a name="Anna Wałęsa" note="下午打电话"`,
+      `add server b name="Sørn Muñoz" note="Ask Bjørn"`,
+      `add server c name="José Lund" company="Bjørn Foods"`,
+      "settle",
+      `set handset a name="Anna Wa?esa-Nowak"`,
+      `set handset a note="?????!"`,
+      `set handset b name="S?ren Munoz"`,
+      `set handset b note="Ask Bj?rn?"`,
+      `set handset c name="Joseph Lund"`,
+      `set handset c company="Torbj?rn Foods"`,
+      "settle",
+    ])
+    expect cards == [
+      "a name Anna Wałęsa-Nowak",
+      "note 下午打电话!",
+      "b name Søren Muñoz",
+      "note Ask Bjørn?",
+      "c name Joseph Lund",
+      "company Torbjørn Foods",
+      "a name Anna Wa?esa-Nowak",
+      "note ?????!",
+      "b name S?ren Munoz",
+      "note Ask Bj?rn?",
+      "c name Joseph Lund",
+      "company Torbj?rn Foods",
+    ]
+    expect writes == [3, 3]
+  })
+}
+
 test "a whole new name replaces the old one, and a company isn't changed by the word"
     with scenarios {
   with_tool(() => {
