@@ -7,10 +7,9 @@
   changed one. With `name=9`, changing Jo to Jefferson in "Jo Anderson" leaves "Jefferson", since
   both end in "erson". Putting rule 6 first would keep Anderson, but would turn "Ann Marie Smith"
   into "Ann Smith Smith" when someone who sees "Ann Marie" types "Ann Smith".
-- **Should an edit inside a word spread an ASCII book's question marks?** A changed word arrives as
-  the book kept it, as the owner asked. So adding a comma to "?? ??" turns "山田 太郎" into
-  "??, 太郎" in every book, which sits badly with rule 3. The letters that weren't touched could be
-  put back, though with only question marks to go by, that would sometimes be a guess.
+- **Should a word that shares only a question mark with the old one get a character back?** It does,
+  as the owner's rule says. So in an ASCII book, typing "Why?" over "山田" gives "Why田". Asking for
+  more in common would stop that, but would leave "A?" where someone changed just the first letter.
 - **Should a scenario keep spaces at the ends of a text?** They're dropped, even in quotes. So with
   `name=12`, typing "Christopher " over "Chris Willia" doesn't fill the field, and counts as a whole
   new name. Keeping them would keep Williams, but a stray space would then be an edit.
@@ -29,6 +28,8 @@
    another book, and once that correction arrives, the books stop writing. The one exception is the
    first open question above.
 7. Adding words to the end of a text that a book shows whole never gives it words that nobody typed.
+8. Adding to the end of a word never puts a book's question marks in place of that word's letters in
+   another book.
 
 ## Other rules
 
@@ -61,14 +62,21 @@
 - Otherwise an edit to a name changes one word if the card's last word is new, every word before it
   is unchanged, and either the field is full or the card has as many words as before. Words are what
   spaces separate, and a word is new if it differs from the one that the card had at its position.
-  The new word, as the book kept it, replaces the word at that position in the full name, and all
+  The new word, as the book cut it, replaces the word at that position in the full name, and all
   the others stay exactly as they were, even if the old name fitted. The spaces before the new word
   are as typed, and those after it are the full name's, unless the book had room for both names.
 - Any other edit to a text keeps the wholly hidden words if any visible word was kept, and else
   replaces it all. In every edit, untouched words get their case and accents back.
+- For giving case and accents back, and only for that, ASCII punctuation other than "?" also
+  separates words. A word that's still changed is compared with the one whose place it took, as the
+  card showed it, or with all of that one if it was completed. Each question mark in what it still
+  begins with, and then in what it still ends with, gets back the character that it stood for. The
+  rest arrives as the book spells it.
+- If words were also added or removed beside a changed one, its place is counted from whichever side
+  gives the two words most in common, apart from their last character.
 - Words that a book shows alike are told apart by their places. Those that the text still begins or
   ends with are matched first. Between them, the ones that are gone are those whose places other
-  words have taken, or else the last.
+  words have taken, or else the last. A word that's added to isn't taken for a part of the addition.
 - Typing what another book's value would look like here keeps that value's full spelling.
 - Deleting a card in any book deletes the contact everywhere. An edit that beats the deletion brings
   the whole contact back.

@@ -104,10 +104,14 @@ A node only sees what the book kept, so it can't always know what you meant:
 - So can an added word, if it pushes the next one off the card. Adding Robert to "Chris Willia"
   leaves "Chris Robert", and Williams is lost.
 - A word that the book cuts arrives cut. With `name=10`, Christopher arrives as "Christophe".
-- A word that's edited in an `upper` or `ascii` book arrives as that book spells it, question marks
-  and all. Words that you leave alone keep their spelling. But if two look alike there, as in
-  "?? ??", and you remove one, or change one while adding or removing other words, the wrong one may
-  be kept.
+- A word that's edited in an `upper` or `ascii` book arrives as that book spells it, except for the
+  question marks in what it still begins or ends with. So "S?ren" arrives as "Søren", but "Wa?esas"
+  as "Wałesas". Where question marks stand side by side, or a word is split or joined, they may get
+  the wrong characters or none. One that you type at the start or the end of a new word can be taken
+  for the old word's, so "Why?" typed over "山田" gives "Why田".
+- Words that you leave alone keep their spelling, even if you add punctuation to them, as in
+  "Wa?esa-Nowak". But if two look alike there, as in "?? ??", and you remove one, or change one
+  while adding or removing other words, the wrong one may be kept.
 - If the card ends with a new word that looks like the old text, even by chance, the name is
   completed from there, and the words in between are lost. With `name=9`, changing Jo to Jefferson in
   "Jo Anderson" leaves just "Jefferson", since both end in "erson".
@@ -164,8 +168,9 @@ Only tested:
   cleared the field, so keeping the hidden part of a corrected text is only tested. So is that
   changing one word of a name keeps the others: for names at every cut, including some whose words
   look alike, and in random runs under every fault, which also check that the books then stop
-  writing. So is that untouched words get their case and accents back, and that adding to a text
-  that's shown whole gives it no words that nobody typed.
+  writing. So is that untouched words get their case and accents back, that adding to a text that's
+  shown whole gives it no words that nobody typed, and that adding to the end of a word never puts
+  question marks in place of its letters.
 - The order of numbers, and so which of them a limited book shows. After edits in one book it's
   compared with the model. After edits in several at once, the runs only check that the books agree.
 - Just where a book cuts a text that's too long, and how it respells. The proofs take it that a book

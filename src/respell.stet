@@ -1,68 +1,244 @@
-// Gives the words that a person left alone their case and accents back. A book may show several
-// words alike, as an ASCII one shows "山田 太郎" as "?? ??", so a word is known by its place too.
+// Gives what a person left alone its case, accents and lost characters back. A book may show
+// several words alike, as an ASCII one shows "山田 太郎" as "?? ??", so a word is known by its
+// place too.
 import unicode
 import ./limits { Limits }
 
-// Spells each of the first `typed_words` words of `text` as `source` did, if it came from there.
-pub fn respell(limits: Limits, source: Str, text: Str, typed_words: Int) -> Text {
-  claim text == "" or result != ""
+// A question mark isn't here, since it may stand for a letter.
+const separators = ascii_set(" !\"#$%&'()*+,-./:;<=>@[\\]^_`\{|}~")
 
-  originals = source.split(' ').list()
-  var words = text.split(' ').map(word => "{word}")
-  origins = find_origins(limits, originals, words)
-  for at in 0..typed_words {
-    invariant text == "" or words.size > 1 or (words.size == 1 and words[0] != "")
+// A text in two parts, of which only the first is on a card.
+pub data Parts { in_sight: Text, hidden: Text = "" }
 
-    original = originals[origins[at] else continue]
+// A word, or one character that separates words.
+data Piece {
+  text: Text,
+  spelled: Text,
+  in_sight: Size,  // The bytes of `spelled` that are on the card.
+  is_word: Bool,
+  place: (Int, Int),  // The spaces before it, and the pieces since the last of them.
+} where not text.is_empty()
 
-    // A stray accent would join the space before it, and no longer be the character that was typed.
-    if original != "" and unicode.first_graphemes(" {original}", 1) == " " { words[at] = original }
+// Spells what's in sight of `text` as `source` did, as far as it came from there.
+pub fn respell(limits: Limits, source: Parts, text: Parts) -> Text {
+  claim text.in_sight == "" or result != ""
+
+  if not limits.respells() { return "{text.in_sight}{text.hidden}" }
+  before = pieces_of(limits, source)
+  after = pieces_of(limits, text)
+  origins = with_changed_words(before, after, find_origins(before, after))
+  var respelled = ""
+  for at, piece in after {
+    meant = if origins[at] is some(origin) {
+      piece.spelled_as(before[origin], limits)
+    } else {
+      piece.text
+    }
+
+    // A stray accent would join the character before it, and no longer be the one that was typed.
+    previous = after.get(at - 1)?.spelled else ""
+    looks_the_same =
+      meant == piece.text or limits.spell("{previous}{meant}") == "{previous}{piece.spelled}"
+    respelled.add(if looks_the_same { meant } else { piece.text })
   }
 
-  words.join(" ")
+  respelled
 }
 
-// Finds which of `originals` each word is, if any. Those that both texts begin or end with are
+// A word that's changed only gets back what its question marks stood for.
+fn Piece.spelled_as(self, origin: Piece, limits: Limits) -> Text {
+  claim result != ""
+
+  if @in_sight == 0 { return @text }
+  if @spelled == origin.spelled { return origin.text }
+  if not limits.is_ascii { return @text }
+
+  // An ASCII book has one byte for each character.
+  shared = @shared_with(origin)
+  originals = characters(origin.text)
+  var meant = ""
+  for at, character in characters(@text) {
+    is_lost = character == "?" and at < @in_sight
+    meant.add(
+      if is_lost and shared.position_of(at) is some(was_at) { originals[was_at] } else { character }
+    )
+  }
+
+  meant
+}
+
+// A word had `old_size` bytes and now has `size`, of which it kept its first `start` and last
+// `end`.
+data Shared { start: Size, end: Size, old_size: Size, size: Size }
+
+fn Shared.position_of(self, at: Size) -> Int? {
+  if at < @start { at } else if at >= @size - @end { at - @size + @old_size } else { none }
+}
+
+// Compares a word with the old one as the card showed it, or with all of it if it was completed.
+fn Piece.shared_with(self, origin: Piece) -> Shared {
+  now = @spelled.bytes
+  is_completed = @in_sight < now.size
+  was = origin.spelled.bytes[..if is_completed { origin.spelled.size } else { origin.in_sight }]
+  start = shared_start(was, now)
+  Shared { start, end: shared_end(was[start..], now[start..]), old_size: was.size, size: now.size }
+}
+
+// The text is split as the book spells it, since that's where a person sees the words end.
+fn pieces_of(limits: Limits, text: Parts) -> List<Piece> {
+  claim text.in_sight == "" or not result.is_empty()
+
+  var pieces = List<Piece>(), place = (0, 0)
+  visible = characters(text.in_sight)
+  for at, character in visible + characters(text.hidden) {
+    spelled = limits.spell(character)
+    in_sight = if at < visible.size { spelled.size } else { 0 }
+    is_word = not (spelled.size == 1 and separators.has(spelled[0]))
+    if is_word and edit pieces.last() is some(last) and last.is_word {
+      last.text.add(character)
+      last.spelled.add(spelled)
+      last.in_sight += in_sight
+    } else {
+      pieces.push(Piece { text: character, spelled, in_sight, is_word, place })
+      place = if spelled == " " { (place.0 + 1, 0) } else { (place.0, place.1 + 1) }
+    }
+  }
+
+  pieces
+}
+
+// Finds which piece of `before` each one is, if any. Those that both texts begin or end with are
 // matched first.
-fn find_origins(limits: Limits, originals: [Str], words: [Text]) -> List<Int?> {
-  before = originals.map(word => limits.spell(word))
-  after = words.map(word => limits.spell(word))
+fn find_origins(before: [Piece], after: [Piece]) -> List<Int?> {
+  was = before.map(piece => piece.spelled)
 
   // A word that was completed from the hidden part isn't in the book's spelling, so it isn't taken
   // for an earlier one that looks like it.
-  start = shared_start(before, words)
-  end = shared_end(before[start..], after[start..])
+  var start = shared_start(was, after.map(piece => piece.text))
+  if first_has_grown(before[start..], after[start..]) { start += 1 }
+  end = shared_end(was[start..], after[start..].map(piece => piece.spelled))
   between = match_in_order(before[start..before.size - end], after[start..after.size - end])
   List.filled_by(start, at => some(at))
     + between.map(origin => origin.map(at => start + at))
     + List.filled_by(end, at => some(before.size - end + at))
 }
 
-// Finds each word of `after` in `before`. Words that look alike keep their order, and if there are
+// Whether a person added to the end of the first word. It then keeps its characters, even if part
+// of what they added looks just like it, as when "??" becomes "??s-??".
+fn first_has_grown(before: [Piece], after: [Piece]) -> Bool {
+  was = before.first() else return false
+  now = after.first() else return false
+  if not (was.spelled.has('?') and now.spelled.starts_with(was.spelled)) { return false }
+  past_next_space = after.filter(piece => piece.place.0 > now.place.0)
+  is_pushed_along = count_alike(past_next_space, was) >= count_alike(before, was)
+  has_moved_up = count_alike(after, now) <= count_alike(before, now)
+  not (is_pushed_along or has_moved_up)
+}
+
+fn count_alike(pieces: [Piece], word: Piece) -> Int {
+  pieces.count(piece => piece.spelled == word.spelled)
+}
+
+// Finds each piece of `after` in `before`. Words that look alike keep their order, and if there are
 // fewer of them now, those that are gone are the ones whose places other words have taken.
-fn match_in_order(before: [Text], after: [Text]) -> List<Int?> {
+fn match_in_order(before: [Piece], after: [Piece]) -> List<Int?> {
   var unused = Map<Text, Deque<Int>>(), still_to_find = Map<Text, Int>(), origins = List<Int?>()
-  for at, word in before { unused.get_or_insert(word, Deque()).push_back(at) }
-  for word in after { still_to_find.increment(word) }
-  for at, word in after {
-    edit places = unused.get_or_insert(word, Deque())
-    while places.size > still_to_find[word] and places[0] < at { _ = places.pop_front() }
-    origins.push(places.pop_front())
-    still_to_find[word] -= 1
+  for at, piece in before { unused.get_or_insert(piece.spelled, Deque()).push_back(at) }
+  for piece in after { still_to_find.increment(piece.spelled) }
+  for piece in after {
+    edit alike = unused.get_or_insert(piece.spelled, Deque())
+    while alike.size > still_to_find[piece.spelled] and before[alike[0]].place < piece.place {
+      _ = alike.pop_front()
+    }
+
+    origins.push(alike.pop_front())
+    still_to_find[piece.spelled] -= 1
   }
 
   origins
 }
 
+// Gives each changed word the origin whose place it took. If words were added or removed beside it,
+// that may be counted from either side, and the words that have most in common go together.
+fn with_changed_words(before: [Piece], after: [Piece], take origins: List<Int?>) -> List<Int?> {
+  var taken = Set.of(origins.filter_map(origin => origin))
+  was = links_of(before, at => if taken.has(at) { at } else { none })
+  now = links_of(after, at => origins[at])
+  var pairs = pair_by_place(was, now) + pair_by_place(was.reversed(), now.reversed())
+  pairs.sort_by_int(((origin, at)) => -likeness(before[origin], after[at]))
+  for (origin, at) in pairs {
+    if origins[at] is none and taken.add(origin) { origins[at] = origin }
+  }
+
+  origins
+}
+
+// The last character doesn't count, since a closing question mark may be the person's own.
+fn likeness(was: Piece, now: Piece) -> Int {
+  shared = now.shared_with(was)
+  shared.start + max(shared.end - 1, 0)
+}
+
+// A word's position among its text's pieces, and its origin if it's in both texts.
+data Link { at: Int, origin: Int? }
+
+// Leaves out hidden words that are gone, since no other word took their place.
+fn links_of(pieces: [Piece], origin_of: fn(Int) -> Int?) -> List<Link> {
+  var words = List<Link>()
+  for at, piece in pieces {
+    origin = origin_of(at)
+    if piece.is_word and (piece.in_sight > 0 or origin is not none) {
+      words.push(Link { at, origin })
+    }
+  }
+
+  words
+}
+
+// Pairs the old and new words that follow the same unchanged word. If one side has more of them,
+// each of those is paired with the other side's last.
+fn pair_by_place(before: [Link], after: [Link]) -> List<(Int, Int)> {
+  var pairs = List<(Int, Int)>()
+  gone = unmatched_runs(before)
+  for anchor, now in unmatched_runs(after) {
+    was = gone.get(anchor) else continue
+    for at in 0..max(was.size, now.size) {
+      pairs.push((was[min(at, was.size - 1)], now[min(at, now.size - 1)]))
+    }
+  }
+
+  pairs
+}
+
+// Groups the words that have no origin by that of the last word that has one, or else under -1.
+fn unmatched_runs(words: [Link]) -> Map<Int, List<Int>> {
+  var runs = Map<Int, List<Int>>(), anchor = -1
+  for word in words {
+    match word.origin {
+      some(origin) => anchor = origin
+      none => runs.get_or_insert(anchor, []).push(word.at)
+    }
+  }
+
+  runs
+}
+
+pub fn characters(text: Str) -> List<Text> {
+  claim text == "" or not result.is_empty()
+  claim every character in result { character != "" }
+
+  unicode.graphemes(text).map(character => "{character}")
+}
+
 // Counts the items that both lists begin with.
-pub fn shared_start(a: [Text], b: [Text]) -> Int {
+pub fn shared_start<T: Equal>(a: [T], b: [T]) -> Int {
   var size = 0
   while size < min(a.size, b.size) and a[size] == b[size] { size += 1 }
   size
 }
 
 // Counts the items that both lists end with.
-pub fn shared_end(a: [Text], b: [Text]) -> Int {
+pub fn shared_end<T: Equal>(a: [T], b: [T]) -> Int {
   var size = 0
   while size < min(a.size, b.size) and a[a.size - 1 - size] == b[b.size - 1 - size] { size += 1 }
   size

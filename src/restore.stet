@@ -4,7 +4,7 @@
 import unicode
 import ./card { Detail }
 import ./limits { Limits }
-import ./respell { respell, shared_end, shared_start }
+import ./respell { Parts, characters, respell, shared_end, shared_start }
 
 // An ending of this many characters is taken to be the same text, even if it starts inside a word.
 const convincing_overlap = 4
@@ -18,8 +18,8 @@ pub fn restore(limits: Limits, detail: Detail, source: Str, shown: Str, typed: S
   claim (result == "") == (typed == "")
 
   if typed == "" { return "" }
-  typed_words = typed.trim_end().split(' ').count()
-  room = limits.room.get(detail) else return respell(limits, source, typed, typed_words)
+  room = limits.room.get(detail)
+    else return respell(limits, Parts { in_sight: source }, Parts { in_sight: typed })
   full = characters(source)
   spelled = full.map(character => limits.spell(character))
   before = characters(shown)
@@ -33,23 +33,29 @@ pub fn restore(limits: Limits, detail: Detail, source: Str, shown: Str, typed: S
   // If the book had room for both texts, the card has all that was meant.
   is_cut = is_full or has_hidden_part
   if is_cut and changed_earlier_word(spelled, before, after, is_full) is some(change) {
-    return with_new_word(limits, full, after, change)
+    return with_new_word(limits, full, before.size, after, change)
   }
 
   // Completing a text from a word that's still on the card would repeat it.
   is_all_on_card = not has_hidden_part and typed.starts_with(shown.trim_end())
   skipped = if is_all_on_card { full.size } else { unchanged_start(spelled, after) }
   if resume_point(spelled, skipped, before.size, after, is_full) is some(at) {
-    return respell(limits, source, "{typed}{full[at..].join("")}", typed_words)
+    completed = Parts { in_sight: typed, hidden: full[at..].join("") }
+    return respell(limits, cut_at(full, max(at, before.size)), completed)
   }
 
   if is_cut
       and detail is :name
       and changed_last_word(spelled, before, after, is_full) is some(change) {
-    return with_new_word(limits, full, after, change)
+    return with_new_word(limits, full, before.size, after, change)
   }
 
-  respell(limits, source, with_hidden_words(full, shown, typed), typed_words)
+  respell(limits, cut_at(full, before.size), with_hidden_words(full, shown, typed))
+}
+
+fn cut_at(text: [Text], cut: Size) -> Parts {
+  in_sight = text.first_items(cut)
+  Parts { in_sight: in_sight.join(""), hidden: text[in_sight.size..].join("") }
 }
 
 // A word of the full text, and the word on the card that replaces it.
@@ -70,10 +76,11 @@ fn changed_earlier_word(
   was = try words_of(spelled).get(position)
   now = after[position]
 
-  // If the next word has moved up, this one was removed.
-  if now.text == before[position + 1].text { return none }
+  // If the words after it have moved up, this one was removed.
+  next = before[position + 1]
+  if now.text == next.text and begins(typed[now.start..], spelled[next.start..]) { return none }
   rest = typed[now.end..]
-  if shared_start(rest, spelled[was.end..]) < rest.size { return none }
+  if not begins(rest, spelled[was.end..]) { return none }
   has_all_in_sight = rest.size >= before[before.size - 1].end - before[position].end
   if is_full or has_all_in_sight { WordChange { was, now } } else { none }
 }
@@ -89,31 +96,33 @@ fn changed_last_word(spelled: [Text], shown: [Text], typed: [Text], is_full: Boo
   WordChange { was: try words_of(spelled).get(position), now: last }
 }
 
-fn with_new_word(limits: Limits, full: [Text], typed: [Text], change: WordChange) -> Text {
+fn with_new_word(
+  limits: Limits,
+  full: [Text],
+  cut: Size,
+  typed: [Text],
+  change: WordChange,
+) -> Text {
   claim result != ""
 
-  var start = full[..change.was.start].join("")
-  typed_start = typed[..change.now.start].join("")
-  if typed_start != limits.spell(start) {
-    // The person also changed the spaces before the word.
-    start = respell(limits, start, typed_start, typed_start.split(' ').count())
-  }
-
-  "{start}{change.now.text}{full[change.was.end..].join("")}"
+  start = Parts { in_sight: "{typed[..change.now.start].join("")}{change.now.text}" }
+  respell(limits, cut_at(full[..change.was.end], cut), start) + full[change.was.end..].join("")
 }
 
 // The last word was changed or removed. The words after it stay if any word in sight did.
-fn with_hidden_words(full: [Text], shown: Str, typed: Str) -> Text {
+fn with_hidden_words(full: [Text], shown: Str, typed: Str) -> Parts {
   shown_words = Set.of(shown.words().list())
-  if not typed.words().any(word => shown_words.has(word)) { return typed }
+  if not typed.words().any(word => shown_words.has(word)) { return Parts { in_sight: typed } }
   for at in unicode.grapheme_count(shown)..full.size {
-    if starts_word(full, at) { return "{typed.trim_end()} {full[at..].join("")}" }
+    if starts_word(full, at) {
+      return Parts { in_sight: "{typed.trim_end()} ", hidden: full[at..].join("") }
+    }
   }
 
-  typed
+  Parts { in_sight: typed }
 }
 
-fn characters(text: Str) -> List<Text> { unicode.graphemes(text).map(character => "{character}") }
+fn begins(start: [Text], text: [Text]) -> Bool { shared_start(start, text) == start.size }
 
 fn starts_word(text: [Text], at: Int) -> Bool { at == 0 or text[at - 1] == " " }
 
