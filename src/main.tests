@@ -217,6 +217,71 @@ test "a company or a note neither repeats nor loses words" with scenarios {
   })
 }
 
+test "changing an email before its @ keeps the domain" with scenarios {
+  with_tool(() => {
+    (cards, writes) = cards_and_writes([
+      "book server",
+      "book handset email=20",
+      "add server a email=anna.lee@example.com",
+      "add server b email=chris@northwind-traders.com",
+      "add server c email=jo@montgomery.net",
+      "settle",
+      "set handset a email=anna.lee-montgomery@example.com",
+      "set handset b email=christopher.williams@northwind-trad",
+      "set handset c email=joanna.ed.montgomery@montgomery.net",
+      "settle",
+    ])
+    expect cards == [
+      "a email anna.lee-montgomery@example.com",
+      "b email christopher.williams@northwind-traders.com",
+      "c email joanna.ed.montgomery@montgomery.net",
+      "a email anna.lee-montgomery@",
+      "b email christopher.williams",
+      "c email joanna.ed.montgomery",
+    ]
+    expect writes == [3, 3]
+  })
+}
+
+test "correcting an email whose domain is out of sight keeps it" with scenarios {
+  with_tool(() => {
+    expect cards_and_writes([
+      "book server",
+      "book handset email=10",
+      "add server a email=alexandria@example.com",
+      "settle",
+      "set handset a email=alexandra",
+      "settle",
+    ]) == (["a email alexandra@example.com", "a email alexandra@"], [1, 2])
+  })
+}
+
+test "the part of an email that isn't changed keeps its case" with scenarios {
+  with_tool(() => {
+    (cards, writes) = cards_and_writes([
+      "book server",
+      "book handset email=20 upper",
+      "add server a email=chris@northwind-traders.com",
+      "add server b email=maria@northwind-traders.com",
+      "add server c email=lee@northwind-traders.com",
+      "settle",
+      "set handset a email=KRIS@NORTHWIND-TRAD",
+      "set handset b email=MARIA@POST.DK",
+      "set handset c email=BOB@POST.DK",
+      "settle",
+    ])
+    expect cards == [
+      "a email KRIS@northwind-traders.com",
+      "b email maria@POST.DK",
+      "c email BOB@POST.DK",
+      "a email KRIS@NORTHWIND-TRADE",
+      "b email MARIA@POST.DK",
+      "c email BOB@POST.DK",
+    ]
+    expect writes == [3, 4]
+  })
+}
+
 test "a bad day ends the same way with any seed" with scenarios {
   seed = each(1..=8)
   with_tool(() => {
