@@ -54,14 +54,21 @@ fn Correction.applied(self, limits: Limits, full: Str) -> Text {
   words.join(" ")
 }
 
-// The card showed the name `full` as `seen`, and now has `typed`. If that changes one word, returns
-// the name with just that word changed.
-fn with_one_word_changed(limits: Limits, full: Str, seen: Str, typed: Str) -> Text? {
+// The card showed `full` as `seen`, and now has `typed`. If that changes one word of a name or an
+// email, returns the text with just that word changed. A fresh email has a space, and no "@".
+fn with_one_word_changed(
+  limits: Limits,
+  detail: Detail,
+  full: Str,
+  seen: Str,
+  typed: Str,
+) -> Text? {
+  if detail is not :name | :email { return none }
   before = seen.words().list()
   after = typed.words().list()
   word = try after.last()
   at = after.size - 1
-  is_full = limits.room.get(:name) == typed.char_count()
+  is_full = limits.room.get(detail) == typed.char_count()
   is_new = at < before.size and before[at] != word and before[..at] == after[..at]
   if is_new and (is_full or after.size == before.size) { with_word(full, at, word) } else { none }
 }
@@ -224,10 +231,10 @@ fn History.texts_meant(self, draft: Draft, detail: Detail, limits: Limits) -> Li
   texts.retain(text => shown_text(limits, detail, text) == seen)
 
   // Corrections alone leave a text that still ends in the old one, which comes first.
-  if detail is :name and draft.actions.any(action => action is :made(:set(:name, _))) {
-    typed = draft.after?.name else ""
-    names = texts.filter_map(name => with_one_word_changed(limits, name, seen, typed))
-    if not names.is_empty() { return names }
+  if draft.actions.any(action => action is :made(:set(other, _)) and other == detail) {
+    typed = values_on(draft.after).get(:detail(detail)) else ""
+    changed = texts.filter_map(text => with_one_word_changed(limits, detail, text, seen, typed))
+    if not changed.is_empty() { return changed }
   }
 
   for action in draft.actions {
@@ -367,11 +374,11 @@ fn after_action(full: Card?, action: Action, limits: Limits) -> Card? {
       card.set_detail(correction.detail, correction.applied(limits, card.detail(correction.detail)))
     :made(:add(_)) => panic("the trial adds contacts separately")
     :made(:delete) => return none
-    :made(:set(:name, typed)) => {
-      seen = shown_text(limits, :name, card.name)
-      card.name = with_one_word_changed(limits, card.name, seen, typed) else typed
+    :made(:set(detail, typed)) => {
+      text = card.detail(detail)
+      seen = shown_text(limits, detail, text)
+      card.set_detail(detail, with_one_word_changed(limits, detail, text, seen, typed) else typed)
     }
-    :made(:set(detail, text)) => card.set_detail(detail, text)
     :made(:add_phone(phone)) => card.phones.push(phone)
     :made(:change_phone(from, to)) => {
       meant = number_meant(card, to, limits)
@@ -435,6 +442,28 @@ test "changing a word of a name in any book leaves its other words, and writing 
     for _ in 0..4 { trial.disturb() }
     trial.recover()
     trial.expect_everywhere("ann", Card { name })
+  }
+
+  trial.expect_quiet()
+}
+
+test "changing an email before its @ in any book leaves its domain, and writing stops" (seed: Int) {
+  var trial = Trial(seed)
+  domain = "@{trial.new_word("")}.net"
+  var email = trial.new_word(domain) + domain
+  trial.apply(0, "ann", :add(Card { email }), :made(:add(Card { email })))
+  trial.recover()
+  for _ in 0..12 {
+    trial.disturb()
+    at = trial.any_book()
+    shown = (trial.card(at, "ann") else panic("nobody deletes it")).email
+    if shown == "" { continue }
+    change = Edit.set(:email, trial.new_word(email) + shown[shown.cut('@').0.size..])
+    trial.apply(at, "ann", change, :made(change))
+    email = (trial.card(at, "ann") else panic("nobody deletes it")).email.cut('@').0 + domain
+    for _ in 0..4 { trial.disturb() }
+    trial.recover()
+    trial.expect_everywhere("ann", Card { email })
   }
 
   trial.expect_quiet()

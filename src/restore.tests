@@ -173,6 +173,88 @@ test "typing just what the card shows changes nothing, with or without its last 
   }
 }
 
+// An email's two parts are made of these, so that one often looks like the other.
+table Label  | text: Str {
+  jo         | "jo"
+  anna       | "anna"
+  montgomery | "montgomery"
+  bjorn      | "bjørn"
+  yamada     | "山田"
+}
+
+table Joint | text: Str {
+  dot       | "."
+  dash      | "-"
+  space     | " "
+}
+
+// Every start and every end of the old text, alone and joined to a new word.
+fn rewordings(seen: Str, joint: Joint, word: Str) -> List<Text> {
+  letters = characters(seen)
+  var texts: List<Text> = []
+  for at in 0..=letters.size {
+    (start, end) = (letters[..at].join(""), letters[at..].join(""))
+    texts += [start, end, "{start}{joint.text}{word}", "{word}{joint.text}{end}"]
+  }
+
+  texts
+}
+
+test "changing only the part of an email before its @ keeps the domain, wherever the book cuts" (
+  labels: [Label; 4],
+  joint: Joint,
+  is_plain: Bool,
+) {
+  domain = "@{labels[2].text}.net"
+  email = "{labels[0].text}{joint.text}{labels[1].text}{domain}"
+  for room in 1..=email.char_count() + 4 {
+    limits = short_book(:email, room, is_plain)
+    shown = limits.store_detail(:email, email)
+    seen = shown.cut('@').0
+    for local in rewordings(seen, joint, labels[3].text) {
+      typed = "{local}{shown[seen.size..]}"
+      if typed == "" { continue }
+      restored = retyped_in(limits, :email, email, typed)
+      expect restored.ends_with(domain) and restored.count("@") == 1
+    }
+  }
+}
+
+test "a new word before an email's @ arrives as the book kept it, even if it looks like the domain" (
+  label: Label,
+  is_plain: Bool,
+) {
+  email = "chris@{label.text}.net"
+  for room in 1..=30 {
+    limits = short_book(:email, room, is_plain)
+    shown = limits.store_detail(:email, email)
+    for local in ["x", "x.{label.text}", "x.{label.text}.net"] {
+      typed = limits.store_detail(:email, local + shown[shown.cut('@').0.size..])
+      expect retyped_in(limits, :email, email, typed) == "{typed.cut('@').0}@{label.text}.net"
+    }
+  }
+}
+
+fn email_in_room(room: Size, full: Str, typed: Str) -> Text {
+  retyped_in(short_book(:email, room, is_plain: false), :email, full, typed)
+}
+
+test email_in_room {
+  10, "alexandria@example.com", "al@example.com"     => "al@example.com"
+  10, "alexandria@example.com", "al@post.dk"         => "al@post.dk"
+  10, "alexandria@example.com", "bob.jensen@post.dk" => "bob.jensen@example.com"
+  11, "alexandria@example.com", "alexandria"         => "alexandria@example.com"
+  11, "alexandria@example.com", "al"                 => "al@example.com"
+  12, "anna@example.com", "anna@post.dk"             => "anna@post.dk"
+  12, "anna@example.com", "anna@ex"                  => "anna@ex"
+  12, "anna@example.com", "none"                     => "none"
+  12, "anna@example.com", "example"                  => "example"
+  11, "anna.lee@example.com", "bob.smith@acme.com"   => "bob.smith@a"
+  10, "unknown", "alexandra@example.com"             => "alexandra@"
+  12, "anna@work.dk jo@home.dk", "anna@"             => "anna@ jo@home.dk"
+  30, "anna@example.com", "anna@example.co"          => "anna@example.co"
+}
+
 test "a name that still ends in the old text is completed, though its last word is new" {
   expect in_room(8, "Katherine Nguyen", "Catherin") == "Catherine Nguyen"
   expect in_room(12, "Chris Williams", "Chris Gillia") == "Chris Gilliams"
@@ -198,8 +280,8 @@ test "a word that's added to a name is kept" {
   expect in_room(12, "Chris", "Chris Williams") == "Chris Willia"
 }
 
-test "only a name is changed by the word" {
-  detail = each(Detail.company, :email, :note)
+test "a company or a note isn't changed by its last word" {
+  detail = each(Detail.company, :note)
   limits = Limits { room: Map.of_pairs([(detail, 12)]) }
   expect restore(limits, detail, "Chris Williams", "Chris Willia", "Christopher ") == "Christopher "
 }
