@@ -30,6 +30,7 @@
 7. Adding words to the end of a text that a book shows whole never gives it words that nobody typed.
 8. Adding to the end of a word never puts a book's question marks in place of that word's letters in
    another book.
+9. Changing only the part of an email before its "@" never erases its domain from another book.
 
 ## Other rules
 
@@ -51,22 +52,27 @@
 - If two people change the same number to different ones at once, both new numbers are kept.
 - A book cuts and respells what a person types, and that's all that its node sees. It refuses a
   field that it omits, or a number that it has no room for, which stops the scenario.
-- Dropping just the space at a cut leaves the full text as it was.
+- Words are what spaces separate. An email's "@" separates them as a space does.
+- Dropping just the space or the "@" at a cut leaves the full text as it was.
 - If one word of a text is new, and the card goes on after it as the text did, the text is completed
   from that place, even where a later word looks the same. That takes a full field, or all the words
   that were in sight.
 - Otherwise a text is completed with its hidden part if it still ends in a word of the full text, or
   in four of its characters, at the cut, at the end of a hidden word, or anywhere if the field is
   full. It's never completed from one of its first words that's still in place on the card, and
-  not at all if the card showed it whole and still begins with it.
-- Otherwise an edit to a name changes one word if the card's last word is new, every word before it
-  is unchanged, and either the field is full or the card has as many words as before. Words are what
-  spaces separate, and a word is new if it differs from the one that the card had at its position.
-  The new word, as the book cut it, replaces the word at that position in the full name, and all
-  the others stay exactly as they were, even if the old name fitted. The spaces before the new word
-  are as typed, and those after it are the full name's, unless the book had room for both names.
+  not at all if the card showed it whole and still begins with it. An email's card with no "@" is
+  never completed from the domain, and one with an "@" only from the domain.
+- Otherwise an edit to a name or an email changes one word if the card's last word is new, every word
+  before it is unchanged, and either the field is full or the card has as many words as before. A
+  word is new if it differs from the one that the card had at its position. The new word, as the book
+  cut it, replaces the word at that position in the full text, and all the others stay exactly as
+  they were, even if the old text fitted. The spaces before the new word are as typed, and those
+  after it are the full text's, unless the book had room for both texts. An "@" that's typed after it
+  is never dropped.
 - Any other edit to a text keeps the wholly hidden words if any visible word was kept, and else
   replaces it all. In every edit, untouched words get their case and accents back.
+- An email's domain is all that follows its first "@". It's kept, however many words change before
+  it, if the card has as much of it as before, or the field is full and has the start of it or none.
 - For giving case and accents back, and only for that, ASCII punctuation other than "?" also
   separates words. A word that's still changed is compared with the one whose place it took, as the
   card showed it, or with all of that one if it was completed. Each question mark in what it still

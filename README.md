@@ -95,7 +95,7 @@ and `settle` can take very long with every fault near 99 percent.
 
 Changing one word of a name changes only that word. With `name=12`, "Chris Williams" shows as "Chris
 Willia". Change Chris to Christopher, and the surname drops off the card, but a book with room gets
-"Christopher Williams".
+"Christopher Williams". In the same way, changing an email before its "@" keeps its domain.
 
 A node only sees what the book kept, so it can't always know what you meant:
 
@@ -117,7 +117,10 @@ A node only sees what the book kept, so it can't always know what you meant:
   "Jo Anderson" leaves just "Jefferson", since both end in "erson".
 - A retyped company or note can keep hidden words, or lose them. With `company=10`, typing "Acme Ltd"
   over "Acme Holdings International" gives "Acme Ltd International", and typing "Volkswagen" replaces
-  it all. An email is treated in the same way, so one that's cut before its "@" can lose its domain.
+  it all.
+- A new address that's cut before its "@" gets the old domain. With `email=10`, typing
+  "bob.jensen@post.dk" over "alexandria@example.com" gives "bob.jensen@example.com". So does one
+  that's cut where its domain still looks like the old one.
 - A note that really begins again with its first word can lose text, since no text is completed from
   a first word that's still in place.
 
@@ -168,9 +171,10 @@ Only tested:
   cleared the field, so keeping the hidden part of a corrected text is only tested. So is that
   changing one word of a name keeps the others: for names at every cut, including some whose words
   look alike, and in random runs under every fault, which also check that the books then stop
-  writing. So is that untouched words get their case and accents back, that adding to a text that's
-  shown whole gives it no words that nobody typed, and that adding to the end of a word never puts
-  question marks in place of its letters.
+  writing. So, in the same two ways, is that changing an email before its "@" keeps its domain.
+- That untouched words get their case and accents back, that adding to a text that's shown whole
+  gives it no words that nobody typed, and that adding to the end of a word never puts question marks
+  in place of its letters.
 - The order of numbers, and so which of them a limited book shows. After edits in one book it's
   compared with the model. After edits in several at once, the runs only check that the books agree.
 - Just where a book cuts a text that's too long, and how it respells. The proofs take it that a book

@@ -20,37 +20,68 @@ pub fn restore(limits: Limits, detail: Detail, source: Str, shown: Str, typed: S
   if typed == "" { return "" }
   room = limits.room.get(detail)
     else return respell(limits, Parts { in_sight: source }, Parts { in_sight: typed })
+  is_full = unicode.grapheme_count(typed) >= room
+  meant = restore_words(limits, detail, source, shown, typed, is_full)
+
+  // Whatever became of the words before an email's "@", its domain only changes if a person did
+  // that.
+  if detail is :email and untouched_domain(limits, source, shown, typed, is_full) is some(domain) {
+    return "{meant.cut('@').0}@{domain}"
+  }
+
+  meant
+}
+
+// Returns what follows the email's "@", unless the card shows that a person changed it.
+fn untouched_domain(limits: Limits, source: Str, shown: Str, typed: Str, is_full: Bool) -> Str? {
+  domain = try source.cut('@').1
+  is_untouched = match typed.cut('@').1 {
+    some(kept) => limits.spell(domain).starts_with(kept) and (is_full or shown.cut('@').1 == kept)
+    none => is_full or not shown.has('@')
+  }
+
+  if is_untouched { domain } else { none }
+}
+
+fn restore_words(
+  limits: Limits,
+  detail: Detail,
+  source: Str,
+  shown: Str,
+  typed: Str,
+  is_full: Bool,
+) -> Text {
+  claim typed == "" or result != ""
+
   full = characters(source)
   spelled = full.map(character => limits.spell(character))
   before = characters(shown)
   after = characters(typed)
-  is_full = after.size >= room
   has_hidden_part = before.size < full.size
 
-  // Dropping the space at the cut changes no word.
-  if has_hidden_part and source != "" and typed == shown.trim_end() { return source }
+  // Dropping the space or the "@" at the cut changes no word.
+  drops_separator = typed == shown.trim_end() or (detail is :email and shown == "{typed}@")
+  if has_hidden_part and source != "" and drops_separator { return source }
 
   // If the book had room for both texts, the card has all that was meant.
   is_cut = is_full or has_hidden_part
-  if is_cut and changed_earlier_word(spelled, before, after, is_full) is some(change) {
+  if is_cut and changed_earlier_word(detail, spelled, before, after, is_full) is some(change) {
     return with_new_word(limits, full, before.size, after, change)
   }
 
   // Completing a text from a word that's still on the card would repeat it.
   is_all_on_card = not has_hidden_part and typed.starts_with(shown.trim_end())
-  skipped = if is_all_on_card { full.size } else { unchanged_start(spelled, after) }
-  if resume_point(spelled, skipped, before.size, after, is_full) is some(at) {
+  skipped = if is_all_on_card { full.size } else { unchanged_start(detail, spelled, after) }
+  if resume_point(detail, spelled, skipped, before.size, after, is_full) is some(at) {
     completed = Parts { in_sight: typed, hidden: full[at..].join("") }
     return respell(limits, cut_at(full, max(at, before.size)), completed)
   }
 
-  if is_cut
-      and detail is :name
-      and changed_last_word(spelled, before, after, is_full) is some(change) {
+  if is_cut and changed_last_word(detail, spelled, before, after, is_full) is some(change) {
     return with_new_word(limits, full, before.size, after, change)
   }
 
-  respell(limits, cut_at(full, before.size), with_hidden_words(full, shown, typed))
+  respell(limits, cut_at(full, before.size), with_hidden_words(detail, full, shown, typed))
 }
 
 fn cut_at(text: [Text], cut: Size) -> Parts {
@@ -64,16 +95,17 @@ data WordChange { was: Word, now: Word }
 // Finds the one word that a person changed, if the card goes on after it as the text did. The text
 // is then completed from there, and not from another word that happens to look the same.
 fn changed_earlier_word(
+  detail: Detail,
   spelled: [Text],
   shown: [Text],
   typed: [Text],
   is_full: Bool,
 ) -> WordChange? {
-  before = words_of(shown)
-  after = words_of(typed)
+  before = words_of(detail, shown)
+  after = words_of(detail, typed)
   position = shared_words(before, after)
   if position >= after.size - 1 or after.size > before.size { return none }
-  was = try words_of(spelled).get(position)
+  was = try words_of(detail, spelled).get(position)
   now = after[position]
 
   // If the words after it have moved up, this one was removed.
@@ -85,15 +117,26 @@ fn changed_earlier_word(
   if is_full or has_all_in_sight { WordChange { was, now } } else { none }
 }
 
-// Finds the one word that a person changed, if the card now ends with it.
-fn changed_last_word(spelled: [Text], shown: [Text], typed: [Text], is_full: Bool) -> WordChange? {
-  before = words_of(shown)
-  after = words_of(typed)
+// Finds the one word of a name or an email that a person changed, if the card now ends with it.
+fn changed_last_word(
+  detail: Detail,
+  spelled: [Text],
+  shown: [Text],
+  typed: [Text],
+  is_full: Bool,
+) -> WordChange? {
+  if detail is :company | :note { return none }
+  before = words_of(detail, shown)
+  after = words_of(detail, typed)
   last = try after.last()
   position = after.size - 1
   if not (is_full or after.size == before.size) { return none }
   if shared_words(before, after) != position { return none }
-  WordChange { was: try words_of(spelled).get(position), now: last }
+  was = try words_of(detail, spelled).get(position)
+
+  // The word is followed by the old text, which mustn't lose an "@" that was typed after it.
+  if typed.get(last.end) == "@" and spelled.get(was.end) != "@" { return none }
+  WordChange { was, now: last }
 }
 
 fn with_new_word(
@@ -110,11 +153,13 @@ fn with_new_word(
 }
 
 // The last word was changed or removed. The words after it stay if any word in sight did.
-fn with_hidden_words(full: [Text], shown: Str, typed: Str) -> Parts {
-  shown_words = Set.of(shown.words().list())
-  if not typed.words().any(word => shown_words.has(word)) { return Parts { in_sight: typed } }
+fn with_hidden_words(detail: Detail, full: [Text], shown: Str, typed: Str) -> Parts {
+  if not word_set(detail, typed).has_any(word_set(detail, shown)) {
+    return Parts { in_sight: typed }
+  }
+
   for at in unicode.grapheme_count(shown)..full.size {
-    if starts_word(full, at) {
+    if at == 0 or full[at - 1] == " " {
       return Parts { in_sight: "{typed.trim_end()} ", hidden: full[at..].join("") }
     }
   }
@@ -124,15 +169,26 @@ fn with_hidden_words(full: [Text], shown: Str, typed: Str) -> Parts {
 
 fn begins(start: [Text], text: [Text]) -> Bool { shared_start(start, text) == start.size }
 
-fn starts_word(text: [Text], at: Int) -> Bool { at == 0 or text[at - 1] == " " }
+fn word_set(detail: Detail, text: Str) -> Set<Text> {
+  spaced: Text = if detail is :email { text.replace("@", " ") } else { text }
+  Set.of(spaced.words().map(word => "{word}"))
+}
 
-// What spaces separate. `start` and `end` count characters.
+fn separates_words(detail: Detail, character: Str) -> Bool {
+  character == " " or (detail is :email and character == "@")
+}
+
+fn starts_word(detail: Detail, text: [Text], at: Int) -> Bool {
+  at == 0 or separates_words(detail, text[at - 1])
+}
+
+// `start` and `end` count characters.
 data Word { text: Text, start: Int, end: Int } where not text.is_empty()
 
-fn words_of(text: [Text]) -> List<Word> {
+fn words_of(detail: Detail, text: [Text]) -> List<Word> {
   var words = List<Word>(), start = 0
   for end in 0..=text.size {
-    if end < text.size and text[end] != " " { continue }
+    if end < text.size and not separates_words(detail, text[end]) { continue }
     word = text[start..end].join("")
     if word != "" { words.push(Word { text: word, start, end }) }
     start = end + 1
@@ -148,9 +204,9 @@ fn shared_words(a: [Word], b: [Word]) -> Int {
 
 // Counts the characters of the full text's first words, and of the space after them, that the typed
 // text still has before its last word.
-fn unchanged_start(spelled: [Text], typed: [Text]) -> Int {
-  before = words_of(spelled)
-  after = words_of(typed)
+fn unchanged_start(detail: Detail, spelled: [Text], typed: [Text]) -> Int {
+  before = words_of(detail, spelled)
+  after = words_of(detail, typed)
   count = min(shared_words(before, after), after.size - 1)
   if count > 0 { before[count - 1].end + 1 } else { 0 }
 }
@@ -158,15 +214,27 @@ fn unchanged_start(spelled: [Text], typed: [Text]) -> Int {
 // Finds where the typed text leaves off in the full one, past its first `skipped` characters.
 // That's usually at the cut, or after a hidden word that the person typed out. If the field is full
 // it may be anywhere, since the book has cut the text afresh.
-fn resume_point(spelled: [Text], skipped: Int, cut: Int, typed: [Text], is_full: Bool) -> Int? {
-  last_word_at = typed[..typed.size - 1].find_last_where(character => character == " ") else -1
+fn resume_point(
+  detail: Detail,
+  spelled: [Text],
+  skipped: Int,
+  cut: Int,
+  typed: [Text],
+  is_full: Bool,
+) -> Int? {
+  last_word_at =
+    typed[..typed.size - 1].find_last_where(character => separates_words(detail, character)) else -1
   last_word_size = typed.size - last_word_at - 1
   var matches = List<(Int, Int)>()
+  at_sign = if detail is :email { spelled.find("@") } else { none }
+  is_in_domain = typed.has("@")
   for end in skipped + 1..=spelled.size {
-    ends_hidden_word = end > cut and (end == spelled.size or spelled[end] == " ")
+    // An email's two parts often look alike, but neither is completed from the other.
+    if at_sign is some(at) and (end > at) != is_in_domain { continue }
+    ends_hidden_word = end > cut and (end == spelled.size or separates_words(detail, spelled[end]))
     if not (is_full or end == cut or ends_hidden_word) { continue }
     size = shared_end(spelled[..end], typed.last_items(compared_overlap))
-    is_whole_word = size >= last_word_size and starts_word(spelled, end - last_word_size)
+    is_whole_word = size >= last_word_size and starts_word(detail, spelled, end - last_word_size)
     if is_whole_word or size >= convincing_overlap { matches.push((end, size)) }
   }
 
