@@ -96,6 +96,14 @@ test "a new surname that begins like the first name doesn't repeat the name" wit
   })
 }
 
+test "a new name that fits isn't completed, though it ends as the old surname began"
+    with scenarios {
+  with_tool(() => {
+    expect after_typing(12, "Robert Johnson", "Elton John")
+      == (["c name Elton John", "c name Elton John"], [1, 1])
+  })
+}
+
 test "a middle name that's changed while the node is down leaves the other words" with scenarios {
   with_tool(() => {
     (cards, writes) = cards_and_writes([

@@ -271,6 +271,18 @@ test "an edit that isn't to one word replaces what was in sight" {
   expect in_room(12, "Christopher Williams", "Christopher") == "Christopher Williams"
 }
 
+test "a text that leaves room, and drops some of what was in sight, isn't completed" (
+  detail: Detail,
+) {
+  for room in 9..=13 {
+    limits = short_book(detail, room, is_plain: false)
+    for kept in 1..room - "Robert ".size {
+      typed = "Al {"Johnson"[..kept]}"
+      expect retyped_in(limits, detail, "Robert Johnson", typed) == typed
+    }
+  }
+}
+
 test "a word that's removed from a name isn't taken for a changed one" {
   expect in_room(7, "A Wendy Williams", "Wendy Williams") == "Wendy Williams"
 }
