@@ -104,6 +104,13 @@ test "a new name that fits isn't completed, though it ends as the old surname be
   })
 }
 
+test "typing out a hidden middle name keeps the surname" with scenarios {
+  with_tool(() => {
+    expect after_typing(17, "Mary Katherine Anne Nguyen", "Kate Anne")
+      == (["c name Kate Anne Nguyen", "c name Kate Anne Nguyen"], [1, 2])
+  })
+}
+
 test "a middle name that's changed while the node is down leaves the other words" with scenarios {
   with_tool(() => {
     (cards, writes) = cards_and_writes([

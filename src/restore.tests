@@ -283,6 +283,17 @@ test "a text that leaves room, and drops some of what was in sight, isn't comple
   }
 }
 
+test "a text is completed at the end of whichever hidden word a person types out" (detail: Detail) {
+  words = ["Mary", "Katherine", "Anne", "Jo", "Thi", "Nguyen"]
+  for room in 12..=18 {
+    limits = short_book(detail, room, is_plain: false)
+    for at in 2..words.size {
+      expect retyped_in(limits, detail, words.join(" "), "Kate {words[at]}")
+        == "Kate {words[at..].join(" ")}"
+    }
+  }
+}
+
 test "a word that's removed from a name isn't taken for a changed one" {
   expect in_room(7, "A Wendy Williams", "Wendy Williams") == "Wendy Williams"
 }
