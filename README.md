@@ -150,6 +150,7 @@ Proved of one node and its book:
 - A card that reads back as predicted changes nothing. On any other that's still there, each field
   that differs gets an edit that beats all that the node has heard of. No other field changes, except
   in the place of a number that's now out of order.
+- When a node lifts an edited text, it records the full text as the one that the card now stands for.
 - Reading a card empties a field only if a person who could see it cleared it, and deletes a contact
   only if the card was deleted. Once a card is up to date, no edit changes a detail that the book
   omits, or a number that stays off the card.

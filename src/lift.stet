@@ -64,6 +64,14 @@ pub fn lift(
     }
   }
 
+  // The card then stands for the text that was lifted from it.
+  claim every detail: Detail {
+    if seen is not none
+        and value_on(seen, :detail(detail)) != value_on(old view.expected, :detail(detail)) {
+      view.source.detail(detail) == contact.value(:detail(detail))
+    }
+  }
+
   claim contact.covers(old contact)
 
   view.follow_hidden_changes(contact, limits)
@@ -86,6 +94,7 @@ pub fn lift(
       contact.registers.get(done) is some(register)
         and register.stamp == contact.stamp
         and (register.value == "") == (card.value(done) == "")
+        and if done is :detail(detail) { view.source.detail(detail) == register.value }
     }
 
     before: Text = contact.value(field)

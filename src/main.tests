@@ -129,6 +129,28 @@ test "a middle name that's changed while the node is down leaves the other words
   })
 }
 
+test "a surname that was replaced doesn't come back after a crash" with scenarios {
+  with_tool(() => {
+    scenario = [
+      "book server",
+      "book handset name=12",
+      `add server a name="Maria Garcia Lopez"`,
+      "settle",
+      `set handset a name="Bob Jones"`,
+      "settle",
+      "crash handset before-write",
+      `set server a name="Robert Jones"`,
+      "settle",
+      `set handset a name="Bob Jonas"`,
+      "restart handset",
+      "settle",
+    ]
+    output = run_command("", input: scenario.join("\n")).stdout
+    expect output.starts_with("== Tick 15: in sync ==")
+    expect final_cards(output) == ["a name Bob Jonas", "a name Bob Jonas"]
+  })
+}
+
 test "changing one of two words that an ASCII book shows alike keeps the other" with scenarios {
   with_tool(() => {
     (cards, _) = cards_and_writes([
