@@ -2,17 +2,9 @@
 
 ## Open questions about the spec
 
-- **Should rule 6 beat completion when a name's new word ends in the old text only by chance?**
-  Completion comes first, as the owner asked, so a word can still be lost if the card ends with the
-  changed one. With `name=9`, changing Jo to Jefferson in "Jo Anderson" leaves "Jefferson", since
-  both end in "erson". Putting rule 6 first would keep Anderson, but would turn "Ann Marie Smith"
-  into "Ann Smith Smith" when someone who sees "Ann Marie" types "Ann Smith".
 - **Should a word that shares only a question mark with the old one get a character back?** It does,
   as the owner's rule says. So in an ASCII book, typing "Why?" over "山田" gives "Why田". Asking for
   more in common would stop that, but would leave "A?" where someone changed just the first letter.
-- **Should a scenario keep spaces at the ends of a text?** They're dropped, even in quotes. So with
-  `name=12`, typing "Christopher " over "Chris Willia" doesn't fill the field, and counts as a whole
-  new name. Keeping them would keep Williams, but a stray space would then be an edit.
 
 ## Rules that must always hold
 
@@ -25,8 +17,8 @@
 5. Once people stop editing and changes arrive, every book shows the same contacts, as far as its
    limits allow, and the books stop writing.
 6. Changing one word of a name in a book that shortens it never erases the name's other words from
-   another book, and once that correction arrives, the books stop writing. The one exception is the
-   first open question above.
+   another book, and once that correction arrives, the books stop writing. The one exception is
+   that completion comes first, even where the new word ends in the old text only by chance.
 7. Adding words to the end of a text that a book shows whole never gives it words that nobody typed.
 8. Adding to the end of a word never puts a book's question marks in place of that word's letters in
    another book.
@@ -62,13 +54,13 @@
   full. It's never completed from one of its first words that's still in place on the card, and
   not at all if the card showed it whole and still begins with it. An email's card with no "@" is
   never completed from the domain, and one with an "@" only from the domain.
-- Otherwise an edit to a name or an email changes one word if the card's last word is new, every word
-  before it is unchanged, and either the field is full or the card has as many words as before. A
-  word is new if it differs from the one that the card had at its position. The new word, as the book
-  cut it, replaces the word at that position in the full text, and all the others stay exactly as
-  they were, even if the old text fitted. The spaces before the new word are as typed, and those
-  after it are the full text's, unless the book had room for both texts. An "@" that's typed after it
-  is never dropped.
+- Otherwise an edit to a name or an email changes one word if the card's last word is new, every
+  word before it is unchanged, and either the field is full or the card has as many words as before.
+  A word is new if it differs from the one that the card had at its position. The new word, as the
+  book cut it, replaces the word at that position in the full text, and all the others stay exactly
+  as they were, even if the old text fitted. The spaces before the new word are as typed, and those
+  after it are the full text's, unless the book had room for both texts. An "@" that's typed after
+  it is never dropped.
 - Any other edit to a text keeps the wholly hidden words if any visible word was kept, and else
   replaces it all. In every edit, untouched words get their case and accents back.
 - An email's domain is all that follows its first "@". It's kept, however many words change before

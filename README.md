@@ -112,12 +112,12 @@ A node only sees what the book kept, so it can't always know what you meant:
 - Words that you leave alone keep their spelling, even if you add punctuation to them, as in
   "Wa?esa-Nowak". But if two look alike there, as in "?? ??", and you remove one, or change one
   while adding or removing other words, the wrong one may be kept.
-- If the card ends with a new word that looks like the old text, even by chance, the name is
-  completed from there, and the words in between are lost. With `name=9`, changing Jo to Jefferson in
-  "Jo Anderson" leaves just "Jefferson", since both end in "erson".
-- A retyped company or note can keep hidden words, or lose them. With `company=10`, typing "Acme Ltd"
-  over "Acme Holdings International" gives "Acme Ltd International", and typing "Volkswagen" replaces
-  it all.
+- If the card ends with a new word that looks like the old text, even by chance, the text is
+  completed from there, and the words in between are lost or repeated. With `name=9`, changing Jo to
+  Jefferson in "Jo Anderson" leaves just "Jefferson", since both end in "erson".
+- A retyped company or note can keep hidden words, or lose them. With `company=10`, typing "Acme
+  Ltd" over "Acme Holdings International" gives "Acme Ltd International", and typing "Volkswagen"
+  replaces it all.
 - A new address that's cut before its "@" gets the old domain. With `email=10`, typing
   "bob.jensen@post.dk" over "alexandria@example.com" gives "bob.jensen@example.com". So does one
   that's cut where its domain still looks like the old one.
@@ -148,9 +148,10 @@ Proved of one node and its book:
 - The value of a field that no person touches changes only as the node's messages say. That holds if
   people edit the rest of the card while a write is waiting, was lost in a crash or is yet unread.
 - A card that reads back as predicted changes nothing. On any other that's still there, each field
-  that differs gets an edit that beats all that the node has heard of. No other field changes, except
-  in the place of a number that's now out of order.
-- When a node lifts an edited text, it records the full text as the one that the card now stands for.
+  that differs gets an edit that beats all that the node has heard of. No other field changes,
+  except in the place of a number that's now out of order.
+- When a node lifts an edited text, it records the full text as the one that the card now stands
+  for.
 - Reading a card empties a field only if a person who could see it cleared it, and deletes a contact
   only if the card was deleted. Once a card is up to date, no edit changes a detail that the book
   omits, or a number that stays off the card.
@@ -174,8 +175,8 @@ Only tested:
   look alike, and in random runs under every fault, which also check that the books then stop
   writing. So, in the same two ways, is that changing an email before its "@" keeps its domain.
 - That untouched words get their case and accents back, that adding to a text that's shown whole
-  gives it no words that nobody typed, and that adding to the end of a word never puts question marks
-  in place of its letters.
+  gives it no words that nobody typed, and that adding to the end of a word never puts question
+  marks in place of its letters.
 - The order of numbers, and so which of them a limited book shows. After edits in one book it's
   compared with the model. After edits in several at once, the runs only check that the books agree.
 - Just where a book cuts a text that's too long, and how it respells. The proofs take it that a book

@@ -259,7 +259,7 @@ test "a name that still ends in the old text is completed, though its last word 
   expect in_room(8, "Katherine Nguyen", "Catherin") == "Catherine Nguyen"
   expect in_room(12, "Chris Williams", "Chris Gillia") == "Chris Gilliams"
 
-  // This ends in it by chance, and loses a word. NOTES.md asks the owner about it.
+  // This ends in it by chance, and loses a word, since completion comes first.
   expect in_room(9, "Jo Anderson", "Jefferson") == "Jefferson"
 }
 
