@@ -22,3 +22,8 @@ test "an ASCII book drops accents, and marks what it can't spell" {
 test "a book may have no room for numbers at all" {
   expect Limits { max_phones: 0 }.store(alex()).phones.is_empty()
 }
+
+test "an ASCII book doesn't join two line breaks into one character" {
+  spelled = Limits { is_ascii: true }.spell("\r\n\n")
+  expect unicode.grapheme_count(spelled) == 2
+}
