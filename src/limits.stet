@@ -46,6 +46,8 @@ pub fn Limits.spell(self, text: Str) -> Text {
 
 // Drops a character's accents, or returns "?" if it has no ASCII letter under them.
 fn to_ascii(character: Str) -> Text {
+  // This is one character, and its CR alone would join an LF that follows.
+  if character == "\r\n" { return "?" }
   decomposed = unicode.nfd(character)
   base = decomposed.first_bytes(1)
   if base.is_empty() { "?" } else { base }
