@@ -2,9 +2,9 @@
 
 ## Open questions about the spec
 
-- **Should a word that shares only a question mark with the old one get a character back?** It does,
-  as the owner's rule says. So in an ASCII book, typing "Why?" over "山田" gives "Why田". Asking for
-  more in common would stop that, but would leave "A?" where someone changed just the first letter.
+- **When two enrollments add to the same field before hearing of each other, which wins?** The
+  earlier one does, so the result is what it would have been if they had heard. Between people's
+  edits it's the later one.
 
 ## Rules that must always hold
 
@@ -12,10 +12,12 @@
 2. Editing a phone number on a limited handset leaves the full name exactly as it was. The same
    goes for every other field that the person didn't touch.
 3. What a book does to a write is never taken for a person's edit.
-4. A person's edit reaches every book, whatever crashes and whichever messages are lost, repeated or
-   late, unless a deletion or another edit to the same field beats it.
-5. Once people stop editing and changes arrive, every book shows the same contacts, as far as its
-   limits allow, and the books stop writing.
+4. A person's edit in an enrolled book reaches every enrolled book, whatever crashes and whichever
+   messages are lost, repeated or late, unless a deletion or another edit to the same field beats
+   it, or every node that had it is wiped.
+5. Once people stop editing and changes arrive, every enrolled book shows the same contacts, as far
+   as its limits allow, and the books stop writing. That holds after any enrollments and wipes,
+   under any faults.
 6. Changing one word of a name in a book that shortens it never erases the name's other words from
    another book, and once that correction arrives, the books stop writing. The one exception is
    that completion comes first, even where the new word ends in the old text only by chance.
@@ -23,6 +25,10 @@
 8. Adding to the end of a word never puts a book's question marks in place of that word's letters in
    another book.
 9. Changing only the part of an email before its "@" never erases its domain from another book.
+10. Enrolling a book never changes a value that a person gave a contact in another book, nor brings
+    back one that a person removed from it. What a card adds loses to any person's edit of that
+    field, or deletion of the contact, even an earlier one that the other node hadn't heard of.
+11. Wiping a book erases nothing from any other.
 
 ## Other rules
 
@@ -32,7 +38,7 @@
 - A book declares its limits truthfully, refuses a write if the card has changed since the node read
   it, and counts the writes that it has taken for each card. It never says who changed what.
 - A contact has the same id in every book, and an id is never used twice, even after a deletion.
-  Cards that were added separately are never matched up as one person.
+  Cards that were added separately are only matched up as one person by `enroll`.
 - Numbers that differ only in spaces and `( ) - . /` are the same number. A card has it once, and it
   needs a digit.
 - A changed number takes the old one's place, and an added one follows the last one that the person
@@ -75,10 +81,26 @@
 - Words that a book shows alike are told apart by their places. Those that the text still begins or
   ends with are matched first. Between them, the ones that are gone are those whose places other
   words have taken, or else the last. A word that's added to isn't taken for a part of the addition.
-- Typing what another book's value would look like here keeps that value's full spelling.
+- Typing what another book's value would look like here keeps that value's full spelling,
+  unless only an enrolled card gave it.
 - Deleting a card in any book deletes the contact everywhere. An edit that beats the deletion brings
   the whole contact back.
 - Every write that a book takes is listed as one echo when it's read back, even if it wasn't
   distorted. A field that a person has edited since is left out. If that leaves no distortion to
   list, the echo says that the write was distorted and then edited.
 - A contact with nothing that a book can store is a blank card there.
+- A wipe loses the messages that are on their way to or from the book's node, and calls off a crash
+  that's still to come. A write that the node hadn't read back is counted, but lists no echo. Cut
+  links stay cut, and an unenrolled book can be wiped too.
+- Every node learns of an enrollment or a wipe at once, even if it's down or cut off.
+- In matching, a character is what a book counts as one. An accent is any mark on an ASCII
+  character, or one of U+0300 to U+036F on another. So "ł" isn't "l", and "ß" isn't "ss".
+- A card only adds a text to a field that has never had one. A later card's text is compared with
+  what the earlier cards added.
+- A card's numbers go after all that people have given the contact, even in edits that haven't
+  arrived, and after those of earlier enrollments.
+- A new card is listed under "Edits lifted", at the tick of its enrollment. What a matched card adds
+  is not.
+- In `CARD=ID`, the card's id ends at the first "=". ID has to be a contact that the other node has
+  saved, and may be a deleted one. A card that matches several deleted contacts, and no live one, is
+  a mistake too.
