@@ -77,7 +77,8 @@ ends of a text are dropped, even in quotes. The books come first. Time only pass
 | `cut BOOK BOOK`, `mend BOOK BOOK` | Breaks or restores the link between two nodes |
 | `run TICKS` | Lets that much time pass |
 | `settle` | Runs until every change has gone as far as it can |
-| `show` | Prints the report, which is always printed at the end |
+| `show` | Prints the report. It's also printed at the end, unless the last command is a `show` |
+| `show cards` | Prints just each book's cards |
 
 | Limit | The book |
 |-|-|

@@ -363,6 +363,16 @@ test "there's one report at the end, with or without a last show" with scenarios
   })
 }
 
+test "show cards prints just the books, and can end a scenario" with scenarios {
+  with_tool(() => {
+    start = "book a\nbook b upper\nadd a x name=Ann\nshow cards\nsettle\n"
+    before = "Book a (no limits)\n  x  name  Ann\n\nBook b (upper case)\n  no contacts\n"
+    after = "Book a (no limits)\n  x  name  Ann\n\nBook b (upper case)\n  x  name  ANN\n"
+    expect run_command("", input: "{start}show cards").stdout == "{before}\n{after}"
+    expect run_command("", input: start).stdout.starts_with("{before}\n== Tick 4: in sync ==")
+  })
+}
+
 test "each mistake has its message and exit code" with scenarios {
   with_tool(() => {
     expect run_command("", input: "book a\nshow\nfly")

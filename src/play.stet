@@ -1,11 +1,11 @@
 // Plays a scenario in a simulated world.
 import ./agreement { is_in_sync, keeps_field, stays_quiet }
 import ./card { Field }
-import ./report { report }
+import ./report { cards_report, report }
 import ./scenario { Command, LineError, Scenario }
 import ./world { World }
 
-// Prints a report for each `show`, and one at the end unless the scenario ends with `show`.
+// Prints a report for each `show`, and one at the end unless the scenario ends with one.
 pub fn play<E>(scenario: Scenario, seed: Int, print: fn(Str) fails E) {
   var world = World(scenario.books, seed)
   for at, step in scenario.steps {
@@ -13,7 +13,14 @@ pub fn play<E>(scenario: Scenario, seed: Int, print: fn(Str) fails E) {
       fail LineError { line: step.line, message: refusal.message }
     }
 
-    if step.command is :show and at < scenario.steps.size - 1 { print("{report(world)}\n") }
+    shown = match step.command {
+      :show => report(world)
+      :show_cards => cards_report(world)
+      else => continue
+    }
+
+    if at == scenario.steps.size - 1 { return print(shown) }
+    print("{shown}\n")
   }
 
   print(report(world))
@@ -44,6 +51,6 @@ pub fn perform(edit world: World, command: Command) {
     :mend(a, b) => world.mend(a, b)
     :run(ticks) => world.run(ticks)
     :settle => world.settle()
-    :show => {}
+    :show | :show_cards => {}
   }
 }

@@ -20,6 +20,11 @@ pub fn report(world: World) -> Text {
   text
 }
 
+// Shows just the cards in each book.
+pub fn cards_report(world: World) -> Text {
+  world.sites.map(site => book_heading(site) + card_table(site)).join("\n")
+}
+
 fn status(world: World) -> Str {
   if not world.is_settled() { return "still syncing" }
   is_held_up =
@@ -46,6 +51,12 @@ fn book_section(world: World, site: Site) -> Text {
     site.crashes.with_noun("crash", "crashes"),
   ]
 
+  book_heading(site) + "  {(counts + unacknowledged(world, site)).join(", ")}\n" + card_table(site)
+}
+
+fn book_heading(site: Site) -> Text { "Book {site.name} ({describe(site.book.limits)})\n" }
+
+fn card_table(site: Site) -> Text {
   var rows = List<Row>()
   for id in site.book.slots.keys().sorted() {
     card = site.book.slots[id].card else continue
@@ -54,9 +65,7 @@ fn book_section(world: World, site: Site) -> Text {
     rows.append(under([id], if lines.is_empty() { [line("(blank)", "")] } else { lines }))
   }
 
-  "Book {site.name} ({describe(site.book.limits)})\n"
-    + "  {(counts + unacknowledged(world, site)).join(", ")}\n"
-    + if rows.is_empty() { "  no contacts\n" } else { indented_table(rows) }
+  if rows.is_empty() { "  no contacts\n" } else { indented_table(rows) }
 }
 
 fn describe(limits: Limits) -> Text {

@@ -18,6 +18,7 @@ pub type Command =
   | run(ticks: u32)
   | settle
   | show
+  | show_cards
 
 pub spec fn Command.edits(self, id: Str) -> Bool { self is :apply(_, edited, _) and edited == id }
 
@@ -46,7 +47,7 @@ table Verb     | word: Str      | operands: Str {
   mend         | "mend"         | " BOOK BOOK"
   run          | "run"          | " TICKS"
   settle       | "settle"       | ""
-  show         | "show"         | ""
+  show         | "show"         | " [cards]"
 }
 
 pub fn parse(text: Str) -> Scenario {
@@ -105,6 +106,7 @@ fn Scenario.command(self, verb: Verb, operands: [Text]) -> Command {
     (:run, [ticks]) => :run(parse_count("run", ticks))
     (:settle, []) => :settle
     (:show, []) => :show
+    (:show, ["cards"]) => :show_cards
     else => fail Mistake { message: "expected: {verb.word}{verb.operands}" }
   }
 }

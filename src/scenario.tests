@@ -40,6 +40,7 @@ test command {
   "mend b a"                                     => :mend(1, 0)
   "run 7"                                        => :run(7)
   "settle"                                       => :settle
+  "show cards"                                   => :show_cards
 }
 
 test mistake {
@@ -60,5 +61,6 @@ test mistake {
   "faults fire=1"        => "3: there's no fault \"fire\""
   "cut a a"              => "3: expected: cut BOOK BOOK"
   "crash a later"        => "3: expected: crash BOOK [before-write|after-write]"
+  "show books"           => "3: expected: show [cards]"
   "run 4294967296"       => "3: run takes a number from 0 to 4294967295"
 }
