@@ -66,7 +66,7 @@ ends of a text are dropped, even in quotes. The books come first. Time only pass
 
 | Command | What it does |
 |-|-|
-| `book NAME [LIMIT...]` | Declares a book and its node |
+| `book NAME [LIMIT...] [unenrolled]` | Declares a book and its node. An unenrolled book can be edited, but doesn't sync |
 | `add BOOK ID [FIELD=TEXT...]` | A person adds a contact, with `name`, `company`, `email`, `note` and any number of `phone` |
 | `set BOOK ID FIELD=TEXT` | A person retypes the name, company, email or note, or clears it with no text |
 | `add-phone BOOK ID NUMBER`, `change-phone BOOK ID OLD NEW`, `remove-phone BOOK ID NUMBER` | A person edits a number |

@@ -120,6 +120,13 @@ pub fn Node.new(id: NodeId, node_count: Size) -> Node {
   Node { id, peers }
 }
 
+// Stops syncing with a peer, and owes it nothing more.
+pub fn Node.drop_peer(edit self, peer: NodeId) {
+  @peers.retain(other => other != peer)
+  @memory.acknowledgments.retain(message => message.to != peer)
+  for _, edit record in @saved { record.settle(peer) }
+}
+
 // Starts again from what was saved. Any card may have changed, and any message may have been lost.
 pub fn Node.restart(edit self, book: Book, now: Int) {
   claim @id == old @id and @peers == old @peers and identical(@saved, old @saved)

@@ -1,16 +1,23 @@
 // Plays a scenario in a simulated world.
 import ./agreement { is_in_sync, keeps_field, stays_quiet }
+import ./book { Refusal }
 import ./card { Field }
 import ./report { cards_report, report }
 import ./scenario { Command, LineError, Scenario }
-import ./world { World }
+import ./world { Misuse, World }
 
 // Prints a report for each `show`, and one at the end unless the scenario ends with one.
 pub fn play<E>(scenario: Scenario, seed: Int, print: fn(Str) fails E) {
   var world = World(scenario.books, seed)
+  for at in scenario.unenrolled { world.unenroll(at) }
   for at, step in scenario.steps {
-    perform(edit world, step.command) catch refusal {
-      fail LineError { line: step.line, message: refusal.message }
+    perform(edit world, step.command) catch e {
+      message = match e {
+        Refusal(refusal) => refusal.message
+        Misuse(misuse) => misuse.message
+      }
+
+      fail LineError { line: step.line, message }
     }
 
     shown = match step.command {

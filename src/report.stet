@@ -46,7 +46,11 @@ fn unacknowledged(world: World, site: Site) -> List<Text> {
 
 fn book_section(world: World, site: Site) -> Text {
   counts: List<Text> = [
-    if site.power is :up { "node up" } else { "node down" },
+    match site.power {
+      :up => "node up"
+      :down | :rebooting(_) => "node down"
+      :unenrolled => "not enrolled"
+    },
     site.writes().with_noun("write", "writes"),
     site.crashes.with_noun("crash", "crashes"),
   ]

@@ -27,13 +27,19 @@ pub spec fn Command.touches(self, id: Str, field: Field) -> Bool {
 }
 
 pub data Step { line: Int, command: Command }
-pub data Scenario { books: List<(Text, Limits)> = [], steps: List<Step> = [] }
+
+pub data Scenario {
+  books: List<(Text, Limits)> = [],
+  unenrolled: List<NodeId> = [],  // The books that don't sync at first.
+  steps: List<Step> = [],
+}
+
 pub data LineError { line: Int, message: Text }
 
 data Mistake { message: Text }
 
 table Verb     | word: Str      | operands: Str {
-  book         | "book"         | " NAME [LIMIT...]"
+  book         | "book"         | " NAME [LIMIT...] [unenrolled]"
   add          | "add"          | " BOOK ID [FIELD=TEXT...]"
   set          | "set"          | " BOOK ID FIELD=TEXT"
   add_phone    | "add-phone"    | " BOOK ID NUMBER"
@@ -81,6 +87,7 @@ fn Scenario.add_book(edit self, name: Str, words: [Text]) {
     fail Mistake { message: "there's already a book \"{name}\"" }
   }
 
+  if words.has("unenrolled") { @unenrolled.push(@books.size) }
   @books.push((parse_name(name), parse_limits(words)))
 }
 
@@ -135,6 +142,7 @@ fn parse_limits(words: [Text]) -> Limits {
   var limits = Limits {}
   for word in words {
     match word.cut('=') {
+      ("unenrolled", none) => {}
       ("upper", none) => limits.is_upper_case = true
       ("ascii", none) => limits.is_ascii = true
       ("plain-numbers", none) => limits.has_plain_numbers = true

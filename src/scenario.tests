@@ -16,6 +16,13 @@ test "books declare their limits, and comments and blank lines are skipped" {
   }
 }
 
+test "a book may be declared unenrolled" {
+  expect parse("book a\nbook b upper unenrolled\nbook unenrolled") == Scenario {
+    books: [("a", Limits {}), ("b", Limits { is_upper_case: true }), ("unenrolled", Limits {})],
+    unenrolled: [1],
+  }
+}
+
 test "a card is typed in one line" {
   line =
     `add b alex name="Alexandria Montgomery-Smythe" company=' Café Zoë ' email=alex@example.com`
@@ -46,7 +53,7 @@ test command {
 test mistake {
   "sync"                 => "3: there's no command \"sync\""
   "set a x name=O'Neil"  => "3: a quote or a backslash is left open"
-  "book"                 => "3: expected: book NAME [LIMIT...]"
+  "book"                 => "3: expected: book NAME [LIMIT...] [unenrolled]"
   "book a"               => "3: there's already a book \"a\""
   "show\nbook c"         => "4: every book has to be declared first"
   "book c lower"         => "3: there's no limit \"lower\""

@@ -17,8 +17,9 @@ import ./node { Message, Node }
 // The longest that a node stays down after a crash that happened by chance.
 const longest_reboot = 5
 
-// People can still edit a book while its node is down.
-pub type Power = up | down | rebooting(until: Int)
+// People can still edit a book while its node is down. An unenrolled book's node is blank, and is
+// nobody's peer.
+pub type Power = up | down | rebooting(until: Int) | unenrolled
 
 pub type CrashPoint = before_write | after_write
 
@@ -29,6 +30,13 @@ pub data Site {
   power: Power = :up,
   crash_point: CrashPoint? = none,  // Where the node will crash, the next time that it writes.
   crashes: Int = 0,
+}
+
+pub fn Site.is_enrolled(self) -> Bool { @power is not :unenrolled }
+
+// Why a command can't be given to a book as things stand.
+pub table Misuse | message: Str {
+  not_enrolled   | "the book isn't enrolled"
 }
 
 pub data Event<T> { time: Int, site: NodeId, id: ContactId, what: T }
@@ -90,6 +98,14 @@ pub fn World.apply(edit self, at: NodeId, id: Str, change: Edit) {
   @used_ids.add(id)
 }
 
+// Takes a book out of syncing.
+pub fn World.unenroll(edit self, at: NodeId) {
+  for edit site in @sites { site.node.drop_peer(at) }
+  edit site = @sites[at]
+  site.node = Node(at, node_count: 0)
+  site.power = :unenrolled
+}
+
 pub fn World.set_faults(edit self, faults: Faults) { @network.faults = faults }
 
 pub fn World.cut(edit self, a: NodeId, b: NodeId) { @network.cut(a, b) }
@@ -100,6 +116,7 @@ pub fn World.mend(edit self, a: NodeId, b: NodeId) { @network.mend(a, b) }
 pub fn World.crash(edit self, at: NodeId, point: CrashPoint?) {
   claim invents_nothing(old @sites, @sites)
 
+  if not @sites[at].is_enrolled() { fail Misuse.not_enrolled }
   if point is none { return @stop(at, :down) }
   @sites[at].crash_point = point
 }
@@ -117,6 +134,7 @@ fn World.stop(edit self, at: NodeId, power: Power) {
 pub fn World.restart(edit self, at: NodeId) {
   claim invents_nothing(old @sites, @sites)
 
+  if not @sites[at].is_enrolled() { fail Misuse.not_enrolled }
   @start(at)
   @sites[at].crash_point = none
 }
@@ -264,7 +282,7 @@ pub fn World.is_settled(self) -> Bool {
       every done in 0..at { is_at_rest(@sites, done) }
     }
 
-    if site.power is :down { continue }
+    if site.power is :down | :unenrolled { continue }
     if site.power is not :up or not site.node.is_idle(site.book) { return false }
     for other, peer in @sites {
       invariant if @is_whole() {
