@@ -48,7 +48,7 @@ pub type Book {
   changed: Set<ContactId> = Set(),
 }
 
-pub fn Book.new(limits: Limits) -> Book { Book { limits } }
+pub fn Book.new(take limits: Limits) -> Book { Book { limits } }
 
 pub fn Book.read(self, id: Str) -> Slot { @slots.get(id) else Slot {} }
 

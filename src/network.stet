@@ -83,6 +83,17 @@ fn Network.schedule(edit self, take message: Message, now: Int, edit rng: random
   @arriving_at.get_or_insert(at, []).push(message)
 }
 
+// Loses every message that's on its way to or from a node.
+pub fn Network.drop_messages_of(edit self, node: NodeId) {
+  for _, edit messages in @arriving_at {
+    before = messages.size
+    messages.retain(message => message.from != node and message.to != node)
+    @lost += before - messages.size
+  }
+
+  @arriving_at.retain((_, messages) => not messages.is_empty())
+}
+
 // Returns the messages that arrive at this tick. Call it for every tick.
 pub fn Network.deliver(edit self, now: Int, is_listening: fn(NodeId) -> Bool) -> List<Message> {
   claim every each in result { (old self).carries(each) }

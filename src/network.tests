@@ -44,3 +44,12 @@ test "a message on its way is lost if the link is cut or the recipient stops" {
   if is_cut { network.cut(0, 1) }
   expect network.deliver(1, _ => is_cut).is_empty() and network.lost == 1
 }
+
+test "only the messages to and from a wiped node are dropped, and each is counted as lost" {
+  node = each(0..3)
+  var network = Network(), rng = random.new(1)
+  network.send(numbered(0), is_listening: true, now: 0, rng: edit rng)
+  network.drop_messages_of(node)
+  expect network.is_empty() == (node != 2)
+  expect network.lost == if node == 2 { 0 } else { 1 }
+}

@@ -54,6 +54,7 @@ pub fn perform(edit world: World, command: Command) {
     }
     :crash(at, point) => world.crash(at, point)
     :restart(at) => world.restart(at)
+    :wipe(at) => world.wipe(at)
     :cut(a, b) => world.cut(a, b)
     :mend(a, b) => world.mend(a, b)
     :run(ticks) => world.run(ticks)

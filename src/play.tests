@@ -47,3 +47,47 @@ test "an unenrolled book's ids are never reused, and it has no node to crash or 
   command = each("crash handset", "crash handset before-write", "restart handset")
   expect with_new_handset([command]) == "line 3: the book isn't enrolled"
 }
+
+test "a wiped book is empty and unenrolled, and the report keeps its counts and lists" {
+  scenario = """
+    book server
+    book handset name=12 email=0 phones=2 upper plain-numbers
+    add server bo name="Bo Li" phone=555-0200
+    settle
+    wipe handset
+    set server bo company=Northwind
+    add handset s1 name=Taxi phone=555-0300
+    run 5
+    """
+  expect output(scenario) == """
+    == Tick 9: in sync ==
+    Messages: 2 sent, 0 lost, 0 duplicated
+
+    Book server (no limits)
+      node up, 0 writes, 0 crashes
+      bo  name     Bo Li
+          company  Northwind
+          phone    555-0200
+
+    Book handset (name cut at 12, no email, 2 phones, upper case, plain numbers)
+      not enrolled, 1 write, 0 crashes
+      s1  name   TAXI
+          phone  5550300
+
+    Edits lifted: 2
+      tick 1  server  bo  card     added
+      tick 5  server  bo  company  added "Northwind"
+
+    Echoes suppressed: 1
+      tick 4  handset  bo  name   wrote "Bo Li", read "BO LI"
+                           phone  wrote "555-0200", read "5550200"
+
+    """
+}
+
+test "any book can be wiped but the last enrolled one, and its ids stay used" {
+  expect with_new_handset(["wipe server"]) == "line 3: the last enrolled book can't be wiped"
+  expect output("book a\nbook b\nwipe a\nwipe b") == "line 4: the last enrolled book can't be wiped"
+  expect with_new_handset(["add handset s1", "wipe handset", "show cards", "add handset s1"])
+    .ends_with("  no contacts\n\nline 6: that contact id has been used already")
+}

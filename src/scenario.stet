@@ -13,6 +13,7 @@ pub type Command =
   | faults(network: Faults, crash_chance: Percent)
   | crash(at: NodeId, point: CrashPoint?)
   | restart(NodeId)
+  | wipe(NodeId)
   | cut(NodeId, NodeId)
   | mend(NodeId, NodeId)
   | run(ticks: u32)
@@ -49,6 +50,7 @@ table Verb     | word: Str      | operands: Str {
   faults       | "faults"       | " [loss=N] [duplicates=N] [delay=N] [crashes=N]"
   crash        | "crash"        | " BOOK [before-write|after-write]"
   restart      | "restart"      | " BOOK"
+  wipe         | "wipe"         | " BOOK"
   cut          | "cut"          | " BOOK BOOK"
   mend         | "mend"         | " BOOK BOOK"
   run          | "run"          | " TICKS"
@@ -108,6 +110,7 @@ fn Scenario.command(self, verb: Verb, operands: [Text]) -> Command {
     (:crash, [book, "before-write"]) => :crash(@find(book), :before_write)
     (:crash, [book, "after-write"]) => :crash(@find(book), :after_write)
     (:restart, [book]) => :restart(@find(book))
+    (:wipe, [book]) => :wipe(@find(book))
     (:cut, [a, b]) if a != b => :cut(@find(a), @find(b))
     (:mend, [a, b]) if a != b => :mend(@find(a), @find(b))
     (:run, [ticks]) => :run(parse_count("run", ticks))

@@ -43,6 +43,7 @@ test command {
   "crash b before-write"                         => :crash(1, :before_write)
   "crash b after-write"                          => :crash(1, :after_write)
   "restart b"                                    => :restart(1)
+  "wipe b"                                       => :wipe(1)
   "cut a b"                                      => :cut(0, 1)
   "mend b a"                                     => :mend(1, 0)
   "run 7"                                        => :run(7)

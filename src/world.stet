@@ -30,6 +30,7 @@ pub data Site {
   power: Power = :up,
   crash_point: CrashPoint? = none,  // Where the node will crash, the next time that it writes.
   crashes: Int = 0,
+  wiped_writes: Int = 0,  // The writes that the book had taken when it was last wiped.
 }
 
 pub fn Site.is_enrolled(self) -> Bool { @power is not :unenrolled }
@@ -37,6 +38,7 @@ pub fn Site.is_enrolled(self) -> Bool { @power is not :unenrolled }
 // Why a command can't be given to a book as things stand.
 pub table Misuse | message: Str {
   not_enrolled   | "the book isn't enrolled"
+  last_enrolled  | "the last enrolled book can't be wiped"
 }
 
 pub data Event<T> { time: Int, site: NodeId, id: ContactId, what: T }
@@ -98,12 +100,25 @@ pub fn World.apply(edit self, at: NodeId, id: Str, change: Edit) {
   @used_ids.add(id)
 }
 
-// Takes a book out of syncing.
+pub fn World.wipe(edit self, at: NodeId) {
+  if @sites[at].is_enrolled() and @sites.count(site => site.is_enrolled()) == 1 {
+    fail Misuse.last_enrolled
+  }
+
+  @unenroll(at)
+}
+
+// Empties a book, and takes it out of syncing. Its messages go too, or a late acknowledgment could
+// vouch for a copy that the node has forgotten.
 pub fn World.unenroll(edit self, at: NodeId) {
+  @network.drop_messages_of(at)
   for edit site in @sites { site.node.drop_peer(at) }
   edit site = @sites[at]
+  site.wiped_writes = site.writes()
+  site.book = Book(site.book.limits)
   site.node = Node(at, node_count: 0)
   site.power = :unenrolled
+  site.crash_point = none
 }
 
 pub fn World.set_faults(edit self, faults: Faults) { @network.faults = faults }
@@ -319,4 +334,6 @@ pub fn World.settle(edit self) {
 }
 
 // Counts the writes that a book has taken from its node.
-pub fn Site.writes(self) -> Int { @book.slots.values().sum(slot => slot.writes) }
+pub fn Site.writes(self) -> Int {
+  @wiped_writes + @book.slots.values().sum(slot => slot.writes)
+}

@@ -118,3 +118,27 @@ test "an id can't be used again, even where it hasn't arrived or has been delete
   world.apply(server, "alex", :delete)
   expect world.apply(server, "alex", :add(Card {})) fails :id_taken
 }
+
+test "an edit that one other node has received outlives the wiping of its book" {
+  var world = office()
+  world.settle()
+  world.cut(mobile, server)
+  world.change_second_number()
+  world.run(2)
+  world.wipe(mobile)
+  world.settle()
+  expect world.alex(server) == with_changed_number() and world.alex(laptop) == with_changed_number()
+  expect world.alex(mobile) is none and world.sites[mobile].node.saved.is_empty()
+}
+
+test "wiping a book at any moment erases nothing from the others, and they owe it nothing" {
+  var world = office(seed: each(0..10))
+  world.set_faults(Faults { loss: 30, duplicates: 30, delay: 4 })
+  world.crash_chance = 20
+  world.run(each(0..15))
+  world.wipe(mobile)
+  world.settle()
+  expect world.alex(server) == alex() and world.alex(laptop) == alex()
+  expect world.alex(mobile) is none
+  expect world.sites.all(site => site.node.owed_to(mobile) == 0)
+}
