@@ -36,6 +36,11 @@ pub fn Contact.value(self, field: Field) -> Str {
   if @registers.get(field) is some(register) { register.value } else { "" }
 }
 
+// Lists the numbers that the contact has, and those that people have removed.
+pub fn Contact.numbers_ever_had(self) -> List<Number> {
+  @registers.filter_map((field, _) => if field is :phone(plain) { some(plain) } else { none })
+}
+
 // Returns a field's latest edit, without its place.
 pub spec fn Contact.last_edit(self, field: Field) -> (Stamp, Text)? {
   register = try @registers.get(field)

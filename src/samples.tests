@@ -1,5 +1,7 @@
 // Cards and limits that several modules' tests use.
 import ./card { Card, Phone }
+import ./contact { Contact }
+import ./lift { View, lift }
 import ./limits { Limits }
 
 pub fn phone(spelling: Str) -> Phone { Phone.parse(spelling) else panic("a sample has a digit") }
@@ -27,6 +29,13 @@ pub fn handset() -> Limits {
 
 pub fn alex_on_handset() -> Card {
   Card { name: "ALEXANDRIA M", company: "CAFE ZOE", phones: phones(["5550101", "5550102"]) }
+}
+
+// Returns the contact that a person adds with this card, in book 0 at tick 1.
+pub fn contact_of(card: Card) -> Contact {
+  var contact = Contact.unknown(), view = View {}
+  _ = lift(edit contact, edit view, card, Limits {}, 1, 0)
+  contact
 }
 
 // Returns the text with `word` in place of what follows its first `at` spaces, up to the next.
