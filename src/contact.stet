@@ -5,7 +5,11 @@ import ./card { Card, Field, Number, Phone }
 // A node's position in the list of books.
 pub type NodeId = Size
 
-// Says when an edit was lifted, and by which node. The later stamp wins.
+// Enrollments are numbered in the order that they happen.
+pub type Enrollment = Int where it >= 1
+
+// Says when an edit was lifted, and by which node. The later stamp wins. What an enrolled card adds
+// has a negative time, so it loses to every edit that a person has made.
 pub data Stamp { time: Int = 0, author: NodeId = 0 }
 
 Stamp is Ordered
@@ -133,6 +137,21 @@ pub fn Contact.place_phone(edit self, plain: Str, previous: Str?) {
   edit register = @registers.get(:phone(plain)) else unknown_number()
   register.placed = @stamp
   register.place = prefix + [-@stamp.time, @stamp.author]
+}
+
+// Gives a field its first value, from an enrolled card. This isn't an edit to the contact, so it
+// never beats a deletion. A number goes after all that people or earlier cards have placed.
+pub fn Contact.fill_in(edit self, field: Field, take value: Text, enrollment: Enrollment) {
+  require not @registers.has(field)
+
+  stamp = Stamp { time: -enrollment }
+  place: List<Int> = [enrollment, @registers.size]
+  @registers[field] = Register { stamp, value, placed: stamp, place }
+}
+
+// Whether the field's value came from an enrolled card, and no person has edited it since.
+pub fn Contact.is_filled_in(self, field: Field) -> Bool {
+  @registers.get(field) is some(register) and register.stamp.time < 0
 }
 
 fn unknown_number() -> never {

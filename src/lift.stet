@@ -106,7 +106,7 @@ pub fn lift(
         shown: shown.value(field),
         typed: card.value(field),
       },
-      current: before,
+      current: if contact.is_filled_in(field) { "" } else { before },
     )
     contact.set(field, after)
     if field is :detail(detail) { view.source.set_detail(detail, after) }
@@ -143,7 +143,7 @@ data Typing { source: Str, shown: Str, typed: Str }
 
 // Returns what a person meant by a value that their book may have distorted. If the contact already
 // has a value that would look the same there, such as a number that the book had no room for, it
-// keeps its spelling.
+// keeps its spelling. `current` leaves out what an enrolled card added, which loses to any edit.
 fn full_value(limits: Limits, field: Field, typing: Typing, current: Str) -> Text {
   claim (result == "") == (typing.typed == "")
 
