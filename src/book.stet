@@ -52,6 +52,10 @@ pub fn Book.new(take limits: Limits) -> Book { Book { limits } }
 
 pub fn Book.read(self, id: Str) -> Slot { @slots.get(id) else Slot {} }
 
+pub fn Book.cards(self) -> Map<ContactId, Card> {
+  Map.of_pairs(@slots.filter_map((id, slot) => some((id, try slot.card))))
+}
+
 pub fn Book.has_changes(self) -> Bool { not @changed.is_empty() }
 
 pub spec fn Book.has_changed(self, id: Str) -> Bool { @changed.has(id) }

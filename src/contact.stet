@@ -36,6 +36,9 @@ pub Contact is Equal
 // Returns a contact that this node has never heard of, which any other copy beats.
 pub fn Contact.unknown() -> Contact { Contact {} }
 
+// A card that was added and deleted before its node looked leaves its contact unknown.
+pub fn Contact.is_known(self) -> Bool { not @is_deleted or @stamp != Stamp {} }
+
 pub fn Contact.value(self, field: Field) -> Str {
   if @registers.get(field) is some(register) { register.value } else { "" }
 }

@@ -1,9 +1,10 @@
 // The sync node that sits beside each book. Each method is one step, whose changes to `saved` reach
 // the disk together. The writes and messages that a step asks for happen in later steps, so a crash
 // can fall between any decision and its effect.
+import ./addition { Verdict, add_card }
 import ./book { Book, ContactId, Write }
-import ./card { Field }
-import ./contact { Contact, NodeId, covering_is_transitive, only_news_changes_a_copy }
+import ./card { Card, Field }
+import ./contact { Contact, Enrollment, NodeId, covering_is_transitive, only_news_changes_a_copy }
 import ./entry { Echo, Entry, Pending, is_stored }
 import ./lift { Lifted, value_on }
 
@@ -120,11 +121,59 @@ pub fn Node.new(id: NodeId, node_count: Size) -> Node {
   Node { id, peers }
 }
 
+// Returns a new peer that has this node's contacts, and has yet to write them. It owes the others
+// what this node does, since this one may be wiped before it has passed that on.
+pub fn Node.copy_for(self, id: NodeId, now: Int) -> Node {
+  var saved = Map<ContactId, Record>(), memory = Memory {}
+  for each, record in @saved {
+    saved[each] = Record { entry: Entry { contact: record.entry.contact }, owed: record.owed }
+    memory.send_at[each] = now
+  }
+
+  Node { id, peers: @peers + [@id], saved, memory }
+}
+
+// Starts syncing with a peer that was copied from `original`, and so lacks whatever that lacks.
+pub fn Node.add_peer(edit self, peer: NodeId, original: NodeId) {
+  @peers.push(peer)
+  for _, edit record in @saved {
+    if record.owed.has(original) { record.owed.push(peer) }
+  }
+}
+
 // Stops syncing with a peer, and owes it nothing more.
 pub fn Node.drop_peer(edit self, peer: NodeId) {
   @peers.retain(other => other != peer)
   @memory.acknowledgments.retain(message => message.to != peer)
   for _, edit record in @saved { record.settle(peer) }
+}
+
+pub fn Node.contacts(self) -> Map<ContactId, Contact> {
+  var contacts = Map<ContactId, Contact>()
+  for id, record in @saved {
+    if record.entry.contact.is_known() { contacts[id] = record.entry.contact }
+  }
+
+  contacts
+}
+
+// Adds what a matched card has to offer to a saved contact, and owes that to every peer.
+pub fn Node.absorb(
+  edit self,
+  id: Str,
+  card: Card,
+  enrollment: Enrollment,
+  now: Int,
+) -> List<Verdict> {
+  edit record = @saved[id]
+  verdicts = add_card(edit record.entry.contact, card, enrollment)
+  if verdicts.any(verdict => verdict.is_added) {
+    record.owe(@peers)
+    @memory.send_at[id] = now
+    @memory.to_check.add(id)
+  }
+
+  verdicts
 }
 
 // Starts again from what was saved. Any card may have changed, and any message may have been lost.

@@ -1,16 +1,18 @@
 // Runs the books, their nodes and the network, a tick at a time. The same seed gives the same run.
 import random
+import ./addition { Verdict }
 import ./agreement {
   are_consistent, invents_nothing, is_at_rest, is_in_sync, is_truthful, keeps_field,
   keeps_messages_truthful, receiving_invents_nothing, receiving_is_safe, resting_nodes_are_in_sync,
   stays_quiet, steady_step_invents_nothing, working_alone_is_safe,
 }
 import ./book { Book, ContactId, Edit, Refusal }
-import ./card { Field }
+import ./card { Card, Field }
 import ./contact { NodeId }
 import ./entry { Echo }
 import ./lift { Lifted }
 import ./limits { Limits }
+import ./matching { Pairs, match_cards }
 import ./network { Faults, Network, Percent, happens }
 import ./node { Message, Node }
 
@@ -36,10 +38,17 @@ pub data Site {
 pub fn Site.is_enrolled(self) -> Bool { @power is not :unenrolled }
 
 // Why a command can't be given to a book as things stand.
-pub table Misuse | message: Str {
-  not_enrolled   | "the book isn't enrolled"
-  last_enrolled  | "the last enrolled book can't be wiped"
+pub table Misuse     | message: Str {
+  not_enrolled       | "the book isn't enrolled"
+  already_enrolled   | "the book is enrolled already"
+  other_not_enrolled | "the book to enroll from isn't enrolled"
+  last_enrolled      | "the last enrolled book can't be wiped"
 }
+
+// What became of a card when its book was enrolled.
+pub type Fate = new | deleted(ContactId) | matched(ContactId, List<Verdict>)
+
+pub data Enrolled { site: NodeId, from: NodeId, cards: List<(ContactId, Fate)> }
 
 pub data Event<T> { time: Int, site: NodeId, id: ContactId, what: T }
 
@@ -50,6 +59,7 @@ pub type World {
   pub readonly now: Int = 0,
   pub readonly echoes: List<Event<Echo>> = [],
   pub readonly edits: List<Event<Lifted>> = [],
+  pub readonly enrollments: List<Enrolled> = [],
   used_ids: Set<ContactId> = Set(),
   rng: random.Rng,
 }
@@ -98,6 +108,45 @@ pub fn World.apply(edit self, at: NodeId, id: Str, change: Edit) {
   @sites[at].book.apply(id, change)
   proof working_alone_is_safe(old @sites, @sites)
   @used_ids.add(id)
+}
+
+// Starts a book's node with the contacts that another node has saved, and deals with each card that
+// the book already holds.
+pub fn World.enroll(edit self, at: NodeId, from: NodeId, given: Pairs) {
+  if @sites[at].is_enrolled() { fail Misuse.already_enrolled }
+  if not @sites[from].is_enrolled() { fail Misuse.other_not_enrolled }
+  cards = @sites[at].book.cards()
+  pairs = match_cards(cards, @sites[from].node.contacts(), given)
+  @join(at, from)
+  var fates = List<(ContactId, Fate)>()
+  for id, contact in pairs {
+    fate: Fate = if contact is some(matched) { @absorb(at, id, cards[id], matched) } else { :new }
+    fates.push((id, fate))
+  }
+
+  // The cards that are left are lifted as any added card is.
+  @scan(at)
+  @enrollments.push(Enrolled { site: at, from, cards: fates })
+}
+
+fn World.join(edit self, at: NodeId, from: NodeId) {
+  node = @sites[from].node.copy_for(at, @now)
+  for edit site in @sites {
+    if site.is_enrolled() { site.node.add_peer(at, original: from) }
+  }
+
+  edit site = @sites[at]
+  site.node = node
+  site.node.restart(site.book, @now)
+  site.power = :up
+}
+
+// The node has never read the card, so its leaving the book deletes no contact.
+fn World.absorb(edit self, at: NodeId, id: Str, card: Card, contact: Str) -> Fate {
+  edit site = @sites[at]
+  site.book.apply(id, :delete)
+  if site.node.saved[contact].entry.contact.is_deleted { return :deleted(contact) }
+  :matched(contact, site.node.absorb(contact, card, @enrollments.size + 1, @now))
 }
 
 pub fn World.wipe(edit self, at: NodeId) {

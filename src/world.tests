@@ -142,3 +142,78 @@ test "wiping a book at any moment erases nothing from the others, and they owe i
   expect world.alex(mobile) is none
   expect world.sites.all(site => site.node.owed_to(mobile) == 0)
 }
+
+// Alex is in sync on the server and the laptop. The handset is unenrolled, and has a copy of Alex
+// with a note.
+fn office_with_new_handset() -> World {
+  var world = office()
+  world.wipe(mobile)
+  world.settle()
+  world.apply(mobile, "s1", :add(Card { ..alex_on_handset(), note: "GATE 4" }))
+  world
+}
+
+test "a matched card leaves at once, and the contact is written under its own id" {
+  var world = office_with_new_handset()
+  world.apply(mobile, "s2", :add(Card { name: "TAXI" }))
+  world.enroll(mobile, server, Map())
+  expect world.sites[mobile].book.cards().keys() == ["s2"]
+  world.settle()
+  expect world.alex(mobile) == Card { ..alex_on_handset(), note: "GATE 4" }
+  expect world.sites[laptop].book.cards()
+    == Map.of_pairs([("alex", Card { ..alex(), note: "GATE 4" }), ("s2", Card { name: "TAXI" })])
+}
+
+test "a book can be enrolled from a node that's down and cut off" {
+  var world = office_with_new_handset()
+  world.crash(server, none)
+  world.cut(server, mobile)
+  world.enroll(mobile, server, Map())
+  world.settle()
+  expect world.alex(mobile)?.name == "ALEXANDRIA M" and world.alex(laptop)?.note == "GATE 4"
+}
+
+test "an enrolled node is sent what the node that it was copied from lacked" {
+  var world = office_with_new_handset()
+  world.apply(mobile, "s1", :delete)
+  world.crash(laptop, none)
+  world.apply(server, "alex", :set(:name, "Lexi"))
+  world.settle()
+  world.enroll(mobile, laptop, Map())
+  world.settle()
+  expect world.alex(mobile)?.name == "LEXI"
+}
+
+test "an enrolled node passes on what it was given, if the node that gave it is wiped" {
+  var world = office_with_new_handset()
+  world.apply(mobile, "s1", :delete)
+  world.cut(server, laptop)
+  world.apply(server, "alex", :set(:name, "Lexi"))
+  world.settle()
+  world.enroll(mobile, server, Map())
+  world.wipe(server)
+  world.settle()
+  expect world.alex(laptop)?.name == "Lexi"
+}
+
+test "a message from before a wipe doesn't stop the new node from being sent an edit" {
+  var world = office(seed: each(0..20))
+  world.settle()
+  world.set_faults(Faults { delay: 3 })
+  world.crash(laptop, none)
+  world.apply(server, "alex", :set(:name, "Lexi"))
+  world.run(each(1..8))
+  world.wipe(mobile)
+  world.enroll(mobile, laptop, Map())
+  world.settle()
+  expect world.alex(mobile)?.name == "LEXI"
+}
+
+test "a wipe calls off a crash that's still to come" {
+  var world = office()
+  world.crash(mobile, :before_write)
+  world.wipe(mobile)
+  world.enroll(mobile, laptop, Map())
+  world.settle()
+  expect world.alex(mobile) == alex_on_handset()
+}
