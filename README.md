@@ -74,6 +74,7 @@ ends of a text are dropped, even in quotes. The books come first. Time only pass
 | `faults [loss=N] [duplicates=N] [crashes=N] [delay=N]` | Sets the chances, from 0 to 99 percent, that a message is lost or repeated and that a busy node crashes and comes back, and the most extra ticks that a message takes. Any that's left out is 0 |
 | `crash BOOK [before-write\|after-write]` | Stops the book's node, now or at its next write. People can still edit the book |
 | `restart BOOK` | Starts the node again from what it had saved |
+| `enroll BOOK OTHER [CARD=ID...]` | Starts an unenrolled book's node with the contacts that OTHER's node has saved, and matches the book's cards to them |
 | `wipe BOOK` | Empties the book and leaves it unenrolled. Edits that no other node has received are lost |
 | `cut BOOK BOOK`, `mend BOOK BOOK` | Breaks or restores the link between two nodes |
 | `run TICKS` | Lets that much time pass |

@@ -2,7 +2,8 @@
 import ./agreement { is_in_sync, keeps_field, stays_quiet }
 import ./book { Refusal }
 import ./card { Field }
-import ./report { cards_report, report }
+import ./matching { Mismatch }
+import ./report { cards_report, enrollment_report, report }
 import ./scenario { Command, LineError, Scenario }
 import ./world { Misuse, World }
 
@@ -12,14 +13,16 @@ pub fn play<E>(scenario: Scenario, seed: Int, print: fn(Str) fails E) {
   for at in scenario.unenrolled { world.unenroll(at) }
   for at, step in scenario.steps {
     perform(edit world, step.command) catch e {
-      message = match e {
+      message: Text = match e {
         Refusal(refusal) => refusal.message
         Misuse(misuse) => misuse.message
+        Mismatch(mismatch) => mismatch.message()
       }
 
       fail LineError { line: step.line, message }
     }
 
+    if step.command is :enroll(_, _, _) { print("{enrollment_report(world)}\n") }
     shown = match step.command {
       :show => report(world)
       :show_cards => cards_report(world)
@@ -54,6 +57,7 @@ pub fn perform(edit world: World, command: Command) {
     }
     :crash(at, point) => world.crash(at, point)
     :restart(at) => world.restart(at)
+    :enroll(at, from, given) => world.enroll(at, from, given)
     :wipe(at) => world.wipe(at)
     :cut(a, b) => world.cut(a, b)
     :mend(a, b) => world.mend(a, b)

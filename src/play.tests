@@ -91,3 +91,34 @@ test "any book can be wiped but the last enrolled one, and its ids stay used" {
   expect with_new_handset(["add handset s1", "wipe handset", "show cards", "add handset s1"])
     .ends_with("  no contacts\n\nline 6: that contact id has been used already")
 }
+
+test "an enrollment is printed at once, with texts that are safe to print" {
+  expect with_new_handset([
+    "add server bo name=Bo phone=1",
+    "settle",
+    "add handset s1 note='a\u{1b}b' phone=1",
+    "enroll handset server",
+  ])
+    .starts_with(
+      "Enrolled handset from server\n  s1 matched bo\n    added note \"a\u{fffd}b\"\n\n== Tick 1: still"
+    )
+}
+
+test "a book is only enrolled once, and from one that's enrolled" {
+  expect with_new_handset(["enroll server handset"]) == "line 3: the book is enrolled already"
+  expect with_new_handset(["enroll handset handset"])
+    == "line 3: the book to enroll from isn't enrolled"
+  expect with_new_handset(["enroll handset server", "enroll handset server"])
+    == "Enrolled handset from server\n\nline 4: the book is enrolled already"
+}
+
+test "a pair can't name a card that's gone, or a contact that the other node never saw" {
+  expect with_new_handset(["add handset s1", "delete handset s1", "enroll handset server s1="])
+    == `line 5: the book has no card "s1"`
+  expect with_new_handset([
+    "add handset s1",
+    "add server bo",
+    each("# The node hasn't looked yet.", "delete server bo\nsettle"),
+    "enroll handset server s1=bo",
+  ]).ends_with(`: the other book's node has no contact "bo"`)
+}

@@ -1,5 +1,6 @@
 // Shows each book, each edit that was lifted, and every echo that was suppressed.
 import unicode
+import ./addition { Verdict }
 import ./card { Detail }
 import ./entry { Distortion, Echo }
 import ./lift { Change, Lifted }
@@ -23,6 +24,30 @@ pub fn report(world: World) -> Text {
 // Shows just the cards in each book.
 pub fn cards_report(world: World) -> Text {
   world.sites.map(site => book_heading(site) + card_table(site)).join("\n")
+}
+
+// Says what became of each card in the latest enrollment.
+pub fn enrollment_report(world: World) -> Text {
+  latest = world.enrollments.last() else panic("a book has just been enrolled")
+  var lines = List<Text>()
+  for (card, fate) in latest.cards {
+    match fate {
+      :new => lines.push("{card} new")
+      :deleted(contact) => lines.push("{card} deleted {contact}")
+      :matched(contact, verdicts) => {
+        lines.push("{card} matched {contact}")
+        for verdict in verdicts { lines.push("  {describe_verdict(verdict)}") }
+      }
+    }
+  }
+
+  // The table has one column, and makes the texts safe to print.
+  "Enrolled {world.sites[latest.site].name} from {world.sites[latest.from].name}\n"
+    + indented_table(lines.map(each => [each]))
+}
+
+fn describe_verdict(verdict: Verdict) -> Text {
+  "{if verdict.is_added { "added" } else { "dropped" }} {verdict.field.label()} \"{verdict.value}\""
 }
 
 fn status(world: World) -> Str {

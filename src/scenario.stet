@@ -5,6 +5,7 @@ import ./book { ContactId, Edit }
 import ./card { Card, Detail, Field, Phone }
 import ./contact { NodeId }
 import ./limits { Limits }
+import ./matching { Pairs }
 import ./network { Faults, Percent }
 import ./world { CrashPoint }
 
@@ -13,6 +14,7 @@ pub type Command =
   | faults(network: Faults, crash_chance: Percent)
   | crash(at: NodeId, point: CrashPoint?)
   | restart(NodeId)
+  | enroll(at: NodeId, from: NodeId, given: Pairs)
   | wipe(NodeId)
   | cut(NodeId, NodeId)
   | mend(NodeId, NodeId)
@@ -50,6 +52,7 @@ table Verb     | word: Str      | operands: Str {
   faults       | "faults"       | " [loss=N] [duplicates=N] [delay=N] [crashes=N]"
   crash        | "crash"        | " BOOK [before-write|after-write]"
   restart      | "restart"      | " BOOK"
+  enroll       | "enroll"       | " BOOK OTHER [CARD=ID...]"
   wipe         | "wipe"         | " BOOK"
   cut          | "cut"          | " BOOK BOOK"
   mend         | "mend"         | " BOOK BOOK"
@@ -110,6 +113,7 @@ fn Scenario.command(self, verb: Verb, operands: [Text]) -> Command {
     (:crash, [book, "before-write"]) => :crash(@find(book), :before_write)
     (:crash, [book, "after-write"]) => :crash(@find(book), :after_write)
     (:restart, [book]) => :restart(@find(book))
+    (:enroll, [book, other, ..]) => :enroll(@find(book), @find(other), parse_pairs(operands[2..]))
     (:wipe, [book]) => :wipe(@find(book))
     (:cut, [a, b]) if a != b => :cut(@find(a), @find(b))
     (:mend, [a, b]) if a != b => :mend(@find(a), @find(b))
@@ -172,6 +176,17 @@ fn parse_card(words: [Text]) -> Card {
   }
 
   card
+}
+
+fn parse_pairs(words: [Text]) -> Pairs {
+  refuse_repeats(words)
+  var pairs: Pairs = Map()
+  for word in words {
+    (card, contact) = split_setting(word)
+    pairs[card] = if contact == "" { none } else { contact }
+  }
+
+  pairs
 }
 
 fn parse_faults(words: [Text]) -> Command {

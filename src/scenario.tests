@@ -43,6 +43,7 @@ test command {
   "crash b before-write"                         => :crash(1, :before_write)
   "crash b after-write"                          => :crash(1, :after_write)
   "restart b"                                    => :restart(1)
+  "enroll b a s=x t="                            => :enroll(1, 0, Map.of_pairs([("s", some("x")), ("t", none)]))
   "wipe b"                                       => :wipe(1)
   "cut a b"                                      => :cut(0, 1)
   "mend b a"                                     => :mend(1, 0)
@@ -69,6 +70,9 @@ test mistake {
   "faults fire=1"        => "3: there's no fault \"fire\""
   "cut a a"              => "3: expected: cut BOOK BOOK"
   "crash a later"        => "3: expected: crash BOOK [before-write|after-write]"
+  "enroll a"             => "3: expected: enroll BOOK OTHER [CARD=ID...]"
+  "enroll a b s"         => "3: expected KEY=VALUE, and not \"s\""
+  "enroll a b s=x s="    => "3: \"s\" is given twice"
   "show books"           => "3: expected: show [cards]"
   "run 4294967296"       => "3: run takes a number from 0 to 4294967295"
 }
