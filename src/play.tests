@@ -122,3 +122,318 @@ test "a pair can't name a card that's gone, or a contact that the other node nev
     "enroll handset server s1=bo",
   ]).ends_with(`: the other book's node has no contact "bo"`)
 }
+
+test "a damaged copy joins its contact, and a card that matches none is new" {
+  scenario = """
+    book server
+    book handset name=12 email=0 phones=2 upper plain-numbers unenrolled
+    add server alex name="Alexandria Montgomery-Smythe" company=Northwind email=alex@example.com phone=555-0101 phone=555-0102 phone=555-0103
+    add server bo name="Bo Li" phone=555-0200
+    add handset s1 name="ALEXANDRIA M" company="OLD CO" note="GATE 4" phone=5550102 phone=5550177
+    add handset s2 name=TAXI phone=5550300
+    settle
+    enroll handset server
+    settle
+    show cards
+    """
+  expect output(scenario) == """
+    Enrolled handset from server
+      s1 matched alex
+        dropped company "OLD CO"
+        added note "GATE 4"
+        added phone "5550177"
+      s2 new
+
+    Book server (no limits)
+      alex  name     Alexandria Montgomery-Smythe
+            company  Northwind
+            email    alex@example.com
+            note     GATE 4
+            phone    555-0101
+            phone    555-0102
+            phone    555-0103
+            phone    5550177
+      bo    name     Bo Li
+            phone    555-0200
+      s2    name     TAXI
+            phone    5550300
+
+    Book handset (name cut at 12, no email, 2 phones, upper case, plain numbers)
+      alex  name     ALEXANDRIA M
+            company  NORTHWIND
+            note     GATE 4
+            phone    5550101
+            phone    5550102
+      bo    name     BO LI
+            phone    5550200
+      s2    name     TAXI
+            phone    5550300
+
+    """
+}
+
+test "several cards may match one contact, and a name alone matches none" {
+  scenario = """
+    book server
+    book phone unenrolled
+    add server anna name="Anna Wałęsa-Nowak" company="Société Générale" phone=555-0101
+    add server jose name="José García" email=jose@example.com
+    add server di name="Di Moss" phone=555-0400
+    add phone s2 note="Desk 9" phone="555 0101" phone="555 0188"
+    add phone s1 name="ANNA WA?ESA" company="SOCIETE G" note="Desk 12" phone=5550101
+    add phone s3 name=Jose email=JOSE@EXAMPLE.COM phone=555-0300
+    add phone s4 name="Di Moss"
+    settle
+    enroll phone server
+    settle
+    show cards
+    """
+  expect output(scenario) == """
+    Enrolled phone from server
+      s1 matched anna
+        added note "Desk 12"
+      s2 matched anna
+        dropped note "Desk 9"
+        added phone "555 0188"
+      s3 matched jose
+        added phone "555-0300"
+      s4 new
+
+    Book server (no limits)
+      anna  name     Anna Wałęsa-Nowak
+            company  Société Générale
+            note     Desk 12
+            phone    555-0101
+            phone    555 0188
+      di    name     Di Moss
+            phone    555-0400
+      jose  name     José García
+            email    jose@example.com
+            phone    555-0300
+      s4    name     Di Moss
+
+    Book phone (no limits)
+      anna  name     Anna Wałęsa-Nowak
+            company  Société Générale
+            note     Desk 12
+            phone    555-0101
+            phone    555 0188
+      di    name     Di Moss
+            phone    555-0400
+      jose  name     José García
+            email    jose@example.com
+            phone    555-0300
+      s4    name     Di Moss
+
+    """
+}
+
+test "old cards bring back nothing that people removed" {
+  scenario = """
+    book server
+    book handset name=12 email=0 phones=2 upper plain-numbers unenrolled
+    add server alex name="Alex Moore" note="On leave" phone=555-0101
+    add server bo name="Bo Li" phone=555-0200
+    add server cy name="Cy Young" phone=555-0300
+    settle
+    change-phone server alex 555-0101 555-0199
+    set server alex note=
+    delete server bo
+    delete server cy
+    add server cy2 name="Cy Young" phone=555-0300
+    settle
+    add handset s1 name="ALEX MOORE" note="ON LEAVE" phone=5550101
+    add handset s2 name="BO LI" phone=5550200 phone=5550222
+    add handset s3 name="CY YOUNG" phone=5550300
+    enroll handset server
+    settle
+    show cards
+    """
+  expect output(scenario) == """
+    Enrolled handset from server
+      s1 matched alex
+        dropped note "ON LEAVE"
+        dropped phone "5550101"
+      s2 deleted bo
+      s3 matched cy2
+
+    Book server (no limits)
+      alex  name   Alex Moore
+            phone  555-0199
+      cy2   name   Cy Young
+            phone  555-0300
+
+    Book handset (name cut at 12, no email, 2 phones, upper case, plain numbers)
+      alex  name   ALEX MOORE
+            phone  5550199
+      cy2   name   CY YOUNG
+            phone  5550300
+
+    """
+}
+
+test "an enrollment stops if any cards match several contacts, and names them all" {
+  scenario = """
+    book server
+    book handset name=12 email=0 phones=2 upper plain-numbers unenrolled
+    add server monty name="Alexandria Montgomery" phone=555-0000
+    add server moore name="Alexandria Moore" phone=555-0000
+    add handset s1 name="ALEXANDRIA M" phone=5550000 phone=5550177
+    add handset s2 name="BO LI" phone=5550000
+    add handset s3 name=MUM phone=5550188
+    add handset s4 name=ALEX phone=5550000
+    settle
+    enroll handset server
+    settle
+    show cards
+    """
+  expect output(scenario)
+    == "line 10: pair each card that matches several contacts, as CARD=ID or CARD=: "
+      + "s1 matches monty, moore; s4 matches monty, moore"
+}
+
+test "a pair matches a card to a contact regardless, or to none" {
+  scenario = """
+    book server
+    book handset name=12 email=0 phones=2 upper plain-numbers unenrolled
+    add server monty name="Alexandria Montgomery" phone=555-0000
+    add server moore name="Alexandria Moore" phone=555-0000
+    add handset s1 name="ALEXANDRIA M" phone=5550000 phone=5550177
+    add handset s2 name="BO LI" phone=5550000
+    add handset s3 name=MUM phone=5550188
+    add handset s4 name=ALEX phone=5550000
+    settle
+    enroll handset server s1=moore s3=monty s4=
+    settle
+    show cards
+    """
+  expect output(scenario) == """
+    Enrolled handset from server
+      s1 matched moore
+        added phone "5550177"
+      s2 new
+      s3 matched monty
+        dropped name "MUM"
+        added phone "5550188"
+      s4 new
+
+    Book server (no limits)
+      monty  name   Alexandria Montgomery
+             phone  555-0000
+             phone  5550188
+      moore  name   Alexandria Moore
+             phone  555-0000
+             phone  5550177
+      s2     name   BO LI
+             phone  5550000
+      s4     name   ALEX
+             phone  5550000
+
+    Book handset (name cut at 12, no email, 2 phones, upper case, plain numbers)
+      monty  name   ALEXANDRIA M
+             phone  5550000
+             phone  5550188
+      moore  name   ALEXANDRIA M
+             phone  5550000
+             phone  5550177
+      s2     name   BO LI
+             phone  5550000
+      s4     name   ALEX
+             phone  5550000
+
+    """
+}
+
+test "what a card adds loses to earlier edits that the other node hadn't heard of" {
+  scenario = """
+    book server
+    book laptop
+    book handset name=12 email=0 phones=2 upper plain-numbers unenrolled
+    add server alex name="Alex Moore" phone=555-0101
+    add server bo name="Bo Li" phone=555-0200
+    settle
+    cut server laptop
+    set server alex company=Northwind
+    delete server bo
+    run 10
+    add handset s1 name="ALEX MOORE" company="OLD CO" note="GATE 4" phone=5550101
+    add handset s2 name="BO LI" phone=5550200 phone=5550222
+    enroll handset laptop
+    mend server laptop
+    settle
+    show cards
+    """
+  expect output(scenario) == """
+    Enrolled handset from laptop
+      s1 matched alex
+        added company "OLD CO"
+        added note "GATE 4"
+      s2 matched bo
+        added phone "5550222"
+
+    Book server (no limits)
+      alex  name     Alex Moore
+            company  Northwind
+            note     GATE 4
+            phone    555-0101
+
+    Book laptop (no limits)
+      alex  name     Alex Moore
+            company  Northwind
+            note     GATE 4
+            phone    555-0101
+
+    Book handset (name cut at 12, no email, 2 phones, upper case, plain numbers)
+      alex  name     ALEX MOORE
+            company  NORTHWIND
+            note     GATE 4
+            phone    5550101
+
+    """
+}
+
+test "a handset that's emptied, wiped and enrolled again gets everything back" {
+  scenario = """
+    book server
+    book handset name=12 email=0 phones=2 upper plain-numbers
+    faults loss=30 duplicates=20 delay=4 crashes=10
+    add server alex name="Alexandria Montgomery-Smythe" email=alex@example.com phone=555-0101 phone=555-0102 phone=555-0103
+    settle
+    crash handset
+    delete handset alex
+    wipe handset
+    settle
+    show cards
+    enroll handset server
+    settle
+    change-phone handset alex 5550102 5550199
+    settle
+    show cards
+    """
+  expect output(scenario) == """
+    Book server (no limits)
+      alex  name   Alexandria Montgomery-Smythe
+            email  alex@example.com
+            phone  555-0101
+            phone  555-0102
+            phone  555-0103
+
+    Book handset (name cut at 12, no email, 2 phones, upper case, plain numbers)
+      no contacts
+
+    Enrolled handset from server
+
+    Book server (no limits)
+      alex  name   Alexandria Montgomery-Smythe
+            email  alex@example.com
+            phone  555-0101
+            phone  5550199
+            phone  555-0103
+
+    Book handset (name cut at 12, no email, 2 phones, upper case, plain numbers)
+      alex  name   ALEXANDRIA M
+            phone  5550101
+            phone  5550199
+
+    """
+}
