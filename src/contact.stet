@@ -8,9 +8,12 @@ pub type NodeId = Size
 // Enrollments are numbered in the order that they happen.
 pub type Enrollment = Int where it >= 1
 
+// A book can be enrolled at tick 0, so the time of a contact that nobody has edited is before that.
+const before_start = -1
+
 // Says when an edit was lifted, and by which node. The later stamp wins. What an enrolled card adds
 // has a negative time, so it loses to every edit that a person has made.
-pub data Stamp { time: Int = 0, author: NodeId = 0 }
+pub data Stamp { time: Int = before_start, author: NodeId = 0 }
 
 Stamp is Ordered
 
@@ -27,7 +30,7 @@ pub type Contact {
   pub readonly is_deleted: Bool = true,
   pub readonly registers: Map<Field, Register> = Map(),
 }
-  claim @stamp.time >= 0
+  claim @stamp.time >= before_start
   claim every _, register in @registers { register.stamp.time <= @stamp.time }
   claim every _, register in @registers { register.placed.time <= @stamp.time }
 
@@ -37,7 +40,7 @@ pub Contact is Equal
 pub fn Contact.unknown() -> Contact { Contact {} }
 
 // A card that was added and deleted before its node looked leaves its contact unknown.
-pub fn Contact.is_known(self) -> Bool { not @is_deleted or @stamp != Stamp {} }
+pub fn Contact.is_known(self) -> Bool { @stamp.time > before_start }
 
 pub fn Contact.value(self, field: Field) -> Str {
   if @registers.get(field) is some(register) { register.value } else { "" }

@@ -217,3 +217,18 @@ test "a wipe calls off a crash that's still to come" {
   world.settle()
   expect world.alex(mobile) == alex_on_handset()
 }
+
+test "the later edit to a new contact wins, even if it was enrolled before the first tick" {
+  var world = office()
+  world.wipe(mobile)
+  world.wipe(laptop)
+  world.apply(laptop, "s1", :add(Card { name: "Taxi" }))
+  world.enroll(laptop, server, Map())
+  world.enroll(mobile, laptop, Map())
+  world.cut(mobile, laptop)
+  world.apply(laptop, "s1", :set(:name, "Earlier"))
+  world.run(1)
+  world.apply(mobile, "s1", :set(:name, "LATER"))
+  world.settle()
+  expect world.sites[server].book.read("s1").card?.name == "LATER"
+}
