@@ -3,7 +3,9 @@
 import random
 import ./book { Edit }
 import ./card { Card, Detail, Field, Phone }
+import ./contact { Contact }
 import ./limits { Limits }
+import ./matching { Pairs }
 import ./network { Faults, Percent }
 import ./samples { with_word }
 import ./world { CrashPoint, World }
@@ -93,6 +95,7 @@ data Trial {
   drafts: Map<(Size, Text), Draft> = Map(),
   histories: Map<Text, History> = Map(),
   noticed: List<(Int, Size, Text)> = [],  // The tick, the book and the contact of each edit.
+  unread_writes: Map<Size, Int> = Map(),  // How many of each book's writes a wipe left unread.
 }
 
 fn Trial.new(seed: Int) -> Trial {
@@ -298,6 +301,7 @@ fn Trial.edit_at_random(edit self, at: Size, id: Str) -> Action? {
 fn Trial.disturb(edit self) {
   at = @any_book()
   match @rng.below(12) {
+    0..=4 if not @world.sites[at].is_enrolled() => {}
     0 => @world.crash(at, none)
     1 => @world.crash(at, @rng.choice(CrashPoint.all))
     2..=4 => @world.restart(at)
@@ -311,7 +315,7 @@ fn Trial.disturb(edit self) {
 
 fn Trial.recover(edit self) {
   for at in 0..@world.sites.size {
-    @world.restart(at)
+    if @world.sites[at].is_enrolled() { @world.restart(at) }
     for other in 0..at { @world.mend(at, other) }
   }
 
@@ -320,7 +324,9 @@ fn Trial.recover(edit self) {
 
 fn Trial.expect_everywhere(self, id: Str, full: Card?) {
   for site in @world.sites {
-    expect site.book.read(id).card == shown_card(site.book.limits, full)
+    if site.is_enrolled() {
+      expect site.book.read(id).card == shown_card(site.book.limits, full)
+    }
   }
 }
 
@@ -359,7 +365,9 @@ fn Trial.expect_quiet(edit self) {
   for _ in 0..50 { @world.tick() }
   expect @world.sites.map(site => site.writes()) == writes
   expect @world.network.sent == sent and @world.edits.size == edits
-  for at, count in writes { expect @world.echoes.count(echo => echo.site == at) == count }
+  for at, count in writes {
+    expect @world.echoes.count(echo => echo.site == at) == count - (@unread_writes.get(at) else 0)
+  }
 }
 
 // A number that would look the same in the book keeps the spelling that the contact has for it.
@@ -503,5 +511,174 @@ test "edits made at the same time converge, and only a later one beats another" 
   }
 
   trial.settle_and_compare()
+  trial.expect_quiet()
+}
+
+// The edits that the book's node hasn't noticed are lost.
+fn Trial.wipe(edit self, at: Size) {
+  @world.wipe(at)
+  @unread_writes[at] = @world.sites[at].writes() - @world.echoes.count(echo => echo.site == at)
+  @drafts.retain((key, _) => key.0 != at)
+}
+
+fn Trial.any_enrolled_book(edit self) -> Size {
+  loop {
+    at = @any_book()
+    if @world.sites[at].is_enrolled() { return at }
+  }
+}
+
+// Types a copy of a contact into an unenrolled book, under a new id.
+fn Trial.add_copy(edit self, at: Size, card: Card) -> Text {
+  @next_token += 1
+  id = "s{@next_token}"
+  stored = shown_card(@world.sites[at].book.limits, card) else panic("the card isn't deleted")
+  @world.apply(at, id, :add(stored))
+  id
+}
+
+// Wipes a book whose edits another node has, and enrolls it with copies of the cards that it held.
+// People gave every value on them, so they should change nothing in the end.
+fn Trial.enroll_again(edit self, at: Size) {
+  node = @world.sites[at].node
+  is_safe = node.peers.any(peer => node.owed_to(peer) == 0) and @drafts.all((key, _) => key.0 != at)
+  if not is_safe { return }
+  cards = @world.sites[at].book.cards()
+  @wipe(at)
+  from = @any_enrolled_book()
+  var pairs: Pairs = Map()
+  for id, card in cards {
+    if not @world.sites[from].node.contacts().has(id) { continue }
+    pairs[@add_copy(at, card)] = id
+    for field, value in values_on(card) { @histories[id].recent.push_unique((field, value)) }
+  }
+
+  @world.enroll(at, from, pairs)
+}
+
+test "enrolling books with their old cards changes the winner of no edit" (seed: Int) {
+  var trial = Trial(seed)
+  for id in ids { _ = trial.add_contact(id) }
+  for _ in 0..trial.rng.below(120) {
+    trial.disturb()
+    _ = trial.edit_at_random(trial.any_book(), ids[trial.rng.below(ids.size)])
+    if trial.rng.chance(0.4) { trial.enroll_again(trial.any_book()) }
+    if trial.rng.chance(0.05) { trial.settle_and_compare() }
+  }
+
+  trial.settle_and_compare()
+  trial.expect_quiet()
+}
+
+// A card of made-up texts, and of numbers that the contact may have or have had.
+fn Trial.junk_card(edit self, id: Str) -> Card {
+  var card = Card {}
+  for detail in Detail.all {
+    if @rng.chance(0.3) { card.set_detail(detail, @fresh_text()) }
+  }
+
+  for _ in 0..@rng.below(3) {
+    phone = @any_phone(id)
+    if card.find_phone(phone.plain) is none { card.phones.push(phone) }
+  }
+
+  card
+}
+
+// Makes an edit in book 0. Edits that undo each other are no edit, so until the node has looked,
+// this only types fresh texts.
+fn Trial.edit_in_full_book(edit self, id: Str) -> Edit? {
+  card = try @card(0, id)
+  detail = try @rng.choice(Detail.all)
+  change: Edit = match @rng.below(if @world.sites[0].book.has_changes() { 10 } else { 41 }) {
+    0..=9 => :set(detail, @fresh_text())
+    10..=19 => :add_phone(@any_phone(id))
+    20..=29 if card.detail(detail) != "" => :set(detail, "")
+    30..=39 => :remove_phone(try @rng.choice(card.phones))
+    40 => :delete
+    else => return none
+  }
+
+  @world.apply(0, id, change) catch :repeated_phone { return none }
+  change
+}
+
+test "cards fill only the fields that no person edits, the first to offer winning" (seed: Int) {
+  var trial = Trial(seed), given = Map<Field, Text>(), offered = Map<Field, Text>()
+  var is_deleted = false
+  trial.world.apply(0, "ann", :add(Card {}))
+  trial.recover()
+  for _ in 0..trial.rng.below(40) {
+    trial.disturb()
+    match trial.edit_in_full_book("ann") {
+      some(:set(detail, text)) => given[:detail(detail)] = text
+      some(:add_phone(phone)) => given[:phone(phone.plain)] = phone.spelling
+      some(:remove_phone(phone)) => given[:phone(phone.plain)] = ""
+      some(:delete) => is_deleted = true
+      else => {}
+    }
+
+    // Book 0 is never wiped, and the others only once it has what their cards added.
+    at = trial.any_book()
+    if at == 0 or trial.world.sites[at].node.owed_to(0) > 0 { continue }
+    trial.wipe(at)
+    trial.disturb()
+    var pairs: Pairs = Map()
+    for _ in 0..trial.rng.below(3) {
+      id = trial.add_copy(at, trial.junk_card("ann"))
+      pairs[id] = "ann"
+      for field, value in values_on(trial.card(at, id)) { _ = offered.get_or_insert(field, value) }
+    }
+
+    trial.world.enroll(at, trial.any_enrolled_book(), pairs)
+  }
+
+  trial.recover()
+  var expected = offered
+  for field, value in given { expected[field] = value }
+  expected.retain((_, value) => value != "" and not is_deleted)
+  expect (trial.card(0, "ann") is none) == is_deleted
+    and values_on(trial.card(0, "ann")) == expected
+  trial.expect_everywhere("ann", trial.card(0, "ann"))
+  trial.expect_quiet()
+}
+
+// Returns all that any node has received or lifted.
+fn Trial.all_contacts(self) -> Map<Text, Contact> {
+  var all = Map<Text, Contact>()
+  for site in @world.sites {
+    for id, contact in site.node.contacts() { all[id] = contact.merged(all.get(id) else contact) }
+  }
+
+  all
+}
+
+test "after any wipes and enrollments, the books agree on all that a node still had" (seed: Int) {
+  var trial = Trial(seed), kept = Map<Text, Contact>()
+  for id in ids { _ = trial.add_contact(id) }
+  for _ in 0..trial.rng.below(80) {
+    trial.disturb()
+    (at, id) = (trial.any_book(), ids[trial.rng.below(ids.size)])
+    if trial.rng.chance(0.2) {
+      trial.wipe(at) catch :last_enrolled { continue }
+      kept = trial.all_contacts()
+    } else if trial.world.sites[at].is_enrolled() {
+      _ = trial.edit_at_random(at, id)
+      trial.drafts.clear()  // This test doesn't ask which edit wins.
+    } else if trial.rng.chance(0.5) {
+      _ = trial.add_copy(at, trial.junk_card(id))
+    } else {
+      trial.world.enroll(at, trial.any_enrolled_book(), Map()) catch :ambiguous(_) {}
+    }
+  }
+
+  trial.recover()
+  contacts = trial.all_contacts()
+  for id, contact in kept { expect contacts[id].merged(contact) == contacts[id] }
+  for id, contact in contacts { trial.expect_everywhere(id, contact.card()) }
+  for site in trial.world.sites {
+    if site.is_enrolled() { expect site.book.cards().all((id, _) => contacts.has(id)) }
+  }
+
   trial.expect_quiet()
 }
