@@ -177,6 +177,13 @@ pub spec fn Contact.covers(self, other: Contact) -> Bool {
   }
 }
 
+// Whether this copy differs from the other only in fields that the other never had.
+pub spec fn Contact.keeps_all_of(self, other: Contact) -> Bool {
+  @stamp == other.stamp and @is_deleted == other.is_deleted and every field: Field {
+    if other.registers.has(field) { @registers.get(field) == other.registers.get(field) }
+  }
+}
+
 pub spec fn Contact.is_merge_of(self, a: Contact, b: Contact) -> Bool {
   (@stamp, @is_deleted) == max((a.stamp, a.is_deleted), (b.stamp, b.is_deleted))
     and every field: Field {

@@ -82,6 +82,7 @@ pub fn Entry.sync(
     } else {
       @contact.registers.get(field) is some(register)
         and register.stamp.time > old @contact.stamp.time
+        and not @contact.is_filled_in(field)
     }
   }
 

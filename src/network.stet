@@ -85,13 +85,26 @@ fn Network.schedule(edit self, take message: Message, now: Int, edit rng: random
 
 // Loses every message that's on its way to or from a node.
 pub fn Network.drop_messages_of(edit self, node: NodeId) {
-  for _, edit messages in @arriving_at {
-    before = messages.size
-    messages.retain(message => message.from != node and message.to != node)
-    @lost += before - messages.size
+  claim every each: Message {
+    if @carries(each) {
+      (old self).carries(each) and each.from != node and each.to != node
+    }
   }
 
-  @arriving_at.retain((_, messages) => not messages.is_empty())
+  var left = Map<Int, List<Message>>()
+  for at, messages in @arriving_at {
+    invariant every _, batch in left {
+      every each in batch {
+        (old self).carries(each) and each.from != node and each.to != node
+      }
+    }
+
+    kept = messages.filter(message => message.from != node and message.to != node)
+    @lost += messages.size - kept.size
+    if not kept.is_empty() { left[at] = kept }
+  }
+
+  @arriving_at = left
 }
 
 // Returns the messages that arrive at this tick. Call it for every tick.

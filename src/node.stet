@@ -2,6 +2,7 @@
 // the disk together. The writes and messages that a step asks for happen in later steps, so a crash
 // can fall between any decision and its effect.
 import ./addition { Verdict, add_card }
+import ./agreement { has_added, has_dropped }
 import ./book { Book, ContactId, Write }
 import ./card { Card, Field }
 import ./contact { Contact, Enrollment, NodeId, covering_is_transitive, only_news_changes_a_copy }
@@ -48,7 +49,9 @@ pub type Node {
       and record.entry.pending == Pending { card: write.card, writes_before: write.based_on.writes }
   }
 
-  claim every message in @memory.acknowledgments { message.body is :acknowledgment }
+  claim every message in @memory.acknowledgments {
+    message.body is :acknowledgment and message.from == @id
+  }
 
 // A contact that the node hasn't heard of has a blank record.
 pub spec fn Node.record(self, id: Str) -> Record { @saved.get(id) else Record {} }
@@ -98,6 +101,27 @@ pub spec fn Node.expects(self, book: Book, id: Str, field: Field) -> Bool {
       == value_on(@record(id).entry.prediction(slot, book.limits), field)
 }
 
+// Whether the two differ in nothing but their peers, and what they owe and send.
+pub spec fn Node.has_same_copies(self, other: Node) -> Bool {
+  identical(@memory.writes, other.memory.writes)
+    and identical(@memory.to_check, other.memory.to_check)
+    and every id: Text {
+      identical(@record(id).entry, other.record(id).entry)
+        and @record(id).revision == other.record(id).revision
+    }
+}
+
+// Whether the node has the other's contacts, owes what it owes, and has done nothing yet.
+pub spec fn Node.is_copy_of(self, other: Node) -> Bool {
+  @memory.acknowledgments.is_empty()
+    and every peer: NodeId {
+      @peers.has(peer) == (other.peers.has(peer) or peer == other.id)
+    }
+    and every id: Text {
+      identical(@contact(id), other.contact(id)) and @record(id).owed == other.record(id).owed
+    }
+}
+
 // Whether the contact is as it was, or else has moved forward and is owed to every peer.
 pub spec fn Record.follows(self, before: Record, peers: [NodeId]) -> Bool {
   if @revision == before.revision {
@@ -124,8 +148,18 @@ pub fn Node.new(id: NodeId, node_count: Size) -> Node {
 // Returns a new peer that has this node's contacts, and has yet to write them. It owes the others
 // what this node does, since this one may be wiped before it has passed that on.
 pub fn Node.copy_for(self, id: NodeId, now: Int) -> Node {
+  claim result.id == id and result.is_copy_of(self)
+
   var saved = Map<ContactId, Record>(), memory = Memory {}
   for each, record in @saved {
+    invariant every done: Text {
+      saved.has(done) == (@saved.has(done) and not _rest.has(done))
+    }
+
+    invariant every done, copied in saved {
+      identical(copied.entry.contact, @contact(done)) and copied.owed == @record(done).owed
+    }
+
     saved[each] = Record { entry: Entry { contact: record.entry.contact }, owed: record.owed }
     memory.send_at[each] = now
   }
@@ -135,17 +169,41 @@ pub fn Node.copy_for(self, id: NodeId, now: Int) -> Node {
 
 // Starts syncing with a peer that was copied from `original`, and so lacks whatever that lacks.
 pub fn Node.add_peer(edit self, peer: NodeId, original: NodeId) {
+  claim has_added(old self, self, peer, original)
+
   @peers.push(peer)
-  for _, edit record in @saved {
+  ids = @saved.keys()
+  for at, id in ids {
+    invariant every each: Text {
+      every other: NodeId {
+        @owes(other, each)
+          == ((old self).owes(other, each)
+            or (other == peer and ids[..at].has(each) and (old self).owes(original, each)))
+      }
+    }
+
+    edit record = @saved[id]
     if record.owed.has(original) { record.owed.push(peer) }
   }
 }
 
 // Stops syncing with a peer, and owes it nothing more.
 pub fn Node.drop_peer(edit self, peer: NodeId) {
+  claim has_dropped(old self, self, peer)
+
   @peers.retain(other => other != peer)
   @memory.acknowledgments.retain(message => message.to != peer)
-  for _, edit record in @saved { record.settle(peer) }
+  ids = @saved.keys()
+  for at, id in ids {
+    invariant every each: Text {
+      every other: NodeId {
+        @owes(other, each)
+          == ((old self).owes(other, each) and not (other == peer and ids[..at].has(each)))
+      }
+    }
+
+    @saved[id].settle(peer)
+  }
 }
 
 pub fn Node.contacts(self) -> Map<ContactId, Contact> {
@@ -165,6 +223,25 @@ pub fn Node.absorb(
   enrollment: Enrollment,
   now: Int,
 ) -> List<Verdict> {
+  claim @id == old @id and @peers == old @peers
+  claim identical(@memory.acknowledgments, old @memory.acknowledgments)
+  claim identical(@memory.writes, old @memory.writes)
+  claim every each: Text { @record(each).follows((old self).record(each), @peers) }
+
+  // The book is checked against any contact that changes.
+  claim every each in old @memory.to_check { @memory.to_check.has(each) }
+  claim every each: Text {
+    @memory.to_check.has(each) or identical(@record(each), (old self).record(each))
+  }
+
+  // It only fills gaps.
+  claim every each: Text {
+    identical(@record(each).entry, Entry {
+      ..(old self).record(each).entry,
+      contact: @contact(each),
+    }) and @contact(each).keeps_all_of((old self).contact(each))
+  }
+
   edit record = @saved[id]
   verdicts = add_card(edit record.entry.contact, card, enrollment)
   if verdicts.any(verdict => verdict.is_added) {

@@ -1,5 +1,5 @@
 // Plays a scenario in a simulated world.
-import ./agreement { is_in_sync, keeps_field, stays_quiet }
+import ./agreement { is_in_sync, keeps_field, keeps_used_field, stays_quiet }
 import ./book { Refusal }
 import ./card { Field }
 import ./matching { Mismatch }
@@ -38,14 +38,19 @@ pub fn play<E>(scenario: Scenario, seed: Int, print: fn(Str) fails E) {
 
 pub fn perform(edit world: World, command: Command) {
   claim every id: Text {
-    if is_in_sync(old world.sites, id) and not command.edits(id) {
+    if is_in_sync(old world.sites, id) and not command.edits(id) and not command.enrolls() {
       stays_quiet(old world.sites, world.sites, id)
     }
   }
 
   claim every id: Text {
     every field: Field {
-      command.touches(id, field) or keeps_field(old world.sites, world.sites, id, field)
+      command.touches(id, field)
+        or if command.enrolls() {
+          keeps_used_field(old world.sites, world.sites, id, field)
+        } else {
+          keeps_field(old world.sites, world.sites, id, field)
+        }
     }
   }
 

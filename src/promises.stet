@@ -1,9 +1,10 @@
 // The spec's three promises, proved of a book and its node's rules working together. Each function
 // plays out a story from any state of both, with any limits. world_promises.stet carries them as
 // far as the other books' cards.
+import ./addition { add_card }
 import ./book { Book, ContactId, Edit }
-import ./card { Detail, Field }
-import ./contact { Contact, NodeId }
+import ./card { Card, Detail, Field }
+import ./contact { Contact, Enrollment, NodeId }
 import ./entry { Entry }
 import ./node { Message, Node }
 
@@ -88,6 +89,25 @@ pub fn writing_stops(take entry: Entry, take book: Book, id: Str, now: Int, node
   echo = entry.sync(id, slot, book.limits, now, node)
   again = entry.sync(id, slot, book.limits, now, node)
   echo.write is none and echo.lifted is none and again.write is none and again.lifted is none
+}
+
+// A card is added to our copy, and then a copy arrives with people's edits, made at any time. The
+// contact is deleted or not, and each field that they edited ends up, just as without the card.
+pub fn additions_lose_to_people(
+  take ours: Contact,
+  theirs: Contact,
+  card: Card,
+  enrollment: Enrollment,
+  field: Field,
+) -> Bool {
+  claim result
+
+  without_card = ours.merged(theirs)
+  _ = add_card(edit ours, card, enrollment)
+  with_card = ours.merged(theirs)
+  is_edited = theirs.registers.has(field) and not theirs.is_filled_in(field)
+  with_card.is_deleted == without_card.is_deleted
+    and (not is_edited or with_card.registers.get(field) == without_card.registers.get(field))
 }
 
 // All that can happen to a book and its node.

@@ -25,6 +25,8 @@ pub type Command =
 
 pub spec fn Command.edits(self, id: Str) -> Bool { self is :apply(_, edited, _) and edited == id }
 
+pub spec fn Command.enrolls(self) -> Bool { self is :enroll(_, _, _) }
+
 pub spec fn Command.touches(self, id: Str, field: Field) -> Bool {
   self is :apply(_, edited, change) and edited == id and change.touches(field)
 }

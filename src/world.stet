@@ -2,9 +2,10 @@
 import random
 import ./addition { Verdict }
 import ./agreement {
-  are_consistent, invents_nothing, is_at_rest, is_in_sync, is_truthful, keeps_field,
-  keeps_messages_truthful, receiving_invents_nothing, receiving_is_safe, resting_nodes_are_in_sync,
-  stays_quiet, steady_step_invents_nothing, working_alone_is_safe,
+  are_consistent, erases_nothing, has_added, has_dropped, is_enrolled, joining_is_safe,
+  keeps_enrollment, keeps_used_field, leaving_is_safe, invents_nothing, is_at_rest, is_in_sync,
+  is_truthful, keeps_field, keeps_messages_truthful, receiving_invents_nothing, receiving_is_safe,
+  resting_nodes_are_in_sync, stays_quiet, steady_step_invents_nothing, working_alone_is_safe,
 }
 import ./book { Book, ContactId, Edit, Refusal }
 import ./card { Card, Field }
@@ -77,6 +78,7 @@ pub fn World.new(books: [(Text, Limits)], seed: Int) -> World {
     invariant sites.size == id
     invariant every at, site in sites {
       site.node.id == at
+        and site.is_enrolled()
         and site.node.saved.is_empty()
         and site.book.slots.is_empty()
         and site.node.memory.writes.is_empty()
@@ -94,6 +96,7 @@ pub fn World.new(books: [(Text, Limits)], seed: Int) -> World {
 
 // A person edits a book.
 pub fn World.apply(edit self, at: NodeId, id: Str, change: Edit) {
+  claim keeps_enrollment(old @sites, @sites)
   claim every other: Text {
     if other != id and is_in_sync(old @sites, other) { stays_quiet(old @sites, @sites, other) }
   }
@@ -113,6 +116,10 @@ pub fn World.apply(edit self, at: NodeId, id: Str, change: Edit) {
 // Starts a book's node with the contacts that another node has saved, and deals with each card that
 // the book already holds.
 pub fn World.enroll(edit self, at: NodeId, from: NodeId, given: Pairs) {
+  claim every id: Text {
+    every field: Field { keeps_used_field(old @sites, @sites, id, field) }
+  }
+
   if @sites[at].is_enrolled() { fail Misuse.already_enrolled }
   if not @sites[from].is_enrolled() { fail Misuse.other_not_enrolled }
   cards = @sites[at].book.cards()
@@ -120,6 +127,11 @@ pub fn World.enroll(edit self, at: NodeId, from: NodeId, given: Pairs) {
   @join(at, from)
   var fates = List<(ContactId, Fate)>()
   for id, contact in pairs {
+    invariant is_enrolled(@sites, at)
+    invariant every each: Text {
+      every field: Field { keeps_used_field(old @sites, @sites, each, field) }
+    }
+
     fate: Fate = if contact is some(matched) { @absorb(at, id, cards[id], matched) } else { :new }
     fates.push((id, fate))
   }
@@ -130,26 +142,54 @@ pub fn World.enroll(edit self, at: NodeId, from: NodeId, given: Pairs) {
 }
 
 fn World.join(edit self, at: NodeId, from: NodeId) {
+  proved require at < @sites.size and not is_enrolled(@sites, at) and is_enrolled(@sites, from)
+  claim is_enrolled(@sites, at)
+  claim every id: Text {
+    every field: Field { keeps_field(old @sites, @sites, id, field) }
+  }
+
   node = @sites[from].node.copy_for(at, @now)
-  for edit site in @sites {
-    if site.is_enrolled() { site.node.add_peer(at, original: from) }
+  for index in 0..@sites.size {
+    invariant @sites.size == old @sites.size and every other, site in @sites {
+      was = (old @sites)[other]
+      identical(site, Site { ..was, node: site.node })
+        and if other < index and was.is_enrolled() {
+          has_added(was.node, site.node, at, from)
+        } else {
+          identical(site.node, was.node)
+        }
+    }
+
+    if @sites[index].is_enrolled() { @sites[index].node.add_peer(at, original: from) }
   }
 
   edit site = @sites[at]
   site.node = node
   site.node.restart(site.book, @now)
   site.power = :up
+  proof joining_is_safe(old @sites, @sites, at, from)
 }
 
 // The node has never read the card, so its leaving the book deletes no contact.
 fn World.absorb(edit self, at: NodeId, id: Str, card: Card, contact: Str) -> Fate {
-  edit site = @sites[at]
-  site.book.apply(id, :delete)
-  if site.node.saved[contact].entry.contact.is_deleted { return :deleted(contact) }
-  :matched(contact, site.node.absorb(contact, card, @enrollments.size + 1, @now))
+  proved require is_enrolled(@sites, at)
+  claim keeps_enrollment(old @sites, @sites)
+  claim every each: Text {
+    every field: Field { keeps_used_field(old @sites, @sites, each, field) }
+  }
+
+  @apply(at, id, :delete)
+  spec before = @sites
+  edit node = @sites[at].node
+  if node.saved[contact].entry.contact.is_deleted { return :deleted(contact) }
+  verdicts = node.absorb(contact, card, @enrollments.size + 1, @now)
+  proof working_alone_is_safe(before, @sites)
+  :matched(contact, verdicts)
 }
 
 pub fn World.wipe(edit self, at: NodeId) {
+  claim erases_nothing(old @sites, @sites, at)
+
   if @sites[at].is_enrolled() and @sites.count(site => site.is_enrolled()) == 1 {
     fail Misuse.last_enrolled
   }
@@ -160,14 +200,30 @@ pub fn World.wipe(edit self, at: NodeId) {
 // Empties a book, and takes it out of syncing. Its messages go too, or a late acknowledgment could
 // vouch for a copy that the node has forgotten.
 pub fn World.unenroll(edit self, at: NodeId) {
+  claim erases_nothing(old @sites, @sites, at)
+
   @network.drop_messages_of(at)
-  for edit site in @sites { site.node.drop_peer(at) }
+  for index in 0..@sites.size {
+    invariant @sites.size == old @sites.size and every other, site in @sites {
+      was = (old @sites)[other]
+      identical(site, Site { ..was, node: site.node })
+        and if other < index {
+          has_dropped(was.node, site.node, at)
+        } else {
+          identical(site.node, was.node)
+        }
+    }
+
+    @sites[index].node.drop_peer(at)
+  }
+
   edit site = @sites[at]
   site.wiped_writes = site.writes()
   site.book = Book(site.book.limits)
   site.node = Node(at, node_count: 0)
   site.power = :unenrolled
   site.crash_point = none
+  proof leaving_is_safe(old @sites, @sites, at)
 }
 
 pub fn World.set_faults(edit self, faults: Faults) { @network.faults = faults }
@@ -186,6 +242,7 @@ pub fn World.crash(edit self, at: NodeId, point: CrashPoint?) {
 }
 
 fn World.stop(edit self, at: NodeId, power: Power) {
+  proved require is_enrolled(@sites, at) and power is not :unenrolled
   claim invents_nothing(old @sites, @sites)
 
   edit site = @sites[at]
@@ -204,6 +261,7 @@ pub fn World.restart(edit self, at: NodeId) {
 }
 
 fn World.start(edit self, at: NodeId) {
+  proved require is_enrolled(@sites, at)
   claim invents_nothing(old @sites, @sites)
 
   edit site = @sites[at]
@@ -247,6 +305,7 @@ fn World.receive(edit self, message: Message) {
 
 // A node either scans or writes in one tick, so a person can edit between any two of those.
 fn World.run_node(edit self, at: NodeId, has_received: Bool) {
+  proved require is_enrolled(@sites, at)
   claim invents_nothing(old @sites, @sites)
 
   has_work = has_received or not @sites[at].node.is_idle(@sites[at].book)
@@ -262,6 +321,7 @@ fn World.run_node(edit self, at: NodeId, has_received: Bool) {
 }
 
 fn World.send(edit self, at: NodeId) {
+  proved require is_enrolled(@sites, at)
   claim invents_nothing(old @sites, @sites)
 
   // The reply to an update is back within a round trip, unless one of them was lost.
@@ -280,6 +340,7 @@ fn World.send(edit self, at: NodeId) {
 
 // A node that's about to crash makes only some of its writes.
 fn World.write(edit self, at: NodeId, will_crash: Bool) {
+  proved require is_enrolled(@sites, at)
   claim invents_nothing(old @sites, @sites)
 
   waiting = @sites[at].node.writes_waiting()
@@ -302,6 +363,7 @@ fn World.write(edit self, at: NodeId, will_crash: Bool) {
 }
 
 fn World.write_one(edit self, at: NodeId) {
+  proved require is_enrolled(@sites, at)
   claim invents_nothing(old @sites, @sites)
 
   edit site = @sites[at]
@@ -310,6 +372,7 @@ fn World.write_one(edit self, at: NodeId) {
 }
 
 fn World.scan(edit self, at: NodeId) {
+  proved require is_enrolled(@sites, at)
   claim invents_nothing(old @sites, @sites)
 
   edit site = @sites[at]
@@ -327,10 +390,12 @@ fn World.scan(edit self, at: NodeId) {
   }
 }
 
-// Whether no node has been left down, and no link is cut.
+// Whether no node has been left down, and no link between enrolled books is cut.
 pub spec fn World.is_whole(self) -> Bool {
   every a, site in @sites {
-    site.power is not :down and every b in 0..a { @network.connects(a, b) }
+    site.power is not :down and every b in 0..a {
+      if site.is_enrolled() and @sites[b].is_enrolled() { @network.connects(a, b) }
+    }
   }
 }
 
@@ -343,7 +408,9 @@ pub fn World.is_settled(self) -> Bool {
   if not @network.is_empty() { return false }
   for at, site in @sites {
     invariant if @is_whole() {
-      every done in 0..at { is_at_rest(@sites, done) }
+      every done in 0..at {
+        if is_enrolled(@sites, done) { is_at_rest(@sites, done) }
+      }
     }
 
     if site.power is :down | :unenrolled { continue }

@@ -1,7 +1,7 @@
 // The spec's promises, proved of the cards in every book, for any books and any scenario.
-import ./agreement { all_hold, is_in_sync, stays_quiet }
+import ./agreement { all_hold, is_enrolled, is_in_sync, stays_quiet }
 import ./card { Card, Field }
-import ./contact { Contact }
+import ./contact { Contact, NodeId }
 import ./entry { is_stored }
 import ./limits { Limits }
 import ./play { perform }
@@ -34,28 +34,32 @@ pub proof fn written_card_shows_the_contact(limits: Limits, card: Card?, contact
   claim if is_stored(limits, card, contact) { shows(limits, card, contact) }
 }
 
-// Once changes have arrived, each book shows every node's copy of each contact.
+// Once changes have arrived, each enrolled book shows every enrolled node's copy of each contact.
 pub proof fn settled_books_show_the_same_contact(world: World, id: Text) {
   require world.is_settled() returns _, world.is_settled(), world.is_whole()
   claim every site in world.sites {
     every other in world.sites {
-      shows(site.book.limits, site.book.read(id).card, other.node.contact(id))
+      if site.is_enrolled() and other.is_enrolled() {
+        shows(site.book.limits, site.book.read(id).card, other.node.contact(id))
+      }
     }
   }
 
   prove is_in_sync(world.sites, id)
   prove every site in world.sites {
-    shows(site.book.limits, site.book.read(id).card, site.node.contact(id))
+    if site.is_enrolled() {
+      shows(site.book.limits, site.book.read(id).card, site.node.contact(id))
+    }
   } by {
     written_card_shows_the_contact(site.book.limits, site.book.read(id).card, site.node.contact(id))
   }
 }
 
-// Until a person edits a contact that's in sync, no book takes a write for it, whatever else
-// happens.
+// Until a person edits a contact that's in sync, or enrolls a book, no book takes a write for it,
+// whatever else happens.
 pub fn books_stop_writing(edit world: World, commands: [Command], id: Str) {
   spec is_left_alone = is_in_sync(old world.sites, id)
-    and every each in commands { not each.edits(id) }
+    and every each in commands { not each.edits(id) and not each.enrolls() }
   claim if is_left_alone { stays_quiet(old world.sites, world.sites, id) }
 
   for command in commands {
@@ -67,17 +71,25 @@ pub fn books_stop_writing(edit world: World, commands: [Command], id: Str) {
 
 // People may do anything in any book, except type in this one field or remove it. Whatever the
 // limits and the faults, each node still has its full value, and when the books have settled again,
-// each card shows as much of that as it has room for.
+// each card shows as much of that as it has room for. Any books may be wiped too, and enrolled with
+// any cards unless the field has never had a value. `at` is any book that's enrolled at the start.
 pub fn untouched_field_stays_in_every_book(
   edit world: World,
   commands: [Command],
   id: Str,
   field: Field,
+  at: NodeId,
 ) {
-  proved require world.sites.size > 0 and is_in_sync(world.sites, id)
+  proved require is_enrolled(world.sites, at) and is_in_sync(world.sites, id)
+  proved require every site in world.sites { site.is_enrolled() or site.book.read(id).card is none }
+  proved require world.sites[at].node.contact(id).registers.has(field)
+    or every each in commands { not each.enrolls() }
   proved require every each in commands { not each.touches(id, field) }
-  spec before = (old world.sites)[0].node.contact(id)
-  claim every site in world.sites { site.node.contact(id).value(field) == before.value(field) }
+  spec before = (old world.sites)[at].node.contact(id)
+  claim every site in world.sites {
+    if site.is_enrolled() { site.node.contact(id).value(field) == before.value(field) }
+  }
+
   claim if world.is_settled() and world.is_whole() {
     every site in world.sites {
       if site.book.read(id).card is some(card) {
@@ -92,9 +104,12 @@ pub fn untouched_field_stays_in_every_book(
     perform(edit world, command) catch _ {}
   }
 
-  prove every site in world.sites { site.node.contact(id).value(field) == before.value(field) }
   prove every site in world.sites {
-    if is_in_sync(world.sites, id) {
+    if site.is_enrolled() { site.node.contact(id).value(field) == before.value(field) }
+  }
+
+  prove every site in world.sites {
+    if is_in_sync(world.sites, id) and site.is_enrolled() {
       shows(site.book.limits, site.book.read(id).card, site.node.contact(id))
     }
   } by {
