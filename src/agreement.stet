@@ -252,7 +252,6 @@ pub proof fn receiving_is_safe(before: [Site], after: [Site], message: Message) 
   growth_keeps_messages_truthful(before, after)
   if message.body is :update(sent) {
     covering_is_transitive(has, sent, sender)
-    covering_is_transitive(sender, sent, was)
     prove if sent.covers(was) { sent.covers(has) }
     covering_is_transitive(sender, sent, has)
     prove is_truthful(after, message.acknowledgment(message.to))

@@ -93,12 +93,6 @@ pub fn Network.drop_messages_of(edit self, node: NodeId) {
 
   var left = Map<Int, List<Message>>()
   for at, messages in @arriving_at {
-    invariant every _, batch in left {
-      every each in batch {
-        (old self).carries(each) and each.from != node and each.to != node
-      }
-    }
-
     kept = messages.filter(message => message.from != node and message.to != node)
     @lost += messages.size - kept.size
     if not kept.is_empty() { left[at] = kept }
