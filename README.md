@@ -130,23 +130,90 @@ A node only sees what the book kept, so it can't always know what you meant:
 To replace a text exactly, edit it in a book that doesn't respell it, and has room for both the old
 text and the new, with some to spare.
 
+## Enrolling a book that already holds cards
+
+Declare the book `unenrolled`, or `wipe` it, and later `enroll` it from any enrolled book. That uses
+what the other book's node has saved, so `settle` first if it should include the latest edits.
+
+    enroll handset server s4=moore s5=
+
+A card matches a contact if its name *fits*, and it has a number that the contact has or once had,
+or the contact's whole email, ignoring case. A text fits if it's all of the contact's or its start,
+ignoring case and accents, with each "?" standing for any one character. An empty text fits
+anything. Deleted contacts count only if no live one matches. `s4=moore` matches that card
+regardless, and `s5=` matches it to none. If any cards match several contacts, the scenario stops
+and names them all, so that you can pair them.
+
+    Enrolled handset from server
+      s1 matched alex
+        dropped company "OLD CO"
+        added phone "5550177"
+      s2 new
+      s3 deleted bo
+
+A matched card leaves the book, and the node writes the contact in its place. The card adds the
+numbers that a live contact never had, and a text for each field that never had one. That loses to
+any person's edit of the field, or deletion of the contact, whenever it was made. A text that's
+neither added nor fits is dropped, and so is a number that a person had removed. A card that matches
+none becomes a new contact.
+
+Matching is a guess, so read what it prints. It leaves a duplicate when:
+
+- The card shares no number and no whole email with the contact. A name alone isn't enough. Nor is
+  an email that was cut, lost its accents or has since changed, or a number with another prefix,
+  such as +1 555 0101 for 555 0101.
+- The card's name isn't the start of the contact's present one. That covers "Mum", "Moore, Alex", a
+  name from before a change, one that's longer than the contact's, and "Walesa" for "Wałęsa".
+- The other node hasn't heard of the contact yet, or of the name, number or email on the card.
+- Two cards are the same new person, in one book, or in two that are enrolled before the second
+  hears of the first.
+
+A duplicate keeps all that's on its card, so it can show a person who was deleted, or a number that
+was removed from the real contact.
+
+It picks the wrong person when just one contact matches, and that's someone else:
+
+- People share a number or an email, such as a switchboard's, or a number has passed from one to
+  another, and the card's name is short, empty or mostly question marks. "ALEX" matches Alexandria.
+- The card is of someone who was deleted, and a live contact matches it too.
+- The card is of someone new, and a deleted contact matches it. Nothing on the card is then kept.
+
+The wrong contact gains the card's new numbers and texts, and the rest of the card is lost. To
+correct a guess, pair that card and run the scenario again.
+
+Enrolling 5,000 cards among 20,000 contacts takes under a second, or about 2 if they all share a
+number. The message about cards that match several contacts has no limit: if each of those cards
+matched every contact, it would be 750 MB long, and take 17 seconds and 5 GB of memory.
+
 ## What's proved, and what's only tested
 
 The proofs are about the steps that the command really takes, in calls that return. They don't say
 that a run ends.
 
-Proved of all the books together, for any limits, edits and crashes, and whichever messages are lost,
-repeated or late:
+Proved of all the enrolled books together, for any limits, edits, crashes, enrollments and wipes, and
+whichever messages are lost, repeated or late:
 
 - Once a contact is in sync, a field that nobody types in or removes keeps its full value at every
-  node, whatever else people do to the contact. So editing a number leaves the full name alone.
+  node, whatever else people do to the contact. So editing a number leaves the full name alone, and
+  enrolling a book changes no such value and brings back none that was removed. An enrollment may
+  only fill a field that never had a value. This takes it that no unenrolled card has the contact's
+  id. That ids are never reused is only tested.
 - When the books have settled, with no node down and no link cut, every node has the same copy of
   each contact. Each book has a card for it unless it's deleted, and the card lacks a field only if
   the book omits that field or is full of other numbers. It has no number that the contact lacks.
-- Once a contact is in sync, no book takes a write for it until a person edits it.
+- Once a contact is in sync, no book takes a write for it until a person edits it, or a book is
+  enrolled.
 - A node owes each peer a contact until that peer really has its latest change.
+- Wiping a book changes no card in another book, and no other node's copy of a contact.
 
-Proved of one node and its book:
+Proved of a card that's matched to a contact:
+
+- A live contact gains each value that the card has for a field that it never had, and nothing else
+  about it changes. A deleted one gains nothing.
+- When a copy with people's edits arrives, whenever they were made, each field that they edited ends
+  up as it would without the card. So does whether the contact is deleted.
+
+Proved of one node and its book, between its enrollment and a wipe:
 
 - The value of a field that no person touches changes only as the node's messages say. That holds if
   people edit the rest of the card while a write is waiting, was lost in a crash or is yet unread.
@@ -182,6 +249,11 @@ Only tested:
   marks in place of its letters.
 - The order of numbers, and so which of them a limited book shows. After edits in one book it's
   compared with the model. After edits in several at once, the runs only check that the books agree.
+- Which contact a card matches, which of its values are listed as dropped, that its numbers go last,
+  and that a card that matches none becomes a contact.
+- That a wipe empties its book, and that an edit which another node had received still arrives.
+  Random runs with wipes and enrollments, under every fault, check that the books agree and stop
+  writing, and that old cards change the winner of no edit, even one that's yet to be noticed.
 - Just where a book cuts a text that's too long, and how it respells. The proofs take it that a book
   does what it declares, and that a node saves each step whole.
 - Reading scenarios, and the report, including its lists of edits and echoes.
@@ -192,7 +264,8 @@ and some indexes and counters.
 ## The code
 
 A node's rules are in src/entry.stet (echoes and writes), lift.stet, restore.stet and respell.stet
-(edits), contact.stet (merging) and node.stet (messages and restarts). book.stet, network.stet and
+(edits), contact.stet (merging) and node.stet (messages and restarts). Enrolling uses fit.stet and
+matching.stet to match cards, and addition.stet for what they add. book.stet, network.stet and
 world.stet are the simulation, and scenario.stet, play.stet and report.stet are the command.
 
 promises.stet states the promises for one node and its book, and world_promises.stet for all the

@@ -110,7 +110,7 @@ pub fn additions_lose_to_people(
     and (not is_edited or with_card.registers.get(field) == without_card.registers.get(field))
 }
 
-// All that can happen to a book and its node.
+// All that can happen to a book and its node, between its enrollment and a wipe.
 pub type Happening =
   | person_edits(ContactId, Edit)
   | message_arrives(Message)
