@@ -2,22 +2,22 @@
 
 ## Open questions about the spec
 
-- **When two enrollments add to the same field before hearing of each other, which wins?** The
-  earlier one does, so the result is what it would have been if they had heard. Between people's
-  edits it's the later one.
+- **What if `limits` cuts or drops an edit that the book's node hasn't noticed yet?** The edit still
+  reaches the other books in full, as rule 4 asks. That takes a node that can save the edit during
+  the update, even if it's down. A real handset may not allow that, and would then lose it.
 
 ## Rules that must always hold
 
 1. A field that one book can't store is never erased from another for that reason.
 2. Editing a phone number on a limited handset leaves the full name exactly as it was. The same
    goes for every other field that the person didn't touch.
-3. What a book does to a write is never taken for a person's edit.
+3. What a book does to a write, or to a card that it refits, is never taken for a person's edit.
 4. A person's edit in an enrolled book reaches every enrolled book, whatever crashes and whichever
    messages are lost, repeated or late, unless a deletion or another edit to the same field beats
    it, or every node that had it is wiped.
 5. Once people stop editing and changes arrive, every enrolled book shows the same contacts, as far
-   as its limits allow, and the books stop writing. That holds after any enrollments and wipes,
-   under any faults.
+   as its present limits allow, and the books stop writing. That holds after any enrollments, wipes
+   and changes of limits, under any faults.
 6. Changing one word of a name in a book that shortens it never erases the name's other words from
    another book, and once that correction arrives, the books stop writing. The one exception is
    that completion comes first, even where the new word ends in the old text only by chance.
@@ -99,8 +99,18 @@
   what the earlier cards added.
 - A card's numbers go after all that people have given the contact, even in edits that haven't
   arrived, and after those of earlier enrollments.
+- When two enrollments add to the same field before hearing of each other, the earlier one wins.
 - A new card is listed under "Edits lifted", at the tick of its enrollment. What a matched card adds
   is not.
 - In `CARD=ID`, the card's id ends at the first "=". ID has to be a contact that the other node has
   saved, and may be a deleted one. A card that matches several deleted contacts, and no live one, is
   a mistake too.
+- A book's node learns of new limits at once, even if it's down. It drops the writes that were
+  waiting, and looks at every card again. A refit is listed neither as an edit nor as an echo.
+- An edit from before a refit means what it did under the old limits. It's only noticed, and so
+  competes with others, when the node next looks. Typing back what the card had still undoes it.
+- Until the node has rewritten a card, an edit to a text that earlier limits cut or respelled is
+  completed and respelled as in a book that still had them. But only the present limit makes a field
+  full, and a word that the person changes keeps the case and accents that the book now allows.
+  Words that are added after a cut word leave it whole.
+- Typing in a field that earlier limits left empty replaces all of the contact's text.
