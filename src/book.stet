@@ -84,6 +84,23 @@ pub fn Book.write(edit self, write: Write) -> Bool {
   true
 }
 
+// Replaces the book's limits, and makes each card fit them. That isn't a write.
+pub fn Book.refit(edit self, take limits: Limits) {
+  claim identical(@limits, old limits)
+  claim every id: Text {
+    @read(id).card == @limits.store_or_delete((old self).read(id).card)
+      and @read(id).writes == (old self).read(id).writes
+      and @has_changed(id) == ((old self).has_changed(id) or (old self).slots.has(id))
+  }
+
+  @limits = limits
+  for id in @slots.keys() {
+    edit slot = @slots[id]
+    slot.card = @limits.store_or_delete(slot.card)
+    @changed.add(id)
+  }
+}
+
 // Makes a person's edit. The book distorts what they type as it would a write, but it has no box in
 // which to type a field that it can't store.
 pub fn Book.apply(edit self, id: Str, change: Edit) {

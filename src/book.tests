@@ -49,6 +49,22 @@ test "a book refuses what a person couldn't do in it" {
   expect book.apply("alex", :remove_phone(phone("5550103"))) fails :no_such_phone
 }
 
+test "new limits refit each card at once, which is announced but is no write" {
+  var book = Book(Limits {})
+  book.apply("alex", :add(alex()))
+  _ = book.take_changes()
+  book.refit(handset())
+  expect book.read("alex") == Slot { card: alex_on_handset(), writes: 0 }
+  expect book.take_changes() == ["alex"]
+  expect book.apply("alex", :set(:email, "a@b.c")) fails :omitted_detail
+}
+
+test "refitting brings nothing back" {
+  var book = handset_with_alex()
+  book.refit(Limits {})
+  expect book.read("alex") == Slot { card: alex_on_handset(), writes: 1 }
+}
+
 // Otherwise a node would rewrite what a person has just typed.
 test "storing a card twice distorts it no further" (limits: Limits, card: Card) {
   expect limits.store(limits.store(card)) == limits.store(card)
