@@ -45,6 +45,34 @@ pub fn respell(limits: Limits, source: Parts, text: Parts) -> Text {
   respelled
 }
 
+// `meant` was worked out as if `typed` were in the alphabet of `earlier` limits. This gives back
+// the case and accents that the person typed, and that the book's present limits kept.
+pub fn with_typed_spelling(
+  limits: Limits,
+  earlier: Limits,
+  shown: Str,
+  typed: Str,
+  meant: Str,
+) -> Text {
+  claim meant == "" or result != ""
+
+  untouched = Set.of(pieces_of(limits, Parts { in_sight: shown }).map(piece => piece.text))
+  on_card = pieces_of(limits, Parts { in_sight: typed }).flat_map(piece => {
+    characters(piece.text).map(character => (character, untouched.has(piece.text)))
+  })
+
+  var respelled = ""
+  for at, character in characters(meant) {
+    (kept, is_untouched) = on_card.get(at) else (character, true)
+    spelled = earlier.spell(kept)
+    is_own = kept != spelled or not (is_untouched or kept == "?")
+    is_lost = limits.spell(character) != kept and earlier.spell(character) == spelled
+    respelled.add(if is_own and is_lost and kept != "" { kept } else { character })
+  }
+
+  respelled
+}
+
 // A word that's changed only gets back what its question marks stood for.
 fn Piece.spelled_as(self, origin: Piece, limits: Limits) -> Text {
   claim result != ""

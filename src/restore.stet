@@ -4,7 +4,7 @@
 import unicode
 import ./card { Detail }
 import ./limits { Limits }
-import ./respell { Parts, characters, respell, shared_end, shared_start }
+import ./respell { Parts, characters, respell, shared_end, shared_start, with_typed_spelling }
 
 // An ending of this many characters is taken to be the same text, even if it starts inside a word.
 const convincing_overlap = 4
@@ -20,7 +20,62 @@ pub fn restore(limits: Limits, detail: Detail, source: Str, shown: Str, typed: S
   if typed == "" { return "" }
   room = limits.room.get(detail)
     else return respell(limits, Parts { in_sight: source }, Parts { in_sight: typed })
-  is_full = unicode.grapheme_count(typed) >= room
+  complete(limits, detail, source, shown, typed, is_full: unicode.grapheme_count(typed) >= room)
+}
+
+// The same, for a card that may still show what stricter `earlier` limits made of `source`. A
+// book that can now keep "Søren Holm" has "S?REN H" until its node rewrites the card.
+pub fn restore_refitted(
+  limits: Limits,
+  earlier: Limits,
+  detail: Detail,
+  source: Str,
+  shown: Str,
+  typed: Str,
+) -> Text {
+  claim (result == "") == (typed == "")
+
+  if shown == limits.store_detail(detail, source) {
+    return restore(limits, detail, source, shown, typed)
+  }
+
+  if shown == "" or typed == "" { return typed }
+  is_full = limits.room.get(detail) is some(room) and unicode.grapheme_count(typed) >= room
+  (before, after) = with_whole_cut_word(earlier, detail, source, shown, typed)
+  meant = complete(earlier, detail, source, earlier.spell(before), earlier.spell(after), is_full)
+  with_typed_spelling(limits, earlier, before, after, meant)
+}
+
+// There may now be room to add words after one that was cut. Returns both texts as if that word had
+// been shown whole.
+fn with_whole_cut_word(
+  earlier: Limits,
+  detail: Detail,
+  source: Str,
+  shown: Str,
+  typed: Str,
+) -> (Text, Text) {
+  claim typed == "" or result.1 != ""
+
+  added = typed.strip_prefix("{shown} ") else return (shown, typed)
+  full = characters(source)
+  cut = unicode.grapheme_count(shown)
+  word = words_of(detail, full).first_where(each => each.start < cut < each.end)
+    else return (shown, typed)
+  whole = "{shown}{earlier.spell(full[cut..word.end].join(""))}"
+  (whole, "{whole} {added}")
+}
+
+fn complete(
+  limits: Limits,
+  detail: Detail,
+  source: Str,
+  shown: Str,
+  typed: Str,
+  is_full: Bool,
+) -> Text {
+  claim typed == "" or result != ""
+
   meant = restore_words(limits, detail, source, shown, typed, is_full)
 
   // Whatever became of the words before an email's "@", its domain only changes if a person did

@@ -531,3 +531,60 @@ test "the restored text still begins with what was typed" (
   restored = retyped(limits, text_of(full), text_of(typed))
   expect limits.spell(restored).starts_with(limits.store_detail(:name, text_of(typed)).trim_end())
 }
+
+// The book showed `full` under `earlier` limits, and a person types over that under its new ones.
+fn retyped_after(earlier: Limits, limits: Limits, detail: Detail, full: Str, typed: Str) -> Text {
+  shown = limits.store_detail(detail, earlier.store_detail(detail, full))
+  restore_refitted(limits, earlier, detail, full, shown, limits.store_detail(detail, typed))
+}
+
+// The handset has lost all its limits, and still shows "S?REN ANDRES" or "ALEXANDRIA M".
+fn on_updated_handset(full: Str, typed: Str) -> Text {
+  retyped_after(handset(), Limits {}, :name, full, typed)
+}
+
+test on_updated_handset {
+  "Alexandria Montgomery-Smythe", "ALEXA M"          => "ALEXA Montgomery-Smythe"
+  "Alexandria Montgomery-Smythe", "Zoë M"            => "Zoë Montgomery-Smythe"
+  "Alexandria Montgomery-Smythe", "Alexandria M"     => "Alexandria Montgomery-Smythe"
+  "Alexandria Montgomery-Smythe", "Dr ALEXANDRIA M"  => "Dr Alexandria Montgomery-Smythe"
+  "Alexandria Montgomery-Smythe", "ALEXANDRIA M Jr"  => "Alexandria Montgomery-Smythe Jr"
+  "Alexandria Montgomery-Smythe", "ALEXANDRIA Jones" => "Alexandria Jones"
+  "Alexandria Montgomery-Smythe", "Bo Lindqvist"     => "Bo Lindqvist"
+  "Alexandria Montgomery-Smythe", ""                 => ""
+  "Søren Andrés Holm", "S?REN Bo"                    => "Søren Bo Holm"
+  "Søren Andrés Holm", "S?RENs ANDRES"               => "SøRENs Andrés Holm"
+  "Søren Andrés Holm", "Sören ANDRES"                => "Sören Andrés Holm"
+  "Søren Andrés Holm", "S?REN Andres"                => "Søren Andres Holm"
+  "山田 太郎", "?? 花子"                             => "山田 花子"
+}
+
+test "only the present limit makes a field full" {
+  earlier = name_book(12, is_plain: false)
+  full = "Chris Williams"
+  expect retyped_after(earlier, name_book(13, false), :name, full, "Maximilianus Willia")
+    == "Maximilianus Williams"
+  expect retyped_after(earlier, name_book(30, false), :name, full, "Maximilianus") == "Maximilianus"
+}
+
+test "an email that earlier limits cut keeps its domain" {
+  earlier = short_book(:email, each(1..20), is_plain: each(true, false))
+  full = "alexandria@example.com"
+  shown = earlier.store_detail(:email, full)
+  typed = "bo{shown[shown.cut('@').0.size..]}"
+  expect retyped_after(earlier, Limits {}, :email, full, typed) == "bo@example.com"
+}
+
+test "typing in a field that earlier limits left empty replaces it all" {
+  expect retyped_after(handset(), short_book(:email, 3, false), :email, "al@example.com", "bob")
+    == "bob"
+}
+
+test "changing a word of a name that earlier limits cut leaves its other words" {
+  earlier = name_book(each(1..22), is_plain: each(true, false))
+  full = "Søren Andrés Holm Li"
+  shown = earlier.store_detail(:name, full)
+  at = each(0..shown.words().count())
+  expect retyped_after(earlier, Limits {}, :name, full, with_word(shown, at, "Zoë"))
+    == with_word(full, at, "Zoë")
+}
