@@ -82,3 +82,93 @@ test "a first name that's changed twice, with no write between, keeps the surnam
     expect contact.value(:detail(:name)) == "{name.trim_end()} Montgomery-Smythe"
   }
 }
+
+// A card's view and its contact, in a book whose limits change before its node looks.
+data Refitting { contact: Contact, view: View, limits: Limits, card: Card }
+
+fn Refitting.new(limits: Limits) -> Refitting {
+  card = limits.store(alex())
+  Refitting { contact: full_alex(), view: View { expected: card, source: alex() }, limits, card }
+}
+
+fn Refitting.refit(edit self, limits: Limits) {
+  @view.refit(@card, @contact, @limits, limits)
+  @card = limits.store(@card)
+  @limits = limits
+}
+
+fn Refitting.look(edit self) -> Lifted? { lift(edit @contact, edit @view, @card, @limits, 2, 1) }
+
+test "a refit is no edit" (first: Limits, others: List<Limits>) {
+  var book = Refitting(first)
+  for limits in others { book.refit(limits) }
+  expect book.look() is none and book.contact == full_alex()
+}
+
+test "edits that a refit cuts or drops are lifted whole" {
+  edited = Card {
+    ..with_numbers(alex(), ["555-0101", "555-0103", "555-0199"]),
+    name: "Alexandria Moore",
+    email: "am@example.com",
+  }
+
+  var book = Refitting(Limits {})
+  book.card = edited
+  book.refit(handset())
+  if each(true, false) { book.refit(Limits {}) }
+  expect book.look() is some(:changed(changes)) and changes.size == 4
+  expect book.contact.card() == edited and book.look() is none
+}
+
+test "an edit from before a refit means what it did under the old limits" {
+  var book = Refitting(handset())
+  book.card.name = "ALEXANDRINA "
+  book.card.phones[1] = phones(["5550103"])[0]
+  book.refit(Limits {})
+  _ = book.look()
+  expect book.contact.card() == Card {
+    ..with_numbers(alex(), ["555-0101", "555-0103"]),
+    name: "ALEXANDRINA Montgomery-Smythe",
+  }
+}
+
+test "edits on both sides of a refit are lifted as one" {
+  var book = Refitting(Limits {})
+  book.card = Card {
+    ..with_numbers(alex(), ["555-0101", "7", "555-0102", "8"]),
+    name: "Alexandria Moore",
+  }
+
+  book.refit(handset())
+  book.card = Card { ..with_numbers(book.card, ["5550101", "9"]), name: "ALEXA M" }
+  _ = book.look()
+  expect book.contact.stamp.time == 2
+  expect book.contact.card()
+    == Card { ..with_numbers(alex(), ["555-0101", "9", "555-0102", "8"]), name: "ALEXA Moore" }
+}
+
+test "edits that undo each other across a refit are no edit" {
+  var book = Refitting(handset())
+  book.card = with_numbers(Card { ..book.card, name: "" }, ["5550101", "7"])
+  book.refit(Limits {})
+  book.card = alex_on_handset()
+  expect book.look() is none and book.contact == full_alex()
+}
+
+test "edits to a card that's refitted and then deleted are lost with it" {
+  var book = Refitting(Limits {})
+  book.card.name = "Lexi"
+  book.refit(handset())
+  expect lift(edit book.contact, edit book.view, none, handset(), 2, 1) == :deleted
+  expect book.contact.value(:detail(:name)) == alex().name and book.view.draft is none
+}
+
+test "a refitted card follows another book's change to its hidden part" {
+  var book = Refitting(handset())
+  book.refit(Limits {})
+  book.contact.begin_edit(2, 0, is_deleted: false)
+  book.contact.set(:detail(:name), "Alexandria Morgan")
+  book.card.name = "Alexa M"
+  _ = book.look()
+  expect book.contact.value(:detail(:name)) == "Alexa Morgan"
+}

@@ -25,6 +25,18 @@ pub spec fn Limits.has_room_for_text(self, detail: Detail, text: Str) -> Bool {
 
 pub fn Limits.respells(self) -> Bool { @is_upper_case or @is_ascii }
 
+// Returns limits that do to a text what these and the other's do together.
+pub fn Limits.with_text_limits(self, other: Limits) -> Limits {
+  var room = copy @room
+  for detail, most in other.room { room[detail] = min(most, room.get(detail) else most) }
+  Limits {
+    ..self,
+    room,
+    is_upper_case: @is_upper_case or other.is_upper_case,
+    is_ascii: @is_ascii or other.is_ascii,
+  }
+}
+
 // Writes the text in the book's alphabet, with one character for each that a person sees.
 pub fn Limits.spell(self, text: Str) -> Text {
   claim if not @respells() { result == text }
