@@ -3,7 +3,7 @@
 import ./book { Slot, Write }
 import ./card { Card, Field, differences }
 import ./contact { Contact, NodeId }
-import ./lift { Lifted, View, has_moved_on, lift, value_on }
+import ./lift { Lifted, View, lift, value_on }
 import ./limits { Limits }
 
 // A write that the node decided on, and that may or may not have reached the book.
@@ -13,6 +13,7 @@ pub data Entry {
   contact: Contact = Contact.unknown(),
   view: View = View {},
   pending: Pending? = none,
+  unlisted: Echo? = none,  // The echo of a write that was read back just before a refit.
 }
 
 // A field that read back differently from how it was written, just as the limits predicted.
@@ -33,6 +34,11 @@ pub spec fn Entry.prediction(self, slot: Slot, limits: Limits) -> Card? {
   } else {
     @view.expected
   }
+}
+
+// Returns the view that the node compares the card with.
+pub spec fn Entry.view_of(self, slot: Slot, limits: Limits) -> View {
+  View { expected: @prediction(slot, limits), draft: @view.draft }
 }
 
 // Whether the book keeps every field of the last write just as it was written.
@@ -59,15 +65,15 @@ pub fn Entry.sync(
   now: Int,
   author: NodeId,
 ) -> Outcome {
-  spec predicted = (old self).prediction(slot, limits)
+  spec view = (old self).view_of(slot, limits)
 
   // An echo is never an edit.
-  claim if slot.card == predicted { result.lifted is none }
+  claim if slot.card == view.expected and view.draft is none { result.lifted is none }
   claim if result.lifted is none { identical(@contact, old @contact) }
 
   // An echo with no distortion is of a write that had none.
   claim if result.echo is some(:of_card(found)) and found.is_empty() {
-    (old self).is_written_exactly(limits)
+    (old self).is_written_exactly(limits) or result.echo == old @unlisted
   }
 
   // A contact is only deleted by a person who deletes its card.
@@ -75,9 +81,9 @@ pub fn Entry.sync(
 
   // Only the fields that a person changed are lifted, and each of those is.
   claim every field: Field {
-    if slot.card is none or value_on(slot.card, field) == value_on(predicted, field) {
+    if not view.is_edited(slot.card, field) {
       @contact.last_edit(field) == (old @contact).last_edit(field)
-        and (has_moved_on(predicted, slot.card, field)
+        and (view.may_have_moved(slot.card, field)
           or @contact.registers.get(field) == (old @contact).registers.get(field))
     } else {
       @contact.registers.get(field) is some(register)
@@ -89,9 +95,7 @@ pub fn Entry.sync(
   // A field is erased only by a person who saw it and cleared it, and no edit is ever forgotten.
   claim every field: Field {
     if (old @contact).value(field) != "" and @contact.value(field) == "" {
-      slot.card is not none
-        and value_on(slot.card, field) == ""
-        and value_on(predicted, field) != ""
+      view.is_edited(slot.card, field) and view.is_cleared(slot.card, field)
     }
   }
 
@@ -99,7 +103,7 @@ pub fn Entry.sync(
 
   // It writes exactly when that would change what the book shows, and remembers the write.
   claim (result.write is none) == (slot.card == limits.store_or_delete(@contact.card()))
-  claim @view.expected == slot.card
+  claim @view.expected == slot.card and @view.draft is none
   claim match result.write {
     none => @pending is none
     some(write) => write.id == id
@@ -108,17 +112,48 @@ pub fn Entry.sync(
       and @pending == Pending { card: write.card, writes_before: slot.writes }
   }
 
-  echo = @settle_pending(slot, limits)
+  echo = @settle_pending(slot, limits) else @unlisted.take()
   lifted = lift(edit @contact, edit @view, slot.card, limits, now, author)
   card = @contact.card()
-  if slot.card == limits.store_or_delete(card) { return Outcome { echo, lifted, write: none } }
+  if slot.card == limits.store_or_delete(card) {
+    @view.earlier = none
+    return Outcome { echo, lifted, write: none }
+  }
+
   @pending = Pending { card, writes_before: slot.writes }
   Outcome { echo, lifted, write: Write { id, based_on: slot, card } }
+}
+
+// The book is about to refit the slot's card to new limits. The caller has to drop any write for
+// this contact that it hasn't made yet.
+pub fn Entry.refit(edit self, slot: Slot, limits: Limits, new_limits: Limits) {
+  spec view = (old self).view_of(slot, limits)
+  claim @pending is none and identical(@contact, old @contact)
+
+  // The refit won't look like an edit. Each edit that's on the card is kept, and no other is made.
+  claim slot.card is none or @view.expected == new_limits.store_or_delete(slot.card)
+  claim every field: Field {
+    if slot.card is none {
+      @view.drafted(field) == view.drafted(field)
+    } else {
+      (@view.drafted(field) is not none) == view.is_edited(slot.card, field)
+        and (@view.drafted(field) == "")
+          == (view.is_edited(slot.card, field) and view.is_cleared(slot.card, field))
+    }
+  }
+
+  claim if @unlisted is some(:of_card(found)) and found.is_empty() {
+    (old self).is_written_exactly(limits) or @unlisted == old @unlisted
+  }
+
+  if @settle_pending(slot, limits) is some(echo) { @unlisted = echo }
+  if slot.card is some(card) { @view.refit(card, @contact, limits, new_limits) }
 }
 
 // Forgets the last write if it never landed. If it did, predicts what the book made of it.
 fn Entry.settle_pending(edit self, slot: Slot, limits: Limits) -> Echo? {
   claim @view.expected == (old self).prediction(slot, limits)
+  claim identical(@view.draft, old @view.draft)
   claim @pending is none and identical(@contact, old @contact)
   claim if result is some(:of_card(found)) and found.is_empty() {
     (old self).is_written_exactly(limits)
@@ -127,12 +162,12 @@ fn Entry.settle_pending(edit self, slot: Slot, limits: Limits) -> Echo? {
   pending = try @pending.take()
   if slot.writes <= pending.writes_before { return none }
   written = pending.card else {
-    @view = View {}
+    @view = View { draft: @view.draft }
     return :of_deletion
   }
 
   predicted = limits.store(written)
-  @view = View { expected: predicted, source: written }
+  @view = View { expected: predicted, source: written, draft: @view.draft }
   echo_of(written, predicted, seen: slot.card else predicted)
 }
 

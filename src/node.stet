@@ -8,6 +8,7 @@ import ./card { Card, Field }
 import ./contact { Contact, Enrollment, NodeId, covering_is_transitive, only_news_changes_a_copy }
 import ./entry { Echo, Entry, Pending, is_stored }
 import ./lift { Lifted, value_on }
+import ./limits { Limits }
 
 // An update carries the sender's whole copy of a contact, and an acknowledgment repeats its
 // revision.
@@ -77,6 +78,7 @@ pub spec fn Node.is_confirmed_by(self, message: Message) -> Bool {
 pub spec fn Node.has_read(self, book: Book, id: Str) -> Bool {
   slot = book.read(id)
   @record(id).entry.prediction(slot, book.limits) == slot.card
+    and @record(id).entry.view.draft is none
     and if @memory.writes.get(id) is some(write) {
       write.based_on == slot
     } else {
@@ -96,9 +98,10 @@ pub spec fn Node.keeps_track(self, book: Book, id: Str) -> Bool {
 // Whether the field has no edit that the node has yet to notice. Deleting a card edits no field.
 pub spec fn Node.expects(self, book: Book, id: Str, field: Field) -> Bool {
   slot = book.read(id)
-  slot.card is none
-    or value_on(slot.card, field)
-      == value_on(@record(id).entry.prediction(slot, book.limits), field)
+  entry = @record(id).entry
+  entry.view.drafted(field) is none
+    and (slot.card is none
+      or value_on(slot.card, field) == value_on(entry.prediction(slot, book.limits), field))
 }
 
 // Whether the two differ in nothing but their peers, and what they owe and send.
@@ -263,6 +266,35 @@ pub fn Node.restart(edit self, book: Book, now: Int) {
   for id, record in @saved {
     if not record.owed.is_empty() { @memory.send_at[id] = now }
   }
+}
+
+// Gives the book new limits. The node first saves what it needs to tell the refitted cards from
+// edits. It changes no contact until its next scan, which looks at every card.
+pub fn Node.refit(edit self, edit book: Book, limits: Limits) {
+  claim @id == old @id and @peers == old @peers
+  claim identical(@memory.acknowledgments, old @memory.acknowledgments)
+  claim identical(book.limits, limits)
+  claim every id: Text {
+    identical(@record(id), Record { ..(old self).record(id), entry: @record(id).entry })
+      and identical(@contact(id), (old self).contact(id))
+  }
+
+  claim every id: Text { @keeps_track(book, id) }
+
+  // What the book does to a card never looks like an edit.
+  claim every id: Text {
+    every field: Field {
+      if (old self).expects(old book, id, field) { @expects(book, id, field) }
+    }
+  }
+
+  @memory.writes.clear()
+  for id, slot in book.slots {
+    @saved.get_or_insert(id, Record {}).entry.refit(slot, book.limits, limits)
+  }
+
+  book.refit(limits)
+  @memory.to_check.extend(@saved.keys())
 }
 
 // Looks at each card that changed in the book or in the node.

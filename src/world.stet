@@ -226,6 +226,18 @@ pub fn World.unenroll(edit self, at: NodeId) {
   proof leaving_is_safe(old @sites, @sites, at)
 }
 
+// Replaces a book's limits. Its node learns of that at once, even if it's down.
+pub fn World.set_limits(edit self, at: NodeId, limits: Limits) {
+  claim keeps_enrollment(old @sites, @sites)
+  claim every id: Text {
+    every field: Field { keeps_field(old @sites, @sites, id, field) }
+  }
+
+  edit site = @sites[at]
+  if site.is_enrolled() { site.node.refit(edit site.book, limits) } else { site.book.refit(limits) }
+  proof working_alone_is_safe(old @sites, @sites)
+}
+
 pub fn World.set_faults(edit self, faults: Faults) { @network.faults = faults }
 
 pub fn World.cut(edit self, a: NodeId, b: NodeId) { @network.cut(a, b) }

@@ -232,3 +232,82 @@ test "the later edit to a new contact wins, even if it was enrolled before the f
   world.settle()
   expect world.sites[server].book.read("s1").card?.name == "LATER"
 }
+
+test "stricter limits at any moment erase nothing from the other books" {
+  var world = office(seed: each(0..10))
+  world.set_faults(Faults { loss: 30, duplicates: 30, delay: 4 })
+  world.crash_chance = 20
+  world.run(each(0..15))
+  world.set_limits(laptop, handset())
+  world.settle()
+  expect world.alex(server) == alex() and world.alex(laptop) == alex_on_handset()
+  expect world.edits.size == 1 and world.sites.map(site => site.writes()) == [0, 1, 1]
+  expect world.echoes.size == 2
+}
+
+test "a book with more room is rewritten once time passes, and no other is" {
+  var world = office()
+  world.settle()
+  sent = world.network.sent
+  world.set_limits(mobile, Limits {})
+  expect world.alex(mobile) == alex_on_handset() and not world.is_settled()
+  world.settle()
+  expect world.alex(mobile) == alex() and world.sites.map(site => site.writes()) == [0, 2, 1]
+  expect world.edits.size == 1 and world.network.sent == sent
+}
+
+test "limits that change while the node is down in the middle of a write are no edit" {
+  var world = office()
+  world.crash(mobile, each(CrashPoint.all))
+  world.settle()
+  world.set_limits(mobile, Limits { max_phones: 1 })
+  world.set_limits(mobile, Limits {})
+  world.restart(mobile)
+  world.settle()
+  expect world.alex(mobile) == alex() and world.edits.size == 1
+  expect world.echoes.count(echo => echo.site == mobile) == world.sites[mobile].writes()
+}
+
+test "a contact that's added just before a refit reaches the other books whole" {
+  var world = office()
+  world.set_limits(server, handset())
+  world.settle()
+  expect world.alex(server) == alex_on_handset() and world.alex(laptop) == alex()
+}
+
+test "an edit that a refit drops waits for its node, and wins if it's noticed later" {
+  var world = office()
+  world.settle()
+  world.crash(laptop, none)
+  world.apply(laptop, "alex", :set(:email, "laptop@example.com"))
+  world.set_limits(laptop, handset())
+  world.apply(server, "alex", :set(:email, "server@example.com"))
+  world.settle()
+  expect world.alex(server)?.email == "server@example.com"
+  world.restart(laptop)
+  world.settle()
+  expect world.alex(server) == Card { ..alex(), email: "laptop@example.com" }
+}
+
+test "a card that's deleted on either side of a refit is deleted everywhere" {
+  var world = office()
+  world.settle()
+  is_before = each(true, false)
+  if is_before { world.apply(mobile, "alex", :delete) }
+  world.set_limits(mobile, Limits {})
+  if not is_before { world.apply(mobile, "alex", :delete) }
+  world.settle()
+  expect world.sites.all(site => site.book.cards().is_empty())
+}
+
+test "editing a card that has yet to be rewritten erases nothing that it lacks" {
+  var world = office()
+  world.settle()
+  world.set_limits(mobile, Limits {})
+  world.run(each(0, 1))
+  world.change_second_number()
+  world.apply(mobile, "alex", :set(:name, "Alexa M"))
+  world.settle()
+  expect world.alex(server) == Card { ..with_changed_number(), name: "Alexa Montgomery-Smythe" }
+  expect world.alex(mobile) == world.alex(server)
+}
