@@ -38,7 +38,10 @@ pub fn play<E>(scenario: Scenario, seed: Int, print: fn(Str) fails E) {
 
 pub fn perform(edit world: World, command: Command) {
   claim every id: Text {
-    if is_in_sync(old world.sites, id) and not command.edits(id) and not command.enrolls() {
+    if is_in_sync(old world.sites, id)
+        and not command.edits(id)
+        and not command.enrolls()
+        and not command.sets_limits() {
       stays_quiet(old world.sites, world.sites, id)
     }
   }
@@ -64,6 +67,7 @@ pub fn perform(edit world: World, command: Command) {
     :restart(at) => world.restart(at)
     :enroll(at, from, given) => world.enroll(at, from, given)
     :wipe(at) => world.wipe(at)
+    :set_limits(at, limits) => world.set_limits(at, limits)
     :cut(a, b) => world.cut(a, b)
     :mend(a, b) => world.mend(a, b)
     :run(ticks) => world.run(ticks)

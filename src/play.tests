@@ -437,3 +437,205 @@ test "a handset that's emptied, wiped and enrolled again gets everything back" {
 
     """
 }
+
+test "a refit brings nothing back, and the node then writes what the book has room for" {
+  scenario = """
+    book server
+    book handset name=12 email=0 phones=2 upper plain-numbers
+    add server alex 'name=Alexandria Montgomery-Smythe' email=alex@example.com phone=555-0101 phone=555-0102 phone=555-0103
+    settle
+    limits handset name=21 phones=3
+    show cards
+    settle
+    show cards
+    """
+  expect output(scenario) == """
+    Book server (no limits)
+      alex  name   Alexandria Montgomery-Smythe
+            email  alex@example.com
+            phone  555-0101
+            phone  555-0102
+            phone  555-0103
+
+    Book handset (name cut at 21, 3 phones)
+      alex  name   ALEXANDRIA M
+            phone  5550101
+            phone  5550102
+
+    Book server (no limits)
+      alex  name   Alexandria Montgomery-Smythe
+            email  alex@example.com
+            phone  555-0101
+            phone  555-0102
+            phone  555-0103
+
+    Book handset (name cut at 21, 3 phones)
+      alex  name   Alexandria Montgomery
+            email  alex@example.com
+            phone  555-0101
+            phone  555-0102
+            phone  555-0103
+
+    """
+}
+
+test "a book whose limits are all gone takes any edit" {
+  scenario = """
+    book server
+    book handset name=12 email=0 phones=2 upper plain-numbers
+    add server alex 'name=Alexandria Montgomery-Smythe' email=alex@example.com phone=555-0101 phone=555-0102 phone=555-0103
+    settle
+    limits handset
+    settle
+    set handset alex company="Ørsted A/S"
+    add-phone handset alex 555-0104
+    settle
+    show cards
+    """
+  expect output(scenario) == """
+    Book server (no limits)
+      alex  name     Alexandria Montgomery-Smythe
+            company  Ørsted A/S
+            email    alex@example.com
+            phone    555-0101
+            phone    555-0102
+            phone    555-0103
+            phone    555-0104
+
+    Book handset (no limits)
+      alex  name     Alexandria Montgomery-Smythe
+            company  Ørsted A/S
+            email    alex@example.com
+            phone    555-0101
+            phone    555-0102
+            phone    555-0103
+            phone    555-0104
+
+    """
+}
+
+test "a book with more room isn't rewritten until its node is up" {
+  scenario = """
+    book server
+    book handset name=12 email=0 phones=2 upper plain-numbers
+    add server alex 'name=Alexandria Montgomery-Smythe' email=alex@example.com phone=555-0101 phone=555-0102 phone=555-0103
+    settle
+    crash handset
+    limits handset email=0 phones=2 upper plain-numbers
+    settle
+    show cards
+    restart handset
+    settle
+    show cards
+    """
+  expect output(scenario) == """
+    Book server (no limits)
+      alex  name   Alexandria Montgomery-Smythe
+            email  alex@example.com
+            phone  555-0101
+            phone  555-0102
+            phone  555-0103
+
+    Book handset (no email, 2 phones, upper case, plain numbers)
+      alex  name   ALEXANDRIA M
+            phone  5550101
+            phone  5550102
+
+    Book server (no limits)
+      alex  name   Alexandria Montgomery-Smythe
+            email  alex@example.com
+            phone  555-0101
+            phone  555-0102
+            phone  555-0103
+
+    Book handset (no email, 2 phones, upper case, plain numbers)
+      alex  name   ALEXANDRIA MONTGOMERY-SMYTHE
+            phone  5550101
+            phone  5550102
+
+    """
+}
+
+test "an unenrolled book refits its cards, which takes no time and no write" {
+  scenario = """
+    book server
+    book spare unenrolled
+    add spare s1 'name=Søren Andrés Holm' company=Nordisk 'note=Met in Århus' 'phone=+45 33 12 00 01' 'phone=+45 33 12 00 02'
+    limits spare name=11 note=0 phones=1 upper ascii plain-numbers
+    show cards
+    limits spare
+    show
+    """
+  expect output(scenario) == """
+    Book server (no limits)
+      no contacts
+
+    Book spare (name cut at 11, no note, 1 phone, upper case, ASCII, plain numbers)
+      s1  name     S?REN ANDRE
+          company  NORDISK
+          phone    +4533120001
+
+    == Tick 0: in sync ==
+    Messages: 0 sent, 0 lost, 0 duplicated
+
+    Book server (no limits)
+      node up, 0 writes, 0 crashes
+      no contacts
+
+    Book spare (no limits)
+      not enrolled, 0 writes, 0 crashes
+      s1  name     S?REN ANDRE
+          company  NORDISK
+          phone    +4533120001
+
+    Edits lifted: 0
+
+    Echoes suppressed: 0
+
+    """
+}
+
+test "new limits cut what people type, and a wipe keeps them" {
+  scenario = """
+    book server
+    book handset name=30
+    limits handset name=8 phones=1 upper
+    add handset bo name="Bo Lindqvist" phone=555-0200
+    settle
+    wipe handset
+    show cards
+    enroll handset server
+    settle
+    show cards
+    """
+  expect output(scenario) == """
+    Book server (no limits)
+      bo  name   BO LINDQ
+          phone  555-0200
+
+    Book handset (name cut at 8, 1 phone, upper case)
+      no contacts
+
+    Enrolled handset from server
+
+    Book server (no limits)
+      bo  name   BO LINDQ
+          phone  555-0200
+
+    Book handset (name cut at 8, 1 phone, upper case)
+      bo  name   BO LINDQ
+          phone  555-0200
+
+    """
+}
+
+test "new limits refuse what people type, and have mistakes of their own" {
+  start = "book server\nbook handset\n"
+  expect output(
+    "{start}add server bo name=Bo\nsettle\nlimits handset note=0\nset handset bo note=Driver"
+  ) == "line 6: the book doesn't store that field"
+  expect output("{start}limits handset name=20\nlimits handset name=20 unenrolled")
+    == "line 4: there's no limit \"unenrolled\""
+  expect output("{start}limits handset name=20\nlimits handset name=20 name=30")
+    == "line 4: \"name\" is given twice"
+}

@@ -16,6 +16,7 @@ pub type Command =
   | restart(NodeId)
   | enroll(at: NodeId, from: NodeId, given: Pairs)
   | wipe(NodeId)
+  | set_limits(NodeId, Limits)
   | cut(NodeId, NodeId)
   | mend(NodeId, NodeId)
   | run(ticks: u32)
@@ -26,6 +27,8 @@ pub type Command =
 pub spec fn Command.edits(self, id: Str) -> Bool { self is :apply(_, edited, _) and edited == id }
 
 pub spec fn Command.enrolls(self) -> Bool { self is :enroll(_, _, _) }
+
+pub spec fn Command.sets_limits(self) -> Bool { self is :set_limits(_, _) }
 
 pub spec fn Command.touches(self, id: Str, field: Field) -> Bool {
   self is :apply(_, edited, change) and edited == id and change.touches(field)
@@ -56,6 +59,7 @@ table Verb     | word: Str      | operands: Str {
   restart      | "restart"      | " BOOK"
   enroll       | "enroll"       | " BOOK OTHER [CARD=ID...]"
   wipe         | "wipe"         | " BOOK"
+  limits       | "limits"       | " BOOK [LIMIT...]"
   cut          | "cut"          | " BOOK BOOK"
   mend         | "mend"         | " BOOK BOOK"
   run          | "run"          | " TICKS"
@@ -95,7 +99,7 @@ fn Scenario.add_book(edit self, name: Str, words: [Text]) {
   }
 
   if words.has("unenrolled") { @unenrolled.push(@books.size) }
-  @books.push((parse_name(name), parse_limits(words)))
+  @books.push((parse_name(name), parse_limits(words, may_be_unenrolled: true)))
 }
 
 fn Scenario.command(self, verb: Verb, operands: [Text]) -> Command {
@@ -117,6 +121,8 @@ fn Scenario.command(self, verb: Verb, operands: [Text]) -> Command {
     (:restart, [book]) => :restart(@find(book))
     (:enroll, [book, other, ..]) => :enroll(@find(book), @find(other), parse_pairs(operands[2..]))
     (:wipe, [book]) => :wipe(@find(book))
+    (:limits, [book, ..]) =>
+      :set_limits(@find(book), parse_limits(operands[1..], may_be_unenrolled: false))
     (:cut, [a, b]) if a != b => :cut(@find(a), @find(b))
     (:mend, [a, b]) if a != b => :mend(@find(a), @find(b))
     (:run, [ticks]) => :run(parse_count("run", ticks))
@@ -146,12 +152,12 @@ fn parse_name(word: Str) -> Text {
   word
 }
 
-fn parse_limits(words: [Text]) -> Limits {
+fn parse_limits(words: [Text], may_be_unenrolled: Bool) -> Limits {
   refuse_repeats(words)
   var limits = Limits {}
   for word in words {
     match word.cut('=') {
-      ("unenrolled", none) => {}
+      ("unenrolled", none) if may_be_unenrolled => {}
       ("upper", none) => limits.is_upper_case = true
       ("ascii", none) => limits.is_ascii = true
       ("plain-numbers", none) => limits.has_plain_numbers = true

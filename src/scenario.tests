@@ -23,6 +23,12 @@ test "a book may be declared unenrolled" {
   }
 }
 
+test "new limits are written as a book's are" {
+  expect command("limits a") == :set_limits(0, Limits {})
+  expect command("limits b name=12 email=0 phones=2 upper ascii plain-numbers")
+    == :set_limits(1, handset())
+}
+
 test "a card is typed in one line" {
   line =
     `add b alex name="Alexandria Montgomery-Smythe" company=' Café Zoë ' email=alex@example.com`
@@ -73,6 +79,10 @@ test mistake {
   "enroll a"             => "3: expected: enroll BOOK OTHER [CARD=ID...]"
   "enroll a b s"         => "3: expected KEY=VALUE, and not \"s\""
   "enroll a b s=x s="    => "3: \"s\" is given twice"
+  "limits"               => "3: expected: limits BOOK [LIMIT...]"
+  "limits c"             => "3: there's no book \"c\""
+  "limits a lower"       => "3: there's no limit \"lower\""
+  "limits a phones=x"    => "3: phones takes a number from 0 to 4294967295"
   "show books"           => "3: expected: show [cards]"
   "run 4294967296"       => "3: run takes a number from 0 to 4294967295"
 }

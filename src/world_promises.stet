@@ -55,11 +55,13 @@ pub proof fn settled_books_show_the_same_contact(world: World, id: Text) {
   }
 }
 
-// Until a person edits a contact that's in sync, or enrolls a book, no book takes a write for it,
-// whatever else happens.
+// Until a person edits a contact that's in sync, enrolls a book or changes one's limits, no book
+// takes a write for it, whatever else happens.
 pub fn books_stop_writing(edit world: World, commands: [Command], id: Str) {
-  spec is_left_alone = is_in_sync(old world.sites, id)
-    and every each in commands { not each.edits(id) and not each.enrolls() }
+  spec is_left_alone = is_in_sync(old world.sites, id) and every each in commands {
+    not each.edits(id) and not each.enrolls() and not each.sets_limits()
+  }
+
   claim if is_left_alone { stays_quiet(old world.sites, world.sites, id) }
 
   for command in commands {
@@ -72,7 +74,8 @@ pub fn books_stop_writing(edit world: World, commands: [Command], id: Str) {
 // People may do anything in any book, except type in this one field or remove it. Whatever the
 // limits and the faults, each node still has its full value, and when the books have settled again,
 // each card shows as much of that as it has room for. Any books may be wiped too, and enrolled with
-// any cards unless the field has never had a value. `at` is any book that's enrolled at the start.
+// any cards unless the field has never had a value, and their limits may change. `at` is any book
+// that's enrolled at the start.
 pub fn untouched_field_stays_in_every_book(
   edit world: World,
   commands: [Command],
