@@ -107,8 +107,10 @@
   a mistake too.
 - A book's node learns of new limits at once, even if it's down. It drops the writes that were
   waiting, and looks at every card again. A refit is listed neither as an edit nor as an echo.
-- An edit from before a refit means what it did under the old limits. It's only noticed, and so
-  competes with others, when the node next looks. Typing back what the card had still undoes it.
+- An edit from before a refit means what it did under the old limits, and a later one to the same
+  text builds on that, unless it types back what the card had. They're only noticed, and so compete
+  with others, when the node next looks.
+- A write that the node hadn't read back before a refit is listed as the old limits distorted it.
 - Until the node has rewritten a card, an edit to a text that earlier limits cut or respelled is
   completed and respelled as in a book that still had them. But only the present limit makes a field
   full, and a word that the person changes keeps the case and accents that the book now allows.

@@ -98,27 +98,28 @@ data Trial {
   unread_writes: Map<Size, Int> = Map(),  // How many of each book's writes a wipe left unread.
 }
 
-fn Trial.new(seed: Int) -> Trial {
-  var rng = random.new(seed), books: List<(Text, Limits)> = [("full", Limits {})]
-  for _ in 0..rng.between(1, 3) {
-    var limits = Limits {
-      is_upper_case: rng.chance(0.5),
-      is_ascii: rng.chance(0.5),
-      has_plain_numbers: rng.chance(0.5),
-    }
-
-    if rng.chance(0.7) { limits.max_phones = rng.below(4) }
-    for detail in Detail.all {
-      if rng.chance(0.6) {
-        // This cuts a fresh text in its first word or its second, with enough left to know it by.
-        room = rng.between(4, 11) + if rng.chance(0.3) { 12 } else { 0 }
-        limits.room[detail] = if rng.chance(0.3) { 0 } else { room }
-      }
-    }
-
-    books.push(("limited", limits))
+fn random_limits(edit rng: random.Rng) -> Limits {
+  var limits = Limits {
+    is_upper_case: rng.chance(0.5),
+    is_ascii: rng.chance(0.5),
+    has_plain_numbers: rng.chance(0.5),
   }
 
+  if rng.chance(0.7) { limits.max_phones = rng.below(4) }
+  for detail in Detail.all {
+    if rng.chance(0.6) {
+      // This cuts a fresh text in its first word or its second, with enough left to know it by.
+      room = rng.between(4, 11) + if rng.chance(0.3) { 12 } else { 0 }
+      limits.room[detail] = if rng.chance(0.3) { 0 } else { room }
+    }
+  }
+
+  limits
+}
+
+fn Trial.new(seed: Int) -> Trial {
+  var rng = random.new(seed), books: List<(Text, Limits)> = [("full", Limits {})]
+  for _ in 0..rng.between(1, 3) { books.push(("limited", random_limits(edit rng))) }
   var world = World(books, seed)
   world.set_faults(Faults {
     loss: Percent(rng.below(50)),
@@ -680,5 +681,152 @@ test "after any wipes and enrollments, the books agree on all that a node still 
     if site.is_enrolled() { expect site.book.cards().all((id, _) => contacts.has(id)) }
   }
 
+  trial.expect_quiet()
+}
+
+// Gives a book new limits. Its cards are refitted at once, and that's no write.
+fn Trial.refit(edit self, at: Size) {
+  limits = if @rng.chance(0.2) { Limits {} } else { random_limits(edit @rng) }
+  before = copy @world.sites[at]
+  @world.set_limits(at, limits)
+  for id, card in before.book.cards() { expect @card(at, id) == shown_card(limits, card) }
+  expect @world.sites[at].writes() == before.writes()
+}
+
+test "an edit acts on the full contact, whatever limits change before it's noticed" (seed: Int) {
+  var trial = Trial(seed)
+  var full = trial.add_contact("ann")
+  for _ in 0..30 {
+    for _ in 0..4 {
+      if trial.rng.chance(0.5) { trial.refit(trial.any_book()) }
+      trial.disturb()
+    }
+
+    trial.recover()
+    trial.expect_everywhere("ann", full)
+    at = trial.any_book()
+    if trial.edit_at_random(at, "ann") is some(action) {
+      full = after_action(full, action, trial.world.sites[at].book.limits)
+    }
+
+    if trial.rng.chance(0.5) { trial.refit(at) }
+  }
+
+  trial.recover()
+  trial.expect_everywhere("ann", full)
+  trial.expect_quiet()
+}
+
+test "changing words of a name between refits leaves its other words" (seed: Int) {
+  var trial = Trial(seed), name = trial.new_word("")
+  for _ in 0..trial.rng.between(1, 3) { name += " {trial.new_word(name)}" }
+  trial.world.apply(0, "ann", :add(Card { name }))
+  trial.recover()
+  for _ in 0..12 {
+    at = trial.any_book()
+    var used = copy name
+    for _ in 0..trial.rng.between(1, 2) {
+      trial.refit(at)
+      trial.disturb()
+      shown = (trial.card(at, "ann") else panic("nobody deletes it")).name
+      if shown == "" { continue }
+      position = trial.rng.below(shown.words().count())
+      word = trial.new_word(used)
+      used += word
+      trial.world.apply(at, "ann", :set(:name, with_word(shown, position, word)))
+      kept = (trial.card(at, "ann") else panic("nobody deletes it")).name
+      name = with_word(name, position, kept.split(' ').list()[position])
+    }
+
+    trial.recover()
+    trial.expect_everywhere("ann", Card { name })
+  }
+
+  trial.expect_quiet()
+}
+
+test "numbers are added and removed as people typed, whatever refits come between" (seed: Int) {
+  var trial = Trial(seed)
+  var numbers = Set.of((trial.add_contact("ann") else Card {}).phones.map(phone => phone.plain))
+  trial.recover()
+  for _ in 0..8 {
+    at = trial.any_book()
+    trial.world.crash(at, none)
+    var retyped = Set<Text>()
+    for _ in 0..6 {
+      if trial.rng.chance(0.5) { trial.refit(at) }
+      change = trial.any_number_edit("ann", trial.card(at, "ann") else Card {}) else continue
+
+      // Removing a hidden number that was just typed undoes the typing, which this doesn't model.
+      if change is :remove_phone(gone) | :change_phone(gone, _) and retyped.has(gone.plain) {
+        continue
+      }
+
+      trial.world.apply(at, "ann", change) catch :too_many_phones | :repeated_phone { continue }
+      if change is :remove_phone(gone) | :change_phone(gone, _) { numbers.swap_remove(gone.plain) }
+      if change is :add_phone(phone) | :change_phone(_, phone) and not numbers.add(phone.plain) {
+        retyped.add(phone.plain)
+      }
+    }
+
+    trial.recover()
+    full = trial.all_contacts()["ann"].card() else panic("nobody deletes it")
+    expect Set.of(full.phones.map(phone => phone.plain)) == numbers
+    trial.expect_everywhere("ann", full)
+  }
+
+  trial.expect_quiet()
+}
+
+test "giving books the limits that they have changes the winner of no edit" (seed: Int) {
+  var trial = Trial(seed)
+  for id in ids { _ = trial.add_contact(id) }
+  for _ in 0..trial.rng.below(120) {
+    trial.disturb()
+    (at, id) = (trial.any_book(), ids[trial.rng.below(ids.size)])
+
+    // The model reads a text's edits as one, which those on both sides of a refit aren't.
+    if trial.world.sites[at].node.saved.get(id)?.entry.view.draft is none {
+      _ = trial.edit_at_random(at, id)
+    } else if trial.card(at, id) is some(card) and trial.any_number_edit(id, card) is some(change) {
+      trial.apply(at, id, change, :made(change)) catch :too_many_phones | :repeated_phone {}
+    }
+
+    if trial.rng.chance(0.5) {
+      trial.world.set_limits(at, trial.world.sites[at].book.limits)
+    }
+
+    if trial.rng.chance(0.05) { trial.settle_and_compare() }
+  }
+
+  trial.settle_and_compare()
+  trial.expect_quiet()
+}
+
+test "after any refits, wipes and edits at once, each book shows all that it can" (seed: Int) {
+  var trial = Trial(seed)
+  _ = trial.add_contact("ann")
+  untouched = trial.add_contact("bo")
+  trial.recover()
+  for _ in 0..trial.rng.below(120) {
+    trial.disturb()
+    at = trial.any_book()
+    if trial.rng.chance(0.4) {
+      trial.refit(at)
+    } else if not trial.world.sites[at].is_enrolled() {
+      trial.world.enroll(at, trial.any_enrolled_book(), Map())
+    } else if trial.rng.chance(0.1) {
+      trial.wipe(at) catch :last_enrolled {}
+    } else {
+      _ = trial.edit_at_random(at, "ann")
+      trial.drafts.clear()  // This test doesn't ask which edit wins.
+    }
+  }
+
+  trial.recover()
+  trial.expect_everywhere("ann", trial.all_contacts()["ann"].card())
+  trial.expect_everywhere("bo", untouched)
+  expect trial.all_contacts()["bo"].card() == untouched
+  expect trial.world.edits.count(event => event.id == "bo") == 1
   trial.expect_quiet()
 }

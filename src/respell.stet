@@ -56,10 +56,15 @@ pub fn with_typed_spelling(
 ) -> Text {
   claim meant == "" or result != ""
 
-  untouched = Set.of(pieces_of(limits, Parts { in_sight: shown }).map(piece => piece.text))
-  on_card = pieces_of(limits, Parts { in_sight: typed }).flat_map(piece => {
-    characters(piece.text).map(character => (character, untouched.has(piece.text)))
-  })
+  before = Set.of(pieces_of(limits, Parts { in_sight: shown }).map(piece => piece.text))
+  after = pieces_of(limits, Parts { in_sight: typed })
+  var on_card = List<(Text, Bool)>()
+  for at, piece in after {
+    // The book may have cut the last word.
+    is_untouched = before.has(piece.text)
+      or (at == after.size - 1 and before.any(word => word.starts_with(piece.text)))
+    on_card.append(characters(piece.text).map(character => (character, is_untouched)))
+  }
 
   var respelled = ""
   for at, character in characters(meant) {

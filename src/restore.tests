@@ -567,6 +567,11 @@ test "only the present limit makes a field full" {
   expect retyped_after(earlier, name_book(30, false), :name, full, "Maximilianus") == "Maximilianus"
 }
 
+test "a word that's pushed over the present limit gets its spelling back" {
+  expect retyped_after(handset(), name_book(12, false), :name, "Al Andrés", "Alexis ANDRES")
+    == "Alexis Andrés"
+}
+
 test "an email that earlier limits cut keeps its domain" {
   earlier = short_book(:email, each(1..20), is_plain: each(true, false))
   full = "alexandria@example.com"

@@ -311,3 +311,14 @@ test "editing a card that has yet to be rewritten erases nothing that it lacks" 
   expect world.alex(server) == Card { ..with_changed_number(), name: "Alexa Montgomery-Smythe" }
   expect world.alex(mobile) == world.alex(server)
 }
+
+test "a hidden number that's typed and removed again before the node looks stays" {
+  var world = office()
+  world.settle()
+  world.set_limits(mobile, Limits {})
+  world.apply(mobile, "alex", :add_phone(phone("555-0103")))
+  if each(true, false) { world.set_limits(mobile, Limits { max_phones: 3 }) }
+  world.apply(mobile, "alex", :remove_phone(phone("555-0103")))
+  world.settle()
+  expect world.alex(server) == alex() and world.edits.size == 1
+}
