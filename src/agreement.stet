@@ -214,6 +214,7 @@ pub spec fn has_received(before: Node, after: Node, message: Message) -> Bool {
     and identical(after.memory.writes, before.memory.writes)
     and identical(after.record(id).entry.view, before.record(id).entry.view)
     and identical(after.record(id).entry.pending, before.record(id).entry.pending)
+    and identical(after.record(id).entry.unlisted, before.record(id).entry.unlisted)
     and every other: Text {
       other == id or identical(after.record(other), before.record(other))
     }

@@ -84,17 +84,37 @@ pub fn Book.write(edit self, write: Write) -> Bool {
   true
 }
 
+// Whether the book has these limits and what they make of the other's cards, with no new write.
+pub spec fn Book.is_refit_of(self, was: Book, limits: Limits) -> Bool {
+  identical(@limits, limits) and every id: Text {
+    limits.store_or_delete(was.read(id).card) returns _
+      and @read(id).card == limits.store_or_delete(was.read(id).card)
+      and @read(id).writes == was.read(id).writes
+  }
+}
+
 // Replaces the book's limits, and makes each card fit them. That isn't a write.
-pub fn Book.refit(edit self, take limits: Limits) {
-  claim identical(@limits, old limits)
+pub fn Book.refit(edit self, limits: Limits) {
+  claim @is_refit_of(old self, limits)
   claim every id: Text {
-    @read(id).card == @limits.store_or_delete((old self).read(id).card)
-      and @read(id).writes == (old self).read(id).writes
-      and @has_changed(id) == ((old self).has_changed(id) or (old self).slots.has(id))
+    @has_changed(id) == ((old self).has_changed(id) or (old self).slots.has(id))
   }
 
   @limits = limits
-  for id in @slots.keys() {
+  ids = @slots.keys()
+  for at, id in ids {
+    invariant every each: Text {
+      was = (old self).read(each)
+      @read(each).writes == was.writes
+        and if ids[..at].has(each) {
+          limits.store_or_delete(was.card) returns _
+            and @read(each).card == limits.store_or_delete(was.card)
+        } else {
+          @read(each).card == was.card
+        }
+        and @has_changed(each) == ((old self).has_changed(each) or ids[..at].has(each))
+    }
+
     edit slot = @slots[id]
     slot.card = @limits.store_or_delete(slot.card)
     @changed.add(id)

@@ -30,7 +30,7 @@ pub data Outcome { echo: Echo?, lifted: Lifted?, write: Write? }
 // Returns the card that the book holds if no person has edited it since the node last looked.
 pub spec fn Entry.prediction(self, slot: Slot, limits: Limits) -> Card? {
   if @pending is some(pending) and slot.writes > pending.writes_before {
-    limits.store_or_delete(pending.card)
+    some(limits.store(try pending.card))
   } else {
     @view.expected
   }
@@ -99,6 +99,12 @@ pub fn Entry.sync(
     }
   }
 
+  claim every field: Field {
+    if view.is_edited(slot.card, field) {
+      (@contact.value(field) == "") == view.is_cleared(slot.card, field)
+    }
+  }
+
   claim @contact.covers(old @contact)
 
   // It writes exactly when that would change what the book shows, and remembers the write.
@@ -124,24 +130,26 @@ pub fn Entry.sync(
   Outcome { echo, lifted, write: Write { id, based_on: slot, card } }
 }
 
+// The refit won't look like an edit. Each edit that's on the card is kept, and no other is made.
+pub spec fn Entry.is_refit_of(
+  self,
+  was: Entry,
+  slot: Slot,
+  limits: Limits,
+  new_limits: Limits,
+) -> Bool {
+  @pending is none and match slot.card {
+    some(card) => new_limits.store(card) returns _
+      and @view.expected == new_limits.store(card)
+      and @view.has_edits_of(was.view_of(slot, limits), card)
+    none => identical(@view.draft, was.view.draft)
+  }
+}
+
 // The book is about to refit the slot's card to new limits. The caller has to drop any write for
 // this contact that it hasn't made yet.
 pub fn Entry.refit(edit self, slot: Slot, limits: Limits, new_limits: Limits) {
-  spec view = (old self).view_of(slot, limits)
-  claim @pending is none and identical(@contact, old @contact)
-
-  // The refit won't look like an edit. Each edit that's on the card is kept, and no other is made.
-  claim slot.card is none or @view.expected == new_limits.store_or_delete(slot.card)
-  claim every field: Field {
-    if slot.card is none {
-      @view.drafted(field) == view.drafted(field)
-    } else {
-      (@view.drafted(field) is not none) == view.is_edited(slot.card, field)
-        and (@view.drafted(field) == "")
-          == (view.is_edited(slot.card, field) and view.is_cleared(slot.card, field))
-    }
-  }
-
+  claim identical(@contact, old @contact) and @is_refit_of(old self, slot, limits, new_limits)
   claim if @unlisted is some(:of_card(found)) and found.is_empty() {
     (old self).is_written_exactly(limits) or @unlisted == old @unlisted
   }

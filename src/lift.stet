@@ -127,6 +127,17 @@ pub fn lift(
   contact.begin_edit(now, author, is_deleted: false)
   var changes = List<Change>()
   for field, after in draft.meant {
+    invariant every each: Field {
+      if draft.meant.has(each) and not _rest.has(each) {
+        contact.registers.get(each) is some(register)
+          and register.stamp == contact.stamp
+          and register.value == draft.meant[each]
+          and if each is :detail(detail) { view.source.detail(detail) == register.value }
+      } else {
+        contact.registers.get(each) == (old contact).registers.get(each)
+      }
+    }
+
     changes.push(Change { field, before: contact.value(field), after })
     contact.set(field, after)
     if field is :detail(detail) { view.source.set_detail(detail, after) }
@@ -152,27 +163,57 @@ pub fn View.unedited(self) -> Card? {
 // The book's limits are changing, and it's about to refit `card`. That won't look like an edit, and
 // won't lose one that's on the card now.
 pub fn View.refit(edit self, card: Card, contact: Contact, limits: Limits, new_limits: Limits) {
+  claim @expected == new_limits.store(card) and @has_edits_of(old self, card)
+
   @read(card, contact, limits)
   @expected = new_limits.store(card)
   @earlier = new_limits.with_text_limits(@earlier else limits)
 }
 
+// Whether the draft has just the edits that `was` finds on the card.
+pub spec fn View.has_edits_of(self, was: View, card: Card) -> Bool {
+  (@unedited() is none) == (was.unedited() is none) and every field: Field {
+    match @drafted(field) {
+      some(value) => was.is_edited(card, field) and (value == "") == was.is_cleared(card, field)
+      none => not was.is_edited(card, field)
+    }
+  }
+}
+
 // Adds whatever is unexpected on the card to the draft.
 fn View.read(edit self, card: Card, contact: Contact, limits: Limits) {
+  claim @expected == card and @has_edits_of(old self, card)
+  claim (@draft is none) == (old @draft is none and old @expected == card)
+  claim if old @draft is none and @draft is some(draft) {
+    draft.before == old @expected and draft.numbers.phones == card.phones
+  }
+
   @follow_hidden_changes(contact, limits)
   if card == @expected { return }
   expected = replace(edit @expected, card)
   shown = expected else Card {}
-  var draft = @draft.take() else Draft { before: expected }
-  for field in differences(shown, card) {
+  draft = @draft.take() else Draft { before: expected }
+  var meant = copy draft.meant
+  fields = differences(shown, card)
+  for at, field in fields {
+    invariant every each: Field {
+      if not fields[..at].has(each) {
+        meant.get(each) == draft.meant.get(each)
+      } else if draft.is_undone_by(each, card.value(each)) {
+        not meant.has(each)
+      } else {
+        meant.get(each) is some(value) and (value == "") == (card.value(each) == "")
+      }
+    }
+
     typed = card.value(field)
     if draft.is_undone_by(field, typed) {
-      draft.meant.swap_remove(field)
+      meant.swap_remove(field)
       continue
     }
 
-    source: Text = if draft.meant.get(field) is some(meant) { meant } else { @source.value(field) }
-    draft.meant[field] = full_value(
+    source = if draft.meant.has(field) { draft.meant[field][..] } else { @source.value(field) }
+    meant[field] = full_value(
       limits,
       @earlier,
       field,
@@ -185,8 +226,7 @@ fn View.read(edit self, card: Card, contact: Contact, limits: Limits) {
     shown.find_phone(phone.plain) is none and card.find_phone(phone.plain) is none
   })
 
-  draft.numbers = Card { phones: card.phones + dropped }
-  @draft = draft
+  @draft = Draft { before: draft.before, meant, numbers: Card { phones: card.phones + dropped } }
 }
 
 // Another book may have changed just the hidden part of a text, which takes no write to this one.

@@ -121,7 +121,9 @@ pub spec fn Node.is_copy_of(self, other: Node) -> Bool {
       @peers.has(peer) == (other.peers.has(peer) or peer == other.id)
     }
     and every id: Text {
-      identical(@contact(id), other.contact(id)) and @record(id).owed == other.record(id).owed
+      identical(@contact(id), other.contact(id))
+        and @record(id).owed == other.record(id).owed
+        and @record(id).entry.view.draft is none
     }
 }
 
@@ -160,7 +162,9 @@ pub fn Node.copy_for(self, id: NodeId, now: Int) -> Node {
     }
 
     invariant every done, copied in saved {
-      identical(copied.entry.contact, @contact(done)) and copied.owed == @record(done).owed
+      identical(copied.entry.contact, @contact(done))
+        and copied.owed == @record(done).owed
+        and copied.entry.view.draft is none
     }
 
     saved[each] = Record { entry: Entry { contact: record.entry.contact }, owed: record.owed }
@@ -273,7 +277,7 @@ pub fn Node.restart(edit self, book: Book, now: Int) {
 pub fn Node.refit(edit self, edit book: Book, limits: Limits) {
   claim @id == old @id and @peers == old @peers
   claim identical(@memory.acknowledgments, old @memory.acknowledgments)
-  claim identical(book.limits, limits)
+  claim book.is_refit_of(old book, limits)
   claim every id: Text {
     identical(@record(id), Record { ..(old self).record(id), entry: @record(id).entry })
       and identical(@contact(id), (old self).contact(id))
@@ -290,11 +294,31 @@ pub fn Node.refit(edit self, edit book: Book, limits: Limits) {
 
   @memory.writes.clear()
   for id, slot in book.slots {
+    invariant every each: Text {
+      identical(@record(each), Record { ..(old self).record(each), entry: @record(each).entry })
+        and identical(@contact(each), (old self).contact(each))
+    }
+
+    invariant every each: Text {
+      entry = @record(each).entry
+      if book.slots.has(each) and not _rest.has(each) {
+        @saved.has(each)
+          and entry.is_refit_of((old self).record(each).entry, book.read(each), book.limits, limits)
+      } else {
+        identical(entry, (old self).record(each).entry)
+      }
+    }
+
     @saved.get_or_insert(id, Record {}).entry.refit(slot, book.limits, limits)
   }
 
   book.refit(limits)
   @memory.to_check.extend(@saved.keys())
+}
+
+pub proof fn limits_do_nothing_to_no_card(node: Node, before: Book, after: Book, id: Str) {
+  require before.read(id).card is none, after.read(id) == before.read(id)
+  claim if node.has_read(before, id) { node.has_read(after, id) }
 }
 
 // Looks at each card that changed in the book or in the node.

@@ -6,6 +6,7 @@ import ./book { Book, ContactId, Edit }
 import ./card { Card, Detail, Field }
 import ./contact { Contact, Enrollment, NodeId }
 import ./entry { Entry }
+import ./limits { Limits }
 import ./node { Message, Node }
 
 // The node looks at the card, and makes the write that it decides on, if any.
@@ -13,6 +14,7 @@ fn bring_up_to_date(edit entry: Entry, edit book: Book, id: Str, now: Int, node:
   claim identical(book.limits, old book.limits)
   claim book.read(id).card == book.limits.store_or_delete(entry.contact.card())
   claim entry.prediction(book.read(id), book.limits) == book.read(id).card
+  claim entry.view.draft is none
 
   if entry.sync(id, book.read(id), book.limits, now, node).write is some(write) {
     _ = book.write(write)
@@ -91,6 +93,35 @@ pub fn writing_stops(take entry: Entry, take book: Book, id: Str, now: Int, node
   echo.write is none and echo.lifted is none and again.write is none and again.lifted is none
 }
 
+// A person edits a card that's up to date, and the book's limits change before its node looks. Each
+// field that they changed still gets an edit, which empties it only if they cleared it, however
+// little of it the book has kept.
+pub fn edit_survives_a_refit(
+  take entry: Entry,
+  take book: Book,
+  id: Str,
+  change: Edit,
+  limits: Limits,
+  field: Field,
+  now: Int,
+  node: NodeId,
+) -> Bool {
+  claim result
+
+  bring_up_to_date(edit entry, edit book, id, now, node)
+  heard_of = entry.contact.stamp.time
+  shown = book.read(id).card else Card {}
+  book.apply(id, change) catch _ { return true }
+  typed = book.read(id).card else return true
+  entry.refit(book.read(id), book.limits, limits)
+  book.refit(limits)
+  _ = entry.sync(id, book.read(id), book.limits, now, node)
+  typed.value(field) == shown.value(field)
+    or (entry.contact.registers.get(field) is some(register)
+      and register.stamp.time > heard_of
+      and (register.value == "") == (typed.value(field) == ""))
+}
+
 // A card is added to our copy, and then a copy arrives with people's edits, made at any time. The
 // contact is deleted or not, and each field that they edited ends up, just as without the card.
 pub fn additions_lose_to_people(
@@ -114,6 +145,7 @@ pub fn additions_lose_to_people(
 pub type Happening =
   | person_edits(ContactId, Edit)
   | message_arrives(Message)
+  | limits_change(Limits)
   | node_scans
   | node_writes
   | node_sends
@@ -154,6 +186,7 @@ pub fn only_messages_change_an_untouched_field(
         node.receive(message, now)
         if message.id == id and message.body is :update(theirs) { heard = heard.merged(theirs) }
       }
+      :limits_change(limits) => node.refit(edit book, limits)
       :node_scans => _ = node.scan(edit book, now)
       :node_writes => if node.writes_waiting() > 0 { node.write_one(edit book) }
       :node_sends => _ = node.send(now, retry_after: 1)

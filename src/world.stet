@@ -15,7 +15,7 @@ import ./lift { Lifted }
 import ./limits { Limits }
 import ./matching { Pairs, match_cards }
 import ./network { Faults, Network, Percent, happens }
-import ./node { Message, Node }
+import ./node { Message, Node, limits_do_nothing_to_no_card }
 
 // The longest that a node stays down after a crash that happened by chance.
 const longest_reboot = 5
@@ -233,8 +233,26 @@ pub fn World.set_limits(edit self, at: NodeId, limits: Limits) {
     every field: Field { keeps_field(old @sites, @sites, id, field) }
   }
 
+  // The book refits its cards. No other site changes, and nor does this node's copy of a contact.
+  claim @sites[at].book.is_refit_of((old @sites)[at].book, limits)
+  claim every other, site in @sites { other == at or identical(site, (old @sites)[other]) }
+  claim every id: Text {
+    identical(@sites[at].node.contact(id), (old @sites)[at].node.contact(id))
+  }
+
   edit site = @sites[at]
-  if site.is_enrolled() { site.node.refit(edit site.book, limits) } else { site.book.refit(limits) }
+  if site.is_enrolled() {
+    site.node.refit(edit site.book, limits)
+  } else {
+    spec before = site.book
+    site.book.refit(limits)
+    prove every id: Text { site.node.keeps_track(site.book, id) } by {
+      if not before.slots.has(id) {
+        limits_do_nothing_to_no_card(site.node, before, site.book, id)
+      }
+    }
+  }
+
   proof working_alone_is_safe(old @sites, @sites)
 }
 
