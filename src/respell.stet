@@ -72,7 +72,7 @@ pub fn with_typed_spelling(
     spelled = earlier.spell(kept)
     is_own = kept != spelled or not (is_untouched or kept == "?")
     is_lost = limits.spell(character) != kept and earlier.spell(character) == spelled
-    respelled.add(if is_own and is_lost and kept != "" { kept } else { character })
+    respelled.add(if is_own and is_lost { kept } else { character })
   }
 
   respelled
