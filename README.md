@@ -76,6 +76,7 @@ ends of a text are dropped, even in quotes. The books come first. Time only pass
 | `restart BOOK` | Starts the node again from what it had saved |
 | `enroll BOOK OTHER [CARD=ID...]` | Starts an unenrolled book's node with the contacts that OTHER's node has saved, and matches the book's cards to them |
 | `wipe BOOK` | Empties the book and leaves it unenrolled. Edits that no other node has received are lost |
+| `limits BOOK [LIMIT...]` | Replaces all of the book's limits, as a firmware update might, and refits its cards |
 | `cut BOOK BOOK`, `mend BOOK BOOK` | Breaks or restores the link between two nodes |
 | `run TICKS` | Lets that much time pass |
 | `settle` | Runs until every change has gone as far as it can |
@@ -185,13 +186,34 @@ Enrolling 5,000 cards among 20,000 contacts takes under a second, or about 2 if 
 number. The message about cards that match several contacts has no limit: if each of those cards
 matched every contact, it would be 750 MB long, and take 17 seconds and 5 GB of memory.
 
+## Changing a book's limits
+
+    limits handset name=21 phones=3
+
+The limits are written as in `book`, and any that's left out no longer applies. It takes no time,
+and works on any book, enrolled or not, even if its node is down or cut off. The book at once
+*refits* its cards: it respells and cuts their texts, and drops the fields and numbers that it has
+no room for. That isn't a write or an edit, so the other books lose nothing. A wipe keeps the new
+limits.
+
+Refitting brings nothing back. If an enrolled book can now keep more, its node writes that once time
+passes and it's up. What an unenrolled book drops is gone for good.
+
+An edit that the node hasn't noticed yet still reaches the other books, even if the refit cuts it or
+drops it. Until the node has rewritten a card, an edit to it is completed like any other to a
+shortened text. So if a handset that has lost its limits still shows "ALEXANDRIA M", changing that
+to "Alexa M" gives "Alexa Montgomery-Smythe". But typing in a field that the old limits left empty
+replaces the text that the other books have.
+
+A whole run that refits 20,000 edited cards twice, and rewrites them, takes just over a second.
+
 ## What's proved, and what's only tested
 
 The proofs are about the steps that the command really takes, in calls that return. They don't say
 that a run ends.
 
-Proved of all the enrolled books together, for any limits, edits, crashes, enrollments and wipes, and
-whichever messages are lost, repeated or late:
+Proved of all the enrolled books together, for any limits and changes to them, edits, crashes,
+enrollments and wipes, and whichever messages are lost, repeated or late:
 
 - Once a contact is in sync, a field that nobody types in or removes keeps its full value at every
   node, whatever else people do to the contact. So editing a number leaves the full name alone, and
@@ -200,11 +222,14 @@ whichever messages are lost, repeated or late:
   id. That ids are never reused is only tested.
 - When the books have settled, with no node down and no link cut, every node has the same copy of
   each contact. Each book has a card for it unless it's deleted, and the card lacks a field only if
-  the book omits that field or is full of other numbers. It has no number that the contact lacks.
+  the book omits that field or is full of other numbers. It has no number that the contact lacks,
+  and each text is the full one as the book's present limits cut and respell it.
 - Once a contact is in sync, no book takes a write for it until a person edits it, or a book is
-  enrolled.
+  enrolled or gets new limits.
 - A node owes each peer a contact until that peer really has its latest change.
 - Wiping a book changes no card in another book, and no other node's copy of a contact.
+- New limits refit each of the book's cards at once, and count as no write. That step changes no
+  other book, and no node's copy of a contact.
 
 Proved of a card that's matched to a contact:
 
@@ -216,10 +241,14 @@ Proved of a card that's matched to a contact:
 Proved of one node and its book, between its enrollment and a wipe:
 
 - The value of a field that no person touches changes only as the node's messages say. That holds if
-  people edit the rest of the card while a write is waiting, was lost in a crash or is yet unread.
+  people edit the rest of the card while a write is waiting, was lost in a crash or is yet unread,
+  and if the book's limits change at any of those moments.
 - A card that reads back as predicted changes nothing. On any other that's still there, each field
   that differs gets an edit that beats all that the node has heard of. No other field changes,
   except in the place of a number that's now out of order.
+- The exception is a card that was refitted with edits that the node hadn't noticed. Each of those
+  fields gets such an edit too, however little of it the book kept, unless a person has typed back
+  what was there. Which of that card's numbers change their places is only tested.
 - When a node lifts an edited text, it records the full text as the one that the card now stands
   for.
 - Reading a card empties a field only if a person who could see it cleared it, and deletes a contact
@@ -254,6 +283,9 @@ Only tested:
 - That a wipe empties its book, and that an edit which another node had received still arrives.
   Random runs with wipes and enrollments, under every fault, check that the books agree and stop
   writing, and that old cards change the winner of no edit, even one that's yet to be noticed.
+- That new limits cause no write in any other book, and the value of an edit that's made just before
+  or after them. Random runs change limits around edits, under every fault, and check the full
+  contacts, that each book shows all that it can, and that the books stop writing.
 - Just where a book cuts a text that's too long, and how it respells. The proofs take it that a book
   does what it declares, and that a node saves each step whole.
 - Reading scenarios, and the report, including its lists of edits and echoes.
