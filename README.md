@@ -209,75 +209,78 @@ A whole run that refits 20,000 edited cards twice, and rewrites them, takes just
 
 ## What's proved, and what's only tested
 
-The proofs are about the steps that the command really takes, in calls that return. They don't say
-that a run ends.
+The proofs cover the code that the command runs, but don't say that a run ends. Below, a contact is
+*in sync* when every enrolled node has the same copy of it, and each of their books is up to date
+with that copy.
 
 Proved of all the enrolled books together, for any limits and changes to them, edits, crashes,
 enrollments and wipes, and whichever messages are lost, repeated or late:
 
 - Once a contact is in sync, a field that nobody types in or removes keeps its full value at every
-  node, whatever else people do to the contact. So editing a number leaves the full name alone, and
-  enrolling a book changes no such value and brings back none that was removed. An enrollment may
-  only fill a field that never had a value. This takes it that no unenrolled card has the contact's
-  id. That ids are never reused is only tested.
-- When the books have settled, with no node down and no link cut, every node has the same copy of
-  each contact. Each book has a card for it unless it's deleted, and the card lacks a field only if
-  the book omits that field or is full of other numbers. It has no number that the contact lacks,
-  and each text is the full one as the book's present limits cut and respell it.
-- Once a contact is in sync, no book takes a write for it until a person edits it, or a book is
+  node, whatever else people do to the contact. So editing a number leaves the full name alone.
+  Enrolling a book may fill a field that never had a value, but changes no other, and brings back
+  none that was removed. This assumes that ids are never reused, which is only tested.
+- When the books have settled, with no node down and no link cut, every contact is in sync. Each
+  book has a card for it unless it's deleted, and the card lacks a field only if the book omits that
+  field or is full of other numbers. It has no number that the contact lacks, and each text is the
+  full one as the book's present limits cut and respell it.
+- Once a contact is in sync, no node writes it to a book until a person edits it, or a book is
   enrolled or gets new limits.
-- A node owes each peer a contact until that peer really has its latest change.
+- A node never counts a change as delivered to another node until that node really has it.
 - Wiping a book changes no card in another book, and no other node's copy of a contact.
 - New limits refit each of the book's cards at once, and count as no write. That step changes no
   other book, and no node's copy of a contact.
 
-Proved of a card that's matched to a contact:
-
-- A live contact gains each value that the card has for a field that it never had, and nothing else
-  about it changes. A deleted one gains nothing.
-- When a copy with people's edits arrives, whenever they were made, each field that they edited ends
-  up as it would without the card. So does whether the contact is deleted.
-
 Proved of one node and its book, between its enrollment and a wipe:
 
-- The value of a field that no person touches changes only as the node's messages say. That holds if
-  people edit the rest of the card while a write is waiting, was lost in a crash or is yet unread,
-  and if the book's limits change at any of those moments.
-- A card that reads back as predicted changes nothing. On any other that's still there, each field
-  that differs gets an edit that beats all that the node has heard of. No other field changes,
-  except in the place of a number that's now out of order.
-- The exception is a card that was refitted with edits that the node hadn't noticed. Each of those
-  fields gets such an edit too, however little of it the book kept, unless a person has typed back
-  what was there. Which of that card's numbers change their places is only tested.
-- When a node lifts an edited text, it records the full text as the one that the card now stands
-  for.
-- Reading a card empties a field only if a person who could see it cleared it, and deletes a contact
-  only if the card was deleted. Once a card is up to date, no edit changes a detail that the book
-  omits, or a number that stays off the card.
-- A message can only merge, in any order and however often it's repeated. One with no news changes
-  no contact, and gives the node no new update to send and no card to check. Every update is
-  acknowledged, and whatever is owed is sent when it's due, with the latest copy.
-- The node decides to write only when that would change what the book shows, and a book refuses the
-  write if its card is no longer what the node read.
-- The node records a write as undistorted only if the book kept every field just as it was written.
+- A field that no person touches in this book changes only as other nodes' messages say. That holds
+  even if people edit the rest of the card, or the limits change, while a write is waiting, lost in
+  a crash or not yet read back.
+- Messages give the same contact in any order, however often they're repeated. One with no news
+  causes no write and no new update. Every update is acknowledged, and a node sends its latest copy
+  to each node that still needs it whenever a send is due.
+- A book refuses a write if the card has changed since the node read it.
 - A book keeps its first numbers, as many as it has room for. It keeps the start of a text, and all
   of one whose size in bytes is within its limit. It respells a text only if it's declared to.
+
+Proved of the steps that handle a single card. That the node puts each card through them, and keeps
+what they decide, is only tested.
+
+- A card that reads back as predicted is no edit. On any other that's still there, each field that
+  differs is recorded as an edit, which beats all that the node has heard of. No other field
+  changes, except that a number that was moved takes its new place.
+- A refit keeps the edits that the node hadn't noticed. Each is recorded in the same way, however
+  little of it the book kept, unless a person has since typed back what was there.
+- Reading a card empties a field only if a person who could see it cleared it, and deletes a contact
+  only if the card was deleted. Once a card is up to date, no edit to it changes a field that the
+  book omits, or a number that stays off the card.
+- After an edit to a text, the node remembers the new full text as the one that the card stands for.
+- The node decides to write only when that would change what the book shows. It records a write as
+  undistorted only if the book kept every field just as it was written.
+- When a card is matched in an enrollment, a live contact gains the card's value for each field that
+  it never had, and nothing else. A deleted contact gains nothing.
+- What a matched card adds loses to any person's edit of that field, whenever it was made, and has
+  no effect on whether the contact is deleted.
+
+**Nothing is proved about the words of a text that a person edits,** except that it's empty only if
+they cleared it. A wrong guess at its hidden part reaches every book like any other edit. REVIEWS.md
+has cases that were found to go wrong.
 
 Only tested:
 
 - That a book accepts an edit, that the books do settle, and so that an edit ever arrives.
 - Which of two edits wins, and whether a deletion does. Random runs with two to four books, under
   every fault, are compared with a plain model that knows the winner.
-- The value that an edit is lifted to. The proofs only say that it's empty exactly when the person
-  cleared the field, so keeping the hidden part of a corrected text is only tested. So is that
-  changing one word of a name keeps the others: for names at every cut, including some whose words
-  look alike, and in random runs under every fault, which also check that the books then stop
-  writing. So, in the same two ways, is that changing an email before its "@" keeps its domain.
+- That a corrected text keeps its hidden part, that changing one word of a name keeps the others,
+  and that changing an email before its "@" keeps its domain. Names and emails are tried at every
+  cut, including names whose words look alike, and in random runs under every fault, which also
+  check that the books then stop writing.
 - That untouched words get their case and accents back, that adding to a text that's shown whole
   gives it no words that nobody typed, and that adding to the end of a word never puts question
   marks in place of its letters.
 - The order of numbers, and so which of them a limited book shows. After edits in one book it's
   compared with the model. After edits in several at once, the runs only check that the books agree.
+  Nor is it proved which numbers move on a card that's refitted with unnoticed edits.
 - Which contact a card matches, which of its values are listed as dropped, that its numbers go last,
   and that a card that matches none becomes a contact.
 - That a wipe empties its book, and that an edit which another node had received still arrives.
