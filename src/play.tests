@@ -639,3 +639,39 @@ test "new limits refuse what people type, and have mistakes of their own" {
   expect output("{start}limits handset name=20\nlimits handset name=20 name=30")
     == "line 4: \"name\" is given twice"
 }
+
+test "one more character doesn't erase the word that it pushes off the card" {
+  scenario = """
+    book server
+    book handset company=10 note=16
+    add server a note="Call after six never on Sundays"
+    add server b note="Call after six never on Sundays"
+    add server c company="Microsft Ireland Operations"
+    add server d company="Acme Holdings International"
+    add server e company="Acme Holdings International"
+    settle
+    set handset a note="Call after six, n"
+    set handset b note="Call after five n"
+    set handset c company="Microsoft I"
+    set handset d company="Microsoft Corp"
+    set handset e company="Volkswagen"
+    settle
+    show cards
+    """
+  expect output(scenario) == """
+    Book server (no limits)
+      a  note     Call after six, never on Sundays
+      b  note     Call after five never on Sundays
+      c  company  Microsoft Ireland Operations
+      d  company  Microsoft Holdings International
+      e  company  Volkswagen
+
+    Book handset (company cut at 10, note cut at 16)
+      a  note     Call after six,\u{20}
+      b  note     Call after five\u{20}
+      c  company  Microsoft\u{20}
+      d  company  Microsoft\u{20}
+      e  company  Volkswagen
+
+    """
+}
