@@ -124,6 +124,29 @@ test "changing a word before the card's last changes only that word, however ali
   }
 }
 
+test "a word can grow until only a space follows it, and every other word stays" (
+  detail: Detail,
+  words: [Lookalike; 4],
+  is_plain: Bool,
+  is_double_spaced: Bool,
+) {
+  space = if is_double_spaced { "  " } else { " " }
+  text = words.map(word => word.text).join(space)
+  for at in 0..words.size - 1 {
+    start = words[..at].map(word => "{word.text}{space}").join("")
+    rest = words[at + 1..].map(word => "{space}{word.text}").join("")
+    for new_word in replacements + ["{words[at].text},"] {
+      for spaces in 1..=space.size {
+        limits = short_book(detail, "{start}{new_word}".char_count() + spaces, is_plain)
+        if limits.store_detail(detail, text).words().count() <= at { continue }
+        spelled = if new_word.ends_with(",") { new_word } else { limits.spell(new_word) }
+        expect retyped_in(limits, detail, text, "{start}{new_word}{rest}")
+          == "{start}{spelled}{rest}"
+      }
+    }
+  }
+}
+
 test "changing or adding the card's last word gives a text no word that nobody typed" (
   detail: Detail,
   words: [Lookalike; 3],
