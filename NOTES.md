@@ -54,7 +54,8 @@
 - Dropping just the space or the "@" at a cut leaves the full text as it was.
 - If one word of a text is new, and the card goes on after it as the text did, the text is completed
   from that place, even where a later word looks the same. That takes a full field, or all the words
-  that were in sight.
+  that were in sight. In a full field, the space after the new word is enough, unless that word is
+  or ends in the text's next or cut word, as when "Ann Marie Smith" becomes "Ann-Marie ".
 - Otherwise a text is completed with its hidden part if it still ends in a word of the full text, or
   in four of its characters, at the cut, at the end of a hidden word, or anywhere if the field is
   full. It's never completed from one of its first words that's still in place on the card, and

@@ -121,7 +121,11 @@ A node only sees what the book kept, so it can't always know what you meant:
   Jefferson in "Jo Anderson" leaves just "Jefferson", since both end in "erson".
 - A retyped company or note can keep hidden words, or lose them. With `company=10`, typing "Acme
   Ltd" over "Acme Holdings International" gives "Acme Ltd International", and typing "Volkswagen"
-  replaces it all.
+  replaces it all. A wholly new company whose first word and space just fill the field keeps the old
+  one's other words, so "Microsoft Corp" gives "Microsoft Holdings International".
+- In a company or a note, a changed word needs room for the space after it, or words can be lost.
+  With `company=10`, correcting "Microsft Ireland Operations" keeps them all, but with `company=9`
+  it leaves just "Microsoft".
 - A new address that's cut before its "@" gets the old domain. With `email=10`, typing
   "bob.jensen@post.dk" over "alexandria@example.com" gives "bob.jensen@example.com". So does one
   that's cut where its domain still looks like the old one.

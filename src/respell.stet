@@ -126,7 +126,7 @@ fn pieces_of(limits: Limits, text: Parts) -> List<Piece> {
   for at, character in visible + characters(text.hidden) {
     spelled = limits.spell(character)
     in_sight = if at < visible.size { spelled.size } else { 0 }
-    is_word = not (spelled.size == 1 and separators.has(spelled[0]))
+    is_word = not is_separator(spelled)
     if is_word and edit pieces.last() is some(last) and last.is_word {
       last.text.add(character)
       last.spelled.add(spelled)
@@ -255,6 +255,8 @@ fn unmatched_runs(words: [Link]) -> Map<Int, List<Int>> {
 
   runs
 }
+
+pub fn is_separator(character: Str) -> Bool { character.size == 1 and separators.has(character[0]) }
 
 pub fn characters(text: Str) -> List<Text> {
   claim text == "" or not result.is_empty()

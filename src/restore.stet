@@ -4,7 +4,9 @@
 import unicode
 import ./card { Detail }
 import ./limits { Limits }
-import ./respell { Parts, characters, respell, shared_end, shared_start, with_typed_spelling }
+import ./respell {
+  Parts, characters, is_separator, respell, shared_end, shared_start, with_typed_spelling,
+}
 
 // An ending of this many characters is taken to be the same text, even if it starts inside a word.
 const convincing_overlap = 4
@@ -124,6 +126,10 @@ fn restore_words(
     return with_new_word(limits, full, before.size, after, change)
   }
 
+  if is_full and changed_word_before_space(detail, spelled, before, after) is some(change) {
+    return with_new_word(limits, full, before.size, after, change)
+  }
+
   // Completing a text from a word that's still on the card would repeat it.
   is_all_on_card = not has_hidden_part and typed.starts_with(shown.trim_end())
   skipped = if is_all_on_card { full.size } else { unchanged_start(detail, spelled, after) }
@@ -170,6 +176,41 @@ fn changed_earlier_word(
   if not begins(rest, spelled[was.end..]) { return none }
   has_all_in_sight = rest.size >= before[before.size - 1].end - before[position].end
   if is_full or has_all_in_sight { WordChange { was, now } } else { none }
+}
+
+// The same, for a full card that only has room for the space after the word.
+fn changed_word_before_space(
+  detail: Detail,
+  spelled: [Text],
+  shown: [Text],
+  typed: [Text],
+) -> WordChange? {
+  before = words_of(detail, shown)
+  after = words_of(detail, typed)
+  now = try after.last()
+  position = after.size - 1
+  if after.size > before.size or shared_words(before, after) != position { return none }
+  words = words_of(detail, spelled)
+  next = try words.get(position + 1)
+  was = words[position]
+  spaces = typed[now.end..]
+  if spaces.is_empty() or was.end + spaces.size > next.start { return none }
+  if spaces.has("@") or spelled[was.end..next.start].has("@") { return none }
+
+  // The next word, or the cut one, may have been typed out in this one's place or joined on to it.
+  moved_up = words.first_items(max(before.size, position + 2))[position + 1..]
+  if moved_up.any(word => word.end < spelled.size and ends_in_word(typed[..now.end], word)) {
+    return none
+  }
+
+  WordChange { was, now }
+}
+
+fn ends_in_word(text: [Text], word: Word) -> Bool {
+  start = text.size - (word.end - word.start)
+  start >= 0
+    and text[start..].join("") == word.text
+    and (start == 0 or is_separator(text[start - 1]))
 }
 
 // Finds the one word of a name or an email that a person changed, if the card now ends with it.

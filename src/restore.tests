@@ -328,8 +328,22 @@ test "a word that's added to a name is kept" {
 
 test "a company or a note isn't changed by its last word" {
   detail = each(Detail.company, :note)
-  limits = Limits { room: Map.of_pairs([(detail, 12)]) }
-  expect restore(limits, detail, "Chris Williams", "Chris Willia", "Christopher ") == "Christopher "
+  limits = Limits { room: Map.of_pairs([(detail, 11)]) }
+  expect restore(limits, detail, "Chris Williams", "Chris Willi", "Christopher") == "Christopher"
+}
+
+fn note_in_room(room: Size, full: Str, typed: Str) -> Text {
+  retyped_in(short_book(:note, room, is_plain: false), :note, full, typed)
+}
+
+test note_in_room {
+  12, "Chris Williams", "Christopher Willia"              => "Christopher Williams"
+  10, "International Paper", "Microsoft Corp"             => "Microsoft Paper"
+  10, "Microsft", "Microsoft Corp"                        => "Microsoft "
+  9, "Call a driver before the van leaves", "Call the dr" => "Call the driver before the van leaves"
+  9, "Not allergic to nuts", "allergic to nuts"           => "allergic to nuts"
+  11, "Dr Jo Alexandria Smith", "Alexandria Smith"        => "Alexandria Smith"
+  10, "Ann Marie Smith", "Ann-Marie Smith"                => "Ann-Marie Smith"
 }
 
 test "the new word is as the book kept it, and the others are as they were" {
