@@ -675,3 +675,31 @@ test "one more character doesn't erase the word that it pushes off the card" {
 
     """
 }
+
+test "removing a word doesn't erase hidden ones" {
+  scenario = """
+    book server
+    book handset name=12 note=16
+    add server a note="Not allergic to nuts, only to milk"
+    add server b note="Please call the office before the driver leaves"
+    add server c name="Dr Maria de la Cruz de Leon"
+    settle
+    set handset a note="Allergic to"
+    set handset b note="call the"
+    set handset c name="Maria de"
+    settle
+    show cards
+    """
+  expect output(scenario) == """
+    Book server (no limits)
+      a  note  Allergic to nuts, only to milk
+      b  note  call the office before the driver leaves
+      c  name  Maria de la Cruz de Leon
+
+    Book handset (name cut at 12, note cut at 16)
+      a  note  Allergic to nuts
+      b  note  call the office\u{20}
+      c  name  Maria de la\u{20}
+
+    """
+}
