@@ -166,6 +166,36 @@ test "changing or adding the card's last word gives a text no word that nobody t
   }
 }
 
+// These repeat often, and end alike.
+table Common | text: Str {
+  to         | "to"
+  into       | "into"
+  the        | "the"
+  bathe      | "bathe"
+  bjorn      | "Bjørn"
+}
+
+test "removing words before the card's last removes just those, whatever repeats later" (
+  detail: Detail,
+  words: [Common; 7],
+  is_removed: [Bool; 6],
+  is_plain: Bool,
+) {
+  text = words.map(word => word.text).join(" ")
+  for room in 1..=text.char_count() {
+    limits = short_book(detail, room, is_plain)
+    seen = limits.store_detail(detail, text).words().list()
+    var typed = List<Text>(), meant = List<Text>()
+    for at, word in words {
+      if at < seen.size - 1 and is_removed[at] { continue }
+      if at < seen.size { typed.push(seen[at]) }
+      meant.push(word.text)
+    }
+
+    expect retyped_in(limits, detail, text, typed.join(" ")) == meant.join(" ")
+  }
+}
+
 test "adding words to a text that's shown whole gives it no word that nobody typed" (
   detail: Detail,
   words: [Lookalike; 3],
