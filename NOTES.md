@@ -29,6 +29,7 @@
     back one that a person removed from it. What a card adds loses to any person's edit of that
     field, or deletion of the contact, even an earlier one that the other node hadn't heard of.
 11. Wiping a book erases nothing from any other.
+12. Removing words from a card, while leaving its last, never erases a word that the card hid.
 
 ## Other rules
 
@@ -56,6 +57,9 @@
   from that place, even where a later word looks the same. That takes a full field, or all the words
   that were in sight. In a full field, the space after the new word is enough, unless that word is
   or ends in the text's next or cut word, as when "Ann Marie Smith" becomes "Ann-Marie ".
+- Otherwise, if the card has fewer words and still ends in its last, the text goes on from that
+  word's own place, whatever repeats later. A full card that's more like an earlier place goes on
+  from there. An email isn't completed so as to have no "@", or a second one.
 - Otherwise a text is completed with its hidden part if it still ends in a word of the full text, or
   in four of its characters, at the cut, at the end of a hidden word, or anywhere if the field is
   full. It's never completed from one of its first words that's still in place on the card, and

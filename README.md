@@ -119,6 +119,10 @@ A node only sees what the book kept, so it can't always know what you meant:
 - If the card ends with a new word that looks like the old text, even by chance, the text is
   completed from there, and the words in between are lost or repeated. With `name=9`, changing Jo to
   Jefferson in "Jo Anderson" leaves just "Jefferson", since both end in "erson".
+- If you remove words and leave the last alone, the text goes on from that word. But if you reword
+  the card and it has no fewer words, it may go on from a later word that looks the same. With
+  `note=16`, "Is sensitive to" over "Not allergic to nuts, only to milk" gives "Is sensitive to
+  milk".
 - A retyped company or note can keep hidden words, or lose them. With `company=10`, typing "Acme
   Ltd" over "Acme Holdings International" gives "Acme Ltd International", and typing "Volkswagen"
   replaces it all. A wholly new company whose first word and space just fill the field keeps the old

@@ -133,7 +133,14 @@ fn restore_words(
   // Completing a text from a word that's still on the card would repeat it.
   is_all_on_card = not has_hidden_part and typed.starts_with(shown.trim_end())
   skipped = if is_all_on_card { full.size } else { unchanged_start(detail, spelled, after) }
-  if resume_point(detail, spelled, skipped, before.size, after, is_full) is some(at) {
+  var resumed = resume_point(detail, spelled, skipped, before.size, after, is_full)
+
+  // A full card may end at an earlier word that looks the same, if the last was pushed off it.
+  if has_hidden_part and place_after_removal(detail, spelled, before, after) is some(place) {
+    resumed = min(place, resumed else place)
+  }
+
+  if resumed is some(at) {
     completed = Parts { in_sight: typed, hidden: full[at..].join("") }
     return respell(limits, cut_at(full, max(at, before.size)), completed)
   }
@@ -305,6 +312,23 @@ fn unchanged_start(detail: Detail, spelled: [Text], typed: [Text]) -> Int {
   after = words_of(detail, typed)
   count = min(shared_words(before, after), after.size - 1)
   if count > 0 { before[count - 1].end + 1 } else { 0 }
+}
+
+// Finds where the card leaves off in the full text, if it has lost words and kept its last.
+fn place_after_removal(detail: Detail, spelled: [Text], shown: [Text], typed: [Text]) -> Int? {
+  before = words_of(detail, shown)
+  after = words_of(detail, typed)
+  was = try before.last()
+  now = try after.last()
+  if after.size >= before.size or now.text != was.text { return none }
+  rest = typed[now.end..]
+  if not begins(rest, spelled[was.end..]) { return none }
+  place = was.end + rest.size
+
+  // An email isn't completed if that would leave it with no "@", or give it a second.
+  part_with_sign = if typed.has("@") { spelled[..place] } else { spelled[place..] }
+  if detail is :email and spelled.has("@") and not part_with_sign.has("@") { return none }
+  place
 }
 
 // Finds where the typed text leaves off in the full one, past its first `skipped` characters.

@@ -305,6 +305,8 @@ test email_in_room {
   11, "anna.lee@example.com", "bob.smith@acme.com"   => "bob.smith@a"
   10, "unknown", "alexandra@example.com"             => "alexandra@"
   12, "anna@work.dk jo@home.dk", "anna@"             => "anna@ jo@home.dk"
+  8, "a@b.dk carl@d.dk", "c"                         => "carl@d.dk"
+  11, "jo anna lee@x.dk", "b@lee"                    => "b@lee"
   30, "anna@example.com", "anna@example.co"          => "anna@example.co"
 }
 
@@ -367,13 +369,15 @@ fn note_in_room(room: Size, full: Str, typed: Str) -> Text {
 }
 
 test note_in_room {
-  12, "Chris Williams", "Christopher Willia"              => "Christopher Williams"
-  10, "International Paper", "Microsoft Corp"             => "Microsoft Paper"
-  10, "Microsft", "Microsoft Corp"                        => "Microsoft "
-  9, "Call a driver before the van leaves", "Call the dr" => "Call the driver before the van leaves"
-  9, "Not allergic to nuts", "allergic to nuts"           => "allergic to nuts"
-  11, "Dr Jo Alexandria Smith", "Alexandria Smith"        => "Alexandria Smith"
-  10, "Ann Marie Smith", "Ann-Marie Smith"                => "Ann-Marie Smith"
+  12, "Chris Williams", "Christopher Willia"                          => "Christopher Williams"
+  10, "International Paper", "Microsoft Corp"                         => "Microsoft Paper"
+  10, "Microsft", "Microsoft Corp"                                    => "Microsoft "
+  9, "Call a driver before the van leaves", "Call the dr"             => "Call the driver before the van leaves"
+  9, "Not allergic to nuts", "allergic to nuts"                       => "allergic to nuts"
+  11, "Dr Jo Alexandria Smith", "Alexandria Smith"                    => "Alexandria Smith"
+  14, "I go to bed to read", "Tonite I go to bed"                     => "Tonite I go to bed to read"
+  16, "Not allergic to nuts, insensitive to milk", "Oversensitive to" => "Oversensitive to nuts, insensitive to milk"
+  10, "Ann Marie Smith", "Ann-Marie Smith"                            => "Ann-Marie Smith"
 }
 
 test "the new word is as the book kept it, and the others are as they were" {
