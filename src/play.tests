@@ -703,3 +703,51 @@ test "removing a word doesn't erase hidden ones" {
 
     """
 }
+
+test "a Japanese space separates words" {
+  scenario = """
+    book server
+    book handset name=4
+    add server a name="山田\u{3000}太郎"
+    add server b name="山田\u{3000}太郎"
+    settle
+    set handset a name="佐々木\u{3000}太郎"
+    set handset b name="佐藤\u{3000}太"
+    settle
+    show cards
+    """
+  expect output(scenario) == """
+    Book server (no limits)
+      a  name  佐々木\u{3000}太郎
+      b  name  佐藤\u{3000}太郎
+
+    Book handset (name cut at 4)
+      a  name  佐々木\u{3000}
+      b  name  佐藤\u{3000}太
+
+    """
+}
+
+test "a no-break space separates words" {
+  scenario = """
+    book server
+    book handset name=12 upper
+    add server a name="Chris\u{a0}Williams"
+    add server b name="Chris\u{a0}McDonald"
+    settle
+    set handset a name="CHRISTOPHER\u{a0}WILLIA"
+    set handset b name="KRIS\u{a0}MCDONA"
+    settle
+    show cards
+    """
+  expect output(scenario) == """
+    Book server (no limits)
+      a  name  CHRISTOPHER\u{a0}Williams
+      b  name  KRIS\u{a0}McDonald
+
+    Book handset (name cut at 12, upper case)
+      a  name  CHRISTOPHER\u{a0}
+      b  name  KRIS\u{a0}MCDONAL
+
+    """
+}
