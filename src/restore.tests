@@ -603,6 +603,58 @@ test "the restored text still begins with what was typed" (
   expect limits.spell(restored).starts_with(limits.store_detail(:name, text_of(typed)).trim_end())
 }
 
+// Unicode's space separators, apart from the ordinary one.
+const other_spaces: List<Text> = [
+  "\u{a0}",
+  "\u{1680}",
+  "\u{2000}",
+  "\u{2001}",
+  "\u{2002}",
+  "\u{2003}",
+  "\u{2004}",
+  "\u{2005}",
+  "\u{2006}",
+  "\u{2007}",
+  "\u{2008}",
+  "\u{2009}",
+  "\u{200a}",
+  "\u{202f}",
+  "\u{205f}",
+  "\u{3000}",
+]
+
+// Each start of the card's words with each end, with and without a new word between them.
+fn edits_of(shown: Str, new_word: Str) -> List<Text> {
+  words = shown.words().map(word => "{word}")
+  var edits = List<Text>()
+  for start in 0..=words.size {
+    for end in start..=words.size {
+      edits.push((words[..start] + words[end..]).join(" "))
+      edits.push((words[..start] + ["{new_word}"] + words[end..]).join(" "))
+    }
+  }
+
+  edits
+}
+
+test "any edit means the same with any kind of space, which stays as it is" (
+  detail: Detail,
+  words: [Lookalike; 4],
+  new_word: Lookalike,
+  is_upper_case: Bool,
+  kind: u8,
+) {
+  space = other_spaces[Int(kind) % other_spaces.size]
+  text = words.map(word => word.text).join(" ")
+  for room in 1..=text.char_count() + 2 {
+    limits = Limits { room: Map.of_pairs([(detail, room)]), is_upper_case }
+    for typed in edits_of(limits.store_detail(detail, text), new_word.text) {
+      expect retyped_in(limits, detail, text.replace(" ", space), typed.replace(" ", space))
+        == retyped_in(limits, detail, text, typed).replace(" ", space)
+    }
+  }
+}
+
 // The book showed `full` under `earlier` limits, and a person types over that under its new ones.
 fn retyped_after(earlier: Limits, limits: Limits, detail: Detail, full: Str, typed: Str) -> Text {
   shown = limits.store_detail(detail, earlier.store_detail(detail, full))
