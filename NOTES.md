@@ -51,7 +51,8 @@
 - If two people change the same number to different ones at once, both new numbers are kept.
 - A book cuts and respells what a person types, and that's all that its node sees. It refuses a
   field that it omits, or a number that it has no room for, which stops the scenario.
-- Words are what spaces separate. An email's "@" separates them as a space does.
+- Words are what spaces separate. That's any of Unicode's space separators, unless the book shows it
+  as "?", and each stays the character that it is. An email's "@" separates words as a space does.
 - Dropping just the space or the "@" at a cut leaves the full text as it was.
 - If one word of a text is new, and the card goes on after it as the text did, the text is completed
   from that place, even where a later word looks the same. That takes a full field, or all the words

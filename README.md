@@ -133,6 +133,8 @@ A node only sees what the book kept, so it can't always know what you meant:
 - A new address that's cut before its "@" gets the old domain. With `email=10`, typing
   "bob.jensen@post.dk" over "alexandria@example.com" gives "bob.jensen@example.com". So does one
   that's cut where its domain still looks like the old one.
+- Any kind of space separates words, such as a Japanese or a no-break one. But an `ascii` book shows
+  those as "?", so the words on each side are one word there, and changing one can lose the other.
 - A note that really begins again with its first word can lose text, since no text is completed from
   a first word that's still in place.
 

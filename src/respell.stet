@@ -5,7 +5,7 @@ import unicode
 import ./limits { Limits }
 
 // A question mark isn't here, since it may stand for a letter.
-const separators = ascii_set(" !\"#$%&'()*+,-./:;<=>@[\\]^_`\{|}~")
+const punctuation = ascii_set("!\"#$%&'()*+,-./:;<=>@[\\]^_`\{|}~")
 
 // A text in two parts, of which only the first is on a card.
 pub data Parts { in_sight: Text, hidden: Text = "" }
@@ -133,7 +133,7 @@ fn pieces_of(limits: Limits, text: Parts) -> List<Piece> {
       last.in_sight += in_sight
     } else {
       pieces.push(Piece { text: character, spelled, in_sight, is_word, place })
-      place = if spelled == " " { (place.0 + 1, 0) } else { (place.0, place.1 + 1) }
+      place = if is_space(spelled) { (place.0 + 1, 0) } else { (place.0, place.1 + 1) }
     }
   }
 
@@ -256,7 +256,14 @@ fn unmatched_runs(words: [Link]) -> Map<Int, List<Int>> {
   runs
 }
 
-pub fn is_separator(character: Str) -> Bool { character.size == 1 and separators.has(character[0]) }
+pub fn is_separator(character: Str) -> Bool {
+  is_space(character) or (character.size == 1 and punctuation.has(character[0]))
+}
+
+pub fn is_space(character: Str) -> Bool {
+  (char, size) = character.bytes.decode_char(0) else return false
+  size == character.size and unicode.category(char) is :space_separator
+}
 
 pub fn characters(text: Str) -> List<Text> {
   claim text == "" or not result.is_empty()

@@ -5,7 +5,7 @@ import unicode
 import ./card { Detail }
 import ./limits { Limits }
 import ./respell {
-  Parts, characters, is_separator, respell, shared_end, shared_start, with_typed_spelling,
+  Parts, characters, is_separator, is_space, respell, shared_end, shared_start, with_typed_spelling,
 }
 
 // An ending of this many characters is taken to be the same text, even if it starts inside a word.
@@ -59,13 +59,14 @@ fn with_whole_cut_word(
 ) -> (Text, Text) {
   claim typed == "" or result.1 != ""
 
-  added = typed.strip_prefix("{shown} ") else return (shown, typed)
+  added = typed.strip_prefix(shown) else return (shown, typed)
+  if not is_space(unicode.first_graphemes(added, 1)) { return (shown, typed) }
   full = characters(source)
   cut = unicode.grapheme_count(shown)
   word = words_of(detail, full).first_where(each => each.start < cut < each.end)
     else return (shown, typed)
   whole = "{shown}{earlier.spell(full[cut..word.end].join(""))}"
-  (whole, "{whole} {added}")
+  (whole, "{whole}{added}")
 }
 
 fn complete(
@@ -117,7 +118,7 @@ fn restore_words(
   has_hidden_part = before.size < full.size
 
   // Dropping the space or the "@" at the cut changes no word.
-  drops_separator = typed == shown.trim_end() or (detail is :email and shown == "{typed}@")
+  drops_separator = typed == without_end_blanks(shown) or (detail is :email and shown == "{typed}@")
   if has_hidden_part and source != "" and drops_separator { return source }
 
   // If the book had room for both texts, the card has all that was meant.
@@ -131,7 +132,7 @@ fn restore_words(
   }
 
   // Completing a text from a word that's still on the card would repeat it.
-  is_all_on_card = not has_hidden_part and typed.starts_with(shown.trim_end())
+  is_all_on_card = not has_hidden_part and typed.starts_with(without_end_blanks(shown))
   skipped = if is_all_on_card { full.size } else { unchanged_start(detail, spelled, after) }
   var resumed = resume_point(detail, spelled, skipped, before.size, after, is_full)
 
@@ -149,7 +150,8 @@ fn restore_words(
     return with_new_word(limits, full, before.size, after, change)
   }
 
-  respell(limits, cut_at(full, before.size), with_hidden_words(detail, full, shown, typed))
+  meant = with_hidden_words(limits, detail, full, shown, typed)
+  respell(limits, cut_at(full, before.size), meant)
 }
 
 fn cut_at(text: [Text], cut: Size) -> Parts {
@@ -256,14 +258,21 @@ fn with_new_word(
 }
 
 // The last word was changed or removed. The words after it stay if any word in sight did.
-fn with_hidden_words(detail: Detail, full: [Text], shown: Str, typed: Str) -> Parts {
+fn with_hidden_words(
+  limits: Limits,
+  detail: Detail,
+  full: [Text],
+  shown: Str,
+  typed: Str,
+) -> Parts {
   if not word_set(detail, typed).has_any(word_set(detail, shown)) {
     return Parts { in_sight: typed }
   }
 
   for at in unicode.grapheme_count(shown)..full.size {
-    if at == 0 or full[at - 1] == " " {
-      return Parts { in_sight: "{typed.trim_end()} ", hidden: full[at..].join("") }
+    space = full[at - 1]
+    if is_space(space) and limits.spell(space) == space {
+      return Parts { in_sight: "{without_end_blanks(typed)}{space}", hidden: full[at..].join("") }
     }
   }
 
@@ -274,11 +283,17 @@ fn begins(start: [Text], text: [Text]) -> Bool { shared_start(start, text) == st
 
 fn word_set(detail: Detail, text: Str) -> Set<Text> {
   spaced: Text = if detail is :email { text.replace("@", " ") } else { text }
-  Set.of(spaced.words().map(word => "{word}"))
+  Set.of(unicode.split_where(spaced, is_blank).filter(word => word != "").map(word => "{word}"))
+}
+
+fn without_end_blanks(text: Str) -> Str { unicode.split_suffix_where(text, is_blank).0 }
+
+fn is_blank(char: Char) -> Bool {
+  char is '\t' | '\n' | '\u{c}' | '\r' or unicode.category(char) is :space_separator
 }
 
 fn separates_words(detail: Detail, character: Str) -> Bool {
-  character == " " or (detail is :email and character == "@")
+  is_space(character) or (detail is :email and character == "@")
 }
 
 fn starts_word(detail: Detail, text: [Text], at: Int) -> Bool {

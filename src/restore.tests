@@ -655,6 +655,28 @@ test "any edit means the same with any kind of space, which stays as it is" (
   }
 }
 
+test "spaces of different kinds in one text each stay as they are" {
+  full = "Call\u{a0}after six\u{2009}never\u{3000}on Sundays"
+  expect note_in_room(16, full, "Call\u{a0}before") == "Call\u{a0}before\u{3000}on Sundays"
+  expect note_in_room(16, full, "Call\u{a0}after six, n")
+    == "Call\u{a0}after six,\u{2009}never\u{3000}on Sundays"
+}
+
+test "in an ASCII book, another space is just a character that it can't show" (
+  detail: Detail,
+  words: [Lookalike; 3],
+  new_word: Lookalike,
+) {
+  text = "{words[0].text} {words[1].text}§{words[2].text}"
+  for room in 1..=text.char_count() + 2 {
+    limits = short_book(detail, room, is_plain: true)
+    for typed in edits_of(limits.store_detail(detail, text), new_word.text) {
+      expect retyped_in(limits, detail, text.replace("§", "\u{3000}"), typed)
+        == retyped_in(limits, detail, text, typed).replace("§", "\u{3000}")
+    }
+  }
+}
+
 // The book showed `full` under `earlier` limits, and a person types over that under its new ones.
 fn retyped_after(earlier: Limits, limits: Limits, detail: Detail, full: Str, typed: Str) -> Text {
   shown = limits.store_detail(detail, earlier.store_detail(detail, full))
