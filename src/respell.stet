@@ -1,45 +1,46 @@
 // Gives what a person left alone its case, accents and lost characters back. A book may show
 // several words alike, as an ASCII one shows "山田 太郎" as "?? ??", so a word is known by its
 // place too.
-import unicode
+import ./letters {
+  Letter, kept_end, kept_start, letters_of, shared_end, shared_start, spelling_of, text_of,
+}
 import ./limits { Limits }
 
-// A question mark isn't here, since it may stand for a letter.
-const punctuation = ascii_set("!\"#$%&'()*+,-./:;<=>@[\\]^_`\{|}~")
+// A text of which only the first `in_sight` letters are on a card.
+pub data Partial { letters: [Letter], in_sight: Size }
 
-// A text in two parts, of which only the first is on a card.
-pub data Parts { in_sight: Text, hidden: Text = "" }
+pub fn Partial.whole(letters: [Letter]) -> Partial { Partial { letters, in_sight: letters.size } }
 
 // A word, or one character that separates words.
 data Piece {
-  text: Text,
+  letters: [Letter],
   spelled: Text,
-  in_sight: Size,  // The bytes of `spelled` that are on the card.
+  in_sight: Size,  // How many of its letters are on the card.
   is_word: Bool,
   place: (Int, Int),  // The spaces before it, and the pieces since the last of them.
-} where not text.is_empty()
+} where not letters.is_empty()
 
 // Spells what's in sight of `text` as `source` did, as far as it came from there.
-pub fn respell(limits: Limits, source: Parts, text: Parts) -> Text {
-  claim text.in_sight == "" or result != ""
+pub fn respell(limits: Limits, source: Partial, text: Partial) -> Text {
+  claim text.letters.is_empty() or result != ""
 
-  if not limits.respells() { return "{text.in_sight}{text.hidden}" }
-  before = pieces_of(limits, source)
-  after = pieces_of(limits, text)
+  before = pieces_of(source)
+  after = pieces_of(text)
   origins = with_changed_words(before, after, find_origins(before, after))
   var respelled = ""
   for at, piece in after {
+    typed = piece.text()
     meant = if origins[at] is some(origin) {
       piece.spelled_as(before[origin], limits)
     } else {
-      piece.text
+      typed
     }
 
     // A stray accent would join the character before it, and no longer be the one that was typed.
     previous = after.get(at - 1)?.spelled else ""
     looks_the_same =
-      meant == piece.text or limits.spell("{previous}{meant}") == "{previous}{piece.spelled}"
-    respelled.add(if looks_the_same { meant } else { piece.text })
+      meant == typed or limits.spell("{previous}{meant}") == "{previous}{piece.spelled}"
+    respelled.add(if looks_the_same { meant } else { typed })
   }
 
   respelled
@@ -56,51 +57,60 @@ pub fn with_typed_spelling(
 ) -> Text {
   claim meant == "" or result != ""
 
-  before = Set.of(pieces_of(limits, Parts { in_sight: shown }).map(piece => piece.text))
-  after = pieces_of(limits, Parts { in_sight: typed })
+  (shown_letters, typed_letters) = (letters_of(limits, shown), letters_of(limits, typed))
+  before = Set.of(pieces_of(Partial.whole(shown_letters)).map(piece => piece.text()))
+  after = pieces_of(Partial.whole(typed_letters))
   var on_card = List<(Text, Bool)>()
   for at, piece in after {
     // The book may have cut the last word.
-    is_untouched = before.has(piece.text)
-      or (at == after.size - 1 and before.any(word => word.starts_with(piece.text)))
-    on_card.append(characters(piece.text).map(character => (character, is_untouched)))
+    text = piece.text()
+    is_untouched =
+      before.has(text) or (at == after.size - 1 and before.any(word => word.starts_with(text)))
+    on_card.append(piece.letters.map(letter => (letter.text, is_untouched)))
   }
 
   var respelled = ""
-  for at, character in characters(meant) {
-    (kept, is_untouched) = on_card.get(at) else (character, true)
+  for at, letter in letters_of(earlier, meant) {
+    (kept, is_untouched) = on_card.get(at) else (letter.text, true)
     spelled = earlier.spell(kept)
     is_own = kept != spelled or not (is_untouched or kept == "?")
-    is_lost = limits.spell(character) != kept and earlier.spell(character) == spelled
-    respelled.add(if is_own and is_lost { kept } else { character })
+    is_lost = limits.spell(letter.text) != kept and letter.spelled == spelled
+    respelled.add(if is_own and is_lost { kept } else { letter.text })
   }
 
   respelled
+}
+
+fn Piece.text(self) -> Text {
+  claim result != ""
+
+  text_of(@letters)
 }
 
 // A word that's changed only gets back what its question marks stood for.
 fn Piece.spelled_as(self, origin: Piece, limits: Limits) -> Text {
   claim result != ""
 
-  if @in_sight == 0 { return @text }
-  if @spelled == origin.spelled { return origin.text }
-  if not limits.is_ascii { return @text }
-
-  // An ASCII book has one byte for each character.
+  if @in_sight == 0 { return @text() }
+  if @spelled == origin.spelled { return origin.text() }
+  if not limits.is_ascii { return @text() }
   shared = @shared_with(origin)
-  originals = characters(origin.text)
   var meant = ""
-  for at, character in characters(@text) {
-    is_lost = character == "?" and at < @in_sight
+  for at, letter in @letters {
+    is_lost = letter.text == "?" and at < @in_sight
     meant.add(
-      if is_lost and shared.position_of(at) is some(was_at) { originals[was_at] } else { character }
+      if is_lost and shared.position_of(at) is some(was_at) {
+        origin.letters[was_at].text
+      } else {
+        letter.text
+      }
     )
   }
 
   meant
 }
 
-// A word had `old_size` bytes and now has `size`, of which it kept its first `start` and last
+// A word had `old_size` letters and now has `size`, of which it kept its first `start` and last
 // `end`.
 data Shared { start: Size, end: Size, old_size: Size, size: Size }
 
@@ -110,31 +120,33 @@ fn Shared.position_of(self, at: Size) -> Int? {
 
 // Compares a word with the old one as the card showed it, or with all of it if it was completed.
 fn Piece.shared_with(self, origin: Piece) -> Shared {
-  now = @spelled.bytes
-  is_completed = @in_sight < now.size
-  was = origin.spelled.bytes[..if is_completed { origin.spelled.size } else { origin.in_sight }]
-  start = shared_start(was, now)
-  Shared { start, end: shared_end(was[start..], now[start..]), old_size: was.size, size: now.size }
+  is_completed = @in_sight < @letters.size
+  was = if is_completed { origin.letters } else { origin.letters[..origin.in_sight] }
+  start = kept_start(was, @letters)
+  end = kept_end(was[start..], @letters[start..])
+  Shared { start, end, old_size: was.size, size: @letters.size }
 }
 
 // The text is split as the book spells it, since that's where a person sees the words end.
-fn pieces_of(limits: Limits, text: Parts) -> List<Piece> {
-  claim text.in_sight == "" or not result.is_empty()
+fn pieces_of(text: Partial) -> List<Piece> {
+  claim text.letters.is_empty() or not result.is_empty()
 
-  var pieces = List<Piece>(), place = (0, 0)
-  visible = characters(text.in_sight)
-  for at, character in visible + characters(text.hidden) {
-    spelled = limits.spell(character)
-    in_sight = if at < visible.size { spelled.size } else { 0 }
-    is_word = not is_separator(spelled)
-    if is_word and edit pieces.last() is some(last) and last.is_word {
-      last.text.add(character)
-      last.spelled.add(spelled)
-      last.in_sight += in_sight
-    } else {
-      pieces.push(Piece { text: character, spelled, in_sight, is_word, place })
-      place = if is_space(spelled) { (place.0 + 1, 0) } else { (place.0, place.1 + 1) }
-    }
+  var pieces = List<Piece>(), place = (0, 0), start = 0
+  while start < text.letters.size {
+    rest = text.letters[start..]
+    word_size = rest.find_where(each => each.is_space() or each.is_punctuation()) else rest.size
+    letters = rest[..max(word_size, 1)]
+    in_sight = (text.in_sight - start).clamp(0, letters.size)
+    pieces.push(Piece {
+      letters,
+      spelled: spelling_of(letters),
+      in_sight,
+      is_word: word_size > 0,
+      place,
+    })
+
+    place = if rest[0].is_space() { (place.0 + 1, 0) } else { (place.0, place.1 + 1) }
+    start += letters.size
   }
 
   pieces
@@ -143,13 +155,11 @@ fn pieces_of(limits: Limits, text: Parts) -> List<Piece> {
 // Finds which piece of `before` each one is, if any. Those that both texts begin or end with are
 // matched first.
 fn find_origins(before: [Piece], after: [Piece]) -> List<Int?> {
-  was = before.map(piece => piece.spelled)
-
   // A word that was completed from the hidden part isn't in the book's spelling, so it isn't taken
   // for an earlier one that looks like it.
-  var start = shared_start(was, after.map(piece => piece.text))
+  var start = shared_start(before, after, (was, now) => was.spelled == now.text())
   if first_has_grown(before[start..], after[start..]) { start += 1 }
-  end = shared_end(was[start..], after[start..].map(piece => piece.spelled))
+  end = shared_end(before[start..], after[start..], (was, now) => was.spelled == now.spelled)
   between = match_in_order(before[start..before.size - end], after[start..after.size - end])
   List.filled_by(start, at => some(at))
     + between.map(origin => origin.map(at => start + at))
@@ -254,34 +264,4 @@ fn unmatched_runs(words: [Link]) -> Map<Int, List<Int>> {
   }
 
   runs
-}
-
-pub fn is_separator(character: Str) -> Bool {
-  is_space(character) or (character.size == 1 and punctuation.has(character[0]))
-}
-
-pub fn is_space(character: Str) -> Bool {
-  (char, size) = character.bytes.decode_char(0) else return false
-  size == character.size and unicode.category(char) is :space_separator
-}
-
-pub fn characters(text: Str) -> List<Text> {
-  claim text == "" or not result.is_empty()
-  claim every character in result { character != "" }
-
-  unicode.graphemes(text).map(character => "{character}")
-}
-
-// Counts the items that both lists begin with.
-pub fn shared_start<T: Equal>(a: [T], b: [T]) -> Int {
-  var size = 0
-  while size < min(a.size, b.size) and a[size] == b[size] { size += 1 }
-  size
-}
-
-// Counts the items that both lists end with.
-pub fn shared_end<T: Equal>(a: [T], b: [T]) -> Int {
-  var size = 0
-  while size < min(a.size, b.size) and a[a.size - 1 - size] == b[b.size - 1 - size] { size += 1 }
-  size
 }

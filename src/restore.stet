@@ -3,10 +3,12 @@
 // everywhere.
 import unicode
 import ./card { Detail }
-import ./limits { Limits }
-import ./respell {
-  Parts, characters, is_separator, is_space, respell, shared_end, shared_start, with_typed_spelling,
+import ./letters {
+  Letter, card_letters, is_kept, kept_end, kept_start, letters_of, shared_start, spelling_of,
+  text_of,
 }
+import ./limits { Limits }
+import ./respell { Partial, respell, with_typed_spelling }
 
 // An ending of this many characters is taken to be the same text, even if it starts inside a word.
 const convincing_overlap = 4
@@ -20,9 +22,19 @@ pub fn restore(limits: Limits, detail: Detail, source: Str, shown: Str, typed: S
   claim (result == "") == (typed == "")
 
   if typed == "" { return "" }
-  room = limits.room.get(detail)
-    else return respell(limits, Parts { in_sight: source }, Parts { in_sight: typed })
-  complete(limits, detail, source, shown, typed, is_full: unicode.grapheme_count(typed) >= room)
+  if limits.room.get(detail) is some(room) {
+    return complete(
+      limits,
+      detail,
+      source,
+      shown,
+      typed,
+      is_full: unicode.grapheme_count(typed) >= room,
+    )
+  }
+
+  if not limits.respells() { return typed }
+  respell(limits, Partial.whole(letters_of(limits, source)), Partial.whole(card_letters(typed)))
 }
 
 // The same, for a card that may still show what stricter `earlier` limits made of `source`. A
@@ -60,12 +72,12 @@ fn with_whole_cut_word(
   claim typed == "" or result.1 != ""
 
   added = typed.strip_prefix(shown) else return (shown, typed)
-  if not is_space(unicode.first_graphemes(added, 1)) { return (shown, typed) }
-  full = characters(source)
+  if not (card_letters(added).first() is some(first) and first.is_space()) { return (shown, typed) }
+  full = letters_of(Limits {}, source)
   cut = unicode.grapheme_count(shown)
   word = words_of(detail, full).first_where(each => each.start < cut < each.end)
     else return (shown, typed)
-  whole = "{shown}{earlier.spell(full[cut..word.end].join(""))}"
+  whole = "{shown}{earlier.spell(text_of(full[cut..word.end]))}"
   (whole, "{whole}{added}")
 }
 
@@ -111,10 +123,9 @@ fn restore_words(
 ) -> Text {
   claim typed == "" or result != ""
 
-  full = characters(source)
-  spelled = full.map(character => limits.spell(character))
-  before = characters(shown)
-  after = characters(typed)
+  full = letters_of(limits, source)
+  before = card_letters(shown)
+  after = card_letters(typed)
   has_hidden_part = before.size < full.size
 
   // Dropping the space or the "@" at the cut changes no word.
@@ -123,40 +134,49 @@ fn restore_words(
 
   // If the book had room for both texts, the card has all that was meant.
   is_cut = is_full or has_hidden_part
-  if is_cut and changed_earlier_word(detail, spelled, before, after, is_full) is some(change) {
+  if is_cut and changed_earlier_word(detail, full, before, after, is_full) is some(change) {
     return with_new_word(limits, full, before.size, after, change)
   }
 
-  if is_full and changed_word_before_space(detail, spelled, before, after) is some(change) {
+  if is_full and changed_word_before_space(detail, full, before, after) is some(change) {
     return with_new_word(limits, full, before.size, after, change)
   }
 
   // Completing a text from a word that's still on the card would repeat it.
   is_all_on_card = not has_hidden_part and typed.starts_with(without_end_blanks(shown))
-  skipped = if is_all_on_card { full.size } else { unchanged_start(detail, spelled, after) }
-  var resumed = resume_point(detail, spelled, skipped, before.size, after, is_full)
+  skipped = if is_all_on_card { full.size } else { unchanged_start(detail, full, after) }
+  var resumed = resume_point(detail, full, skipped, before.size, after, is_full)
 
   // A full card may end at an earlier word that looks the same, if the last was pushed off it.
-  if has_hidden_part and place_after_removal(detail, spelled, before, after) is some(place) {
+  if has_hidden_part and place_after_removal(detail, full, before, after) is some(place) {
     resumed = min(place, resumed else place)
   }
 
   if resumed is some(at) {
-    completed = Parts { in_sight: typed, hidden: full[at..].join("") }
-    return respell(limits, cut_at(full, max(at, before.size)), completed)
+    return with_rest(limits, full, max(at, before.size), after, full[at..])
   }
 
-  if is_cut and changed_last_word(detail, spelled, before, after, is_full) is some(change) {
+  if is_cut and changed_last_word(detail, full, before, after, is_full) is some(change) {
     return with_new_word(limits, full, before.size, after, change)
   }
 
-  meant = with_hidden_words(limits, detail, full, shown, typed)
-  respell(limits, cut_at(full, before.size), meant)
+  // The last word was changed or removed. The words after it stay if any word in sight did.
+  keeps_a_word = word_set(detail, typed).has_any(word_set(detail, shown))
+  if keeps_a_word and space_before_hidden_words(full, before.size) is some(at) {
+    spaced = card_letters(without_end_blanks(typed)) + full[at..=at]
+    return with_rest(limits, full, before.size, spaced, full[at + 1..])
+  }
+
+  with_rest(limits, full, before.size, after, [])
 }
 
-fn cut_at(text: [Text], cut: Size) -> Parts {
-  in_sight = text.first_items(cut)
-  Parts { in_sight: in_sight.join(""), hidden: text[in_sight.size..].join("") }
+// Returns what was typed, spelled as the full text was, and then `rest`.
+fn with_rest(limits: Limits, full: [Letter], cut: Size, typed: [Letter], rest: [Letter]) -> Text {
+  claim typed.is_empty() or result != ""
+
+  if not limits.respells() { return text_of(typed) + text_of(rest) }
+  source = Partial { letters: full, in_sight: cut }
+  respell(limits, source, Partial { letters: typed + rest, in_sight: typed.size })
 }
 
 // A word of the full text, and the word on the card that replaces it.
@@ -166,23 +186,23 @@ data WordChange { was: Word, now: Word }
 // is then completed from there, and not from another word that happens to look the same.
 fn changed_earlier_word(
   detail: Detail,
-  spelled: [Text],
-  shown: [Text],
-  typed: [Text],
+  full: [Letter],
+  shown: [Letter],
+  typed: [Letter],
   is_full: Bool,
 ) -> WordChange? {
   before = words_of(detail, shown)
   after = words_of(detail, typed)
   position = shared_words(before, after)
   if position >= after.size - 1 or after.size > before.size { return none }
-  was = try words_of(detail, spelled).get(position)
+  was = try words_of(detail, full).get(position)
   now = after[position]
 
   // If the words after it have moved up, this one was removed.
   next = before[position + 1]
-  if now.text == next.text and begins(typed[now.start..], spelled[next.start..]) { return none }
+  if next.is_kept_as(now) and begins(typed[now.start..], full[next.start..]) { return none }
   rest = typed[now.end..]
-  if not begins(rest, spelled[was.end..]) { return none }
+  if not begins(rest, full[was.end..]) { return none }
   has_all_in_sight = rest.size >= before[before.size - 1].end - before[position].end
   if is_full or has_all_in_sight { WordChange { was, now } } else { none }
 }
@@ -190,44 +210,43 @@ fn changed_earlier_word(
 // The same, for a full card that only has room for the space after the word.
 fn changed_word_before_space(
   detail: Detail,
-  spelled: [Text],
-  shown: [Text],
-  typed: [Text],
+  full: [Letter],
+  shown: [Letter],
+  typed: [Letter],
 ) -> WordChange? {
   before = words_of(detail, shown)
   after = words_of(detail, typed)
   now = try after.last()
   position = after.size - 1
   if after.size > before.size or shared_words(before, after) != position { return none }
-  words = words_of(detail, spelled)
+  words = words_of(detail, full)
   next = try words.get(position + 1)
   was = words[position]
   spaces = typed[now.end..]
   if spaces.is_empty() or was.end + spaces.size > next.start { return none }
-  if spaces.has("@") or spelled[was.end..next.start].has("@") { return none }
+  if spaces.any(is_at_sign) or full[was.end..next.start].any(is_at_sign) { return none }
 
   // The next word, or the cut one, may have been typed out in this one's place or joined on to it.
   moved_up = words.first_items(max(before.size, position + 2))[position + 1..]
-  if moved_up.any(word => word.end < spelled.size and ends_in_word(typed[..now.end], word)) {
+  if moved_up.any(word => word.end < full.size and ends_in_word(typed[..now.end], word)) {
     return none
   }
 
   WordChange { was, now }
 }
 
-fn ends_in_word(text: [Text], word: Word) -> Bool {
-  start = text.size - (word.end - word.start)
-  start >= 0
-    and text[start..].join("") == word.text
-    and (start == 0 or is_separator(text[start - 1]))
+fn ends_in_word(typed: [Letter], word: Word) -> Bool {
+  start = typed.size - word.letters.size
+  kept_end(word.letters, typed) == word.letters.size
+    and (start == 0 or typed[start - 1].is_space() or typed[start - 1].is_punctuation())
 }
 
 // Finds the one word of a name or an email that a person changed, if the card now ends with it.
 fn changed_last_word(
   detail: Detail,
-  spelled: [Text],
-  shown: [Text],
-  typed: [Text],
+  full: [Letter],
+  shown: [Letter],
+  typed: [Letter],
   is_full: Bool,
 ) -> WordChange? {
   if detail is :company | :note { return none }
@@ -237,49 +256,37 @@ fn changed_last_word(
   position = after.size - 1
   if not (is_full or after.size == before.size) { return none }
   if shared_words(before, after) != position { return none }
-  was = try words_of(detail, spelled).get(position)
+  was = try words_of(detail, full).get(position)
 
   // The word is followed by the old text, which mustn't lose an "@" that was typed after it.
-  if typed.get(last.end) == "@" and spelled.get(was.end) != "@" { return none }
+  if typed.get(last.end)?.spelled == "@" and full.get(was.end)?.spelled != "@" { return none }
   WordChange { was, now: last }
 }
 
 fn with_new_word(
   limits: Limits,
-  full: [Text],
+  full: [Letter],
   cut: Size,
-  typed: [Text],
+  typed: [Letter],
   change: WordChange,
 ) -> Text {
   claim result != ""
 
-  start = Parts { in_sight: "{typed[..change.now.start].join("")}{change.now.text}" }
-  respell(limits, cut_at(full[..change.was.end], cut), start) + full[change.was.end..].join("")
+  start = with_rest(limits, full[..change.was.end], cut, typed[..change.now.end], [])
+  start + text_of(full[change.was.end..])
 }
 
-// The last word was changed or removed. The words after it stay if any word in sight did.
-fn with_hidden_words(
-  limits: Limits,
-  detail: Detail,
-  full: [Text],
-  shown: Str,
-  typed: Str,
-) -> Parts {
-  if not word_set(detail, typed).has_any(word_set(detail, shown)) {
-    return Parts { in_sight: typed }
-  }
-
-  for at in unicode.grapheme_count(shown)..full.size {
+fn space_before_hidden_words(full: [Letter], cut: Size) -> Int? {
+  for at in cut..full.size {
     space = full[at - 1]
-    if is_space(space) and limits.spell(space) == space {
-      return Parts { in_sight: "{without_end_blanks(typed)}{space}", hidden: full[at..].join("") }
-    }
+    if space.is_space() and space.text == space.spelled { return at - 1 }
   }
 
-  Parts { in_sight: typed }
+  none
 }
 
-fn begins(start: [Text], text: [Text]) -> Bool { shared_start(start, text) == start.size }
+// Whether the old text begins with all that was typed.
+fn begins(typed: [Letter], was: [Letter]) -> Bool { kept_start(was, typed) == typed.size }
 
 fn word_set(detail: Detail, text: Str) -> Set<Text> {
   spaced: Text = if detail is :email { text.replace("@", " ") } else { text }
@@ -292,57 +299,63 @@ fn is_blank(char: Char) -> Bool {
   char is '\t' | '\n' | '\u{c}' | '\r' or unicode.category(char) is :space_separator
 }
 
-fn separates_words(detail: Detail, character: Str) -> Bool {
-  is_space(character) or (detail is :email and character == "@")
+fn is_at_sign(letter: Letter) -> Bool { letter.spelled == "@" }
+
+fn separates_words(detail: Detail, letter: Letter) -> Bool {
+  letter.is_space() or (detail is :email and is_at_sign(letter))
 }
 
-fn starts_word(detail: Detail, text: [Text], at: Int) -> Bool {
+fn starts_word(detail: Detail, text: [Letter], at: Int) -> Bool {
   at == 0 or separates_words(detail, text[at - 1])
 }
 
-// `start` and `end` count characters.
-data Word { text: Text, start: Int, end: Int } where not text.is_empty()
+// `start` and `end` count letters.
+data Word { letters: [Letter], start: Int, end: Int } where 0 <= start < end
 
-fn words_of(detail: Detail, text: [Text]) -> List<Word> {
+fn Word.is_kept_as(self, typed: Word) -> Bool { is_kept(@letters, typed.letters) }
+
+fn words_of(detail: Detail, text: [Letter]) -> List<Word> {
   var words = List<Word>(), start = 0
   for end in 0..=text.size {
     if end < text.size and not separates_words(detail, text[end]) { continue }
-    word = text[start..end].join("")
-    if word != "" { words.push(Word { text: word, start, end }) }
+    if start < end { words.push(Word { letters: text[start..end], start, end }) }
     start = end + 1
   }
 
   words
 }
 
-// Counts the words that both lists begin with.
-fn shared_words(a: [Word], b: [Word]) -> Int {
-  shared_start(a.map(word => word.text), b.map(word => word.text))
+// Counts the words at the start of the old text that the typed one still begins with.
+fn shared_words(was: [Word], typed: [Word]) -> Int {
+  shared_start(was, typed, (word, now) => word.is_kept_as(now))
 }
 
 // Counts the characters of the full text's first words, and of the space after them, that the typed
 // text still has before its last word.
-fn unchanged_start(detail: Detail, spelled: [Text], typed: [Text]) -> Int {
-  before = words_of(detail, spelled)
+fn unchanged_start(detail: Detail, full: [Letter], typed: [Letter]) -> Int {
+  before = words_of(detail, full)
   after = words_of(detail, typed)
   count = min(shared_words(before, after), after.size - 1)
   if count > 0 { before[count - 1].end + 1 } else { 0 }
 }
 
 // Finds where the card leaves off in the full text, if it has lost words and kept its last.
-fn place_after_removal(detail: Detail, spelled: [Text], shown: [Text], typed: [Text]) -> Int? {
+fn place_after_removal(detail: Detail, full: [Letter], shown: [Letter], typed: [Letter]) -> Int? {
   before = words_of(detail, shown)
   after = words_of(detail, typed)
   was = try before.last()
   now = try after.last()
-  if after.size >= before.size or now.text != was.text { return none }
+  if after.size >= before.size or not was.is_kept_as(now) { return none }
   rest = typed[now.end..]
-  if not begins(rest, spelled[was.end..]) { return none }
+  if not begins(rest, full[was.end..]) { return none }
   place = was.end + rest.size
 
   // An email isn't completed if that would leave it with no "@", or give it a second.
-  part_with_sign = if typed.has("@") { spelled[..place] } else { spelled[place..] }
-  if detail is :email and spelled.has("@") and not part_with_sign.has("@") { return none }
+  part_with_sign = if typed.any(is_at_sign) { full[..place] } else { full[place..] }
+  if detail is :email and full.any(is_at_sign) and not part_with_sign.any(is_at_sign) {
+    return none
+  }
+
   place
 }
 
@@ -351,25 +364,25 @@ fn place_after_removal(detail: Detail, spelled: [Text], shown: [Text], typed: [T
 // it may be anywhere, since the book has cut the text afresh.
 fn resume_point(
   detail: Detail,
-  spelled: [Text],
+  full: [Letter],
   skipped: Int,
   cut: Int,
-  typed: [Text],
+  typed: [Letter],
   is_full: Bool,
 ) -> Int? {
   last_word_at =
-    typed[..typed.size - 1].find_last_where(character => separates_words(detail, character)) else -1
+    typed[..typed.size - 1].find_last_where(letter => separates_words(detail, letter)) else -1
   last_word_size = typed.size - last_word_at - 1
   var matches = List<(Int, Int)>()
-  at_sign = if detail is :email { spelled.find("@") } else { none }
-  is_in_domain = typed.has("@")
-  for end in skipped + 1..=spelled.size {
+  at_sign = if detail is :email { full.find_where(is_at_sign) } else { none }
+  is_in_domain = typed.any(is_at_sign)
+  for end in skipped + 1..=full.size {
     // An email's two parts often look alike, but neither is completed from the other.
     if at_sign is some(at) and (end > at) != is_in_domain { continue }
-    ends_hidden_word = end > cut and (end == spelled.size or separates_words(detail, spelled[end]))
+    ends_hidden_word = end > cut and (end == full.size or separates_words(detail, full[end]))
     if not (is_full or end == cut or ends_hidden_word) { continue }
-    size = shared_end(spelled[..end], typed.last_items(compared_overlap))
-    is_whole_word = size >= last_word_size and starts_word(detail, spelled, end - last_word_size)
+    size = kept_end(full[..end], typed.last_items(compared_overlap))
+    is_whole_word = size >= last_word_size and starts_word(detail, full, end - last_word_size)
     if is_whole_word or size >= convincing_overlap { matches.push((end, size)) }
   }
 

@@ -243,7 +243,7 @@ table Joint | text: Str {
 
 // Every start and every end of the old text, alone and joined to a new word.
 fn rewordings(seen: Str, joint: Joint, word: Str) -> List<Text> {
-  letters = characters(seen)
+  letters = card_letters(seen).map(letter => letter.text)
   var texts: List<Text> = []
   for at in 0..=letters.size {
     (start, end) = (letters[..at].join(""), letters[at..].join(""))
@@ -578,7 +578,7 @@ table Piece | text: Str {
   chinese   | "李"
 }
 
-fn text_of(pieces: [Piece]) -> Text { pieces.map(piece => piece.text).join("") }
+fn joined(pieces: [Piece]) -> Text { pieces.map(piece => piece.text).join("") }
 
 type Room = Size where 1 <= it <= 12
 
@@ -587,7 +587,7 @@ test "a book with room for both texts means exactly what was typed" (
   full: List<Piece>,
   typed: List<Piece>,
 ) {
-  (before, after) = (text_of(full), text_of(typed))
+  (before, after) = (joined(full), joined(typed))
   limits = Limits { room: Map.of_pairs([(detail, max(before.size, after.size) + 1)]) }
   expect restore(limits, detail, before, before, after) == after
 }
@@ -599,8 +599,8 @@ test "the restored text still begins with what was typed" (
   typed: List<Piece>,
 ) {
   limits = name_book(room, is_plain)
-  restored = retyped(limits, text_of(full), text_of(typed))
-  expect limits.spell(restored).starts_with(limits.store_detail(:name, text_of(typed)).trim_end())
+  restored = retyped(limits, joined(full), joined(typed))
+  expect limits.spell(restored).starts_with(limits.store_detail(:name, joined(typed)).trim_end())
 }
 
 // Unicode's space separators, apart from the ordinary one.
