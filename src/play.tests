@@ -751,3 +751,56 @@ test "a no-break space separates words" {
 
     """
 }
+
+test "once ascii is lifted, new letters aren't taken for the card's question marks" {
+  scenario = """
+    book server
+    book handset name=12 ascii
+    add server a name="Ольга Александрова"
+    add server b name="Иван Петров"
+    add server c name="山田 太郎"
+    settle
+    limits handset
+    set handset a name="Ольга Попова"
+    set handset b name="Олег ???? ??????"
+    set handset c name="部長 ?? ??"
+    settle
+    show cards
+    """
+  expect output(scenario) == """
+    Book server (no limits)
+      a  name  Ольга Попова
+      b  name  Олег Иван Петров
+      c  name  部長 山田 太郎
+
+    Book handset (no limits)
+      a  name  Ольга Попова
+      b  name  Олег Иван Петров
+      c  name  部長 山田 太郎
+
+    """
+}
+
+test "once ascii is lifted, a new first name that fills the field keeps the other words" {
+  scenario = """
+    book server
+    book handset name=9 ascii
+    add server a name="Иван Иванович Петров"
+    settle
+    crash handset
+    limits handset name=9
+    run 10
+    set handset a name="Станислав"
+    restart handset
+    settle
+    show cards
+    """
+  expect output(scenario) == """
+    Book server (no limits)
+      a  name  Станислав Иванович Петров
+
+    Book handset (name cut at 9)
+      a  name  Станислав
+
+    """
+}
