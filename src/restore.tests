@@ -738,3 +738,51 @@ test "changing a word of a name that earlier limits cut leaves its other words" 
   expect retyped_after(earlier, Limits {}, :name, full, with_word(shown, at, "Zoë"))
     == with_word(full, at, "Zoë")
 }
+
+// An ASCII book shows many of these alike.
+const foreign_words: List<Text> = [
+  "山田", "太郎", "部長", "Ян", "Иван", "Олег", "Ольга", "Попова", "Петрова", "Александрова",
+  "Bjørn",
+]
+
+// Draws words that all differ.
+fn foreign_sample(picks: [u8]) -> List<Text> {
+  var unused = copy foreign_words, words = List<Text>()
+  for pick in picks { words.push(unused.remove(Int(pick) % unused.size)) }
+  words
+}
+
+test "once ascii is lifted, a card that's typed in real letters means what it would without ascii" (
+  detail: Detail,
+  picks: [u8; 4],
+  has_more_room: Bool,
+) {
+  words = foreign_sample(picks)
+  text = words[..3].join(" ")
+  for room in 1..text.char_count() {
+    plain = short_book(detail, room, is_plain: false)
+    limits = if has_more_room { Limits {} } else { plain }
+    for typed in edits_of(plain.store_detail(detail, text), words[3]) {
+      expect retyped_after(Limits { ..plain, is_ascii: true }, limits, detail, text, typed)
+        == retyped_after(plain, limits, detail, text, typed)
+    }
+  }
+}
+
+test "once ascii is lifted, a new word arrives as typed, and the others keep their spelling" (
+  detail: Detail,
+  picks: [u8; 4],
+  is_retyped: [Bool; 3],
+  is_added: Bool,
+) {
+  words = foreign_sample(picks)
+  text = words[..3].join(" ")
+  on_card =
+    List.filled_by(3, at => if is_retyped[at] { words[at] } else { ascii_book.spell(words[at]) })
+  for at in 0..if is_added { 4 } else { 3 } {
+    next = if is_added { at } else { at + 1 }
+    typed = (on_card[..at] + words[3..] + on_card[next..]).join(" ")
+    expect retyped_after(ascii_book, Limits {}, detail, text, typed)
+      == (words[..at] + words[3..] + words[next..3]).join(" ")
+  }
+}
