@@ -121,4 +121,7 @@
   completed and respelled as in a book that still had them. But only the present limit makes a field
   full, and a word that the person changes keeps the case and accents that the book now allows.
   Words that are added after a cut word leave it whole.
+- On such a card, a character that the book now keeps, but used to show as "?", arrives as typed.
+  It's only taken for one of the card's question marks if it's the very character that the mark
+  stood for. A space that's shown as "?" separates words once it's been retyped.
 - Typing in a field that earlier limits left empty replaces all of the contact's text.

@@ -212,8 +212,9 @@ passes and it's up. What an unenrolled book drops is gone for good.
 An edit that the node hasn't noticed yet still reaches the other books, even if the refit cuts it or
 drops it. Until the node has rewritten a card, an edit to it is completed like any other to a
 shortened text. So if a handset that has lost its limits still shows "ALEXANDRIA M", changing that
-to "Alexa M" gives "Alexa Montgomery-Smythe". But typing in a field that the old limits left empty
-replaces the text that the other books have.
+to "Alexa M" gives "Alexa Montgomery-Smythe". Once `ascii` is lifted, new letters arrive as typed,
+and the question marks that you leave get their letters back, so "部長 ?? ??" gives "部長 山田 太郎".
+But typing in a field that the old limits left empty replaces the text that the other books have.
 
 A whole run that refits 20,000 edited cards twice, and rewrites them, takes just over a second.
 

@@ -2,7 +2,8 @@
 // several words alike, as an ASCII one shows "山田 太郎" as "?? ??", so a word is known by its
 // place too.
 import ./letters {
-  Letter, kept_end, kept_start, letters_of, shared_end, shared_start, spelling_of, text_of,
+  Alphabet, Letter, card_letters, is_kept, kept_end, kept_start, retyping_of, shared_end,
+  shared_start, spelling_of, text_of,
 }
 import ./limits { Limits }
 
@@ -24,8 +25,12 @@ data Piece {
 pub fn respell(limits: Limits, source: Partial, text: Partial) -> Text {
   claim text.letters.is_empty() or result != ""
 
-  before = pieces_of(source)
+  var before = pieces_of(source)
   after = pieces_of(text)
+  if limits.is_ascii and after.any(piece => not piece.spelled.is_ascii()) {
+    show_retyped_words(edit before, after)
+  }
+
   origins = with_changed_words(before, after, find_origins(before, after))
   var respelled = ""
   for at, piece in after {
@@ -38,26 +43,20 @@ pub fn respell(limits: Limits, source: Partial, text: Partial) -> Text {
 
     // A stray accent would join the character before it, and no longer be the one that was typed.
     previous = after.get(at - 1)?.spelled else ""
-    looks_the_same =
-      meant == typed or limits.spell("{previous}{meant}") == "{previous}{piece.spelled}"
+    looks_the_same = meant == typed
+      or limits.spell("{previous}{meant}") == limits.spell("{previous}{piece.spelled}")
     respelled.add(if looks_the_same { meant } else { typed })
   }
 
   respelled
 }
 
-// `meant` was worked out as if `typed` were in the alphabet of `earlier` limits. This gives back
+// `meant` was worked out as if `typed` were in the alphabet of the earlier limits. This gives back
 // the case and accents that the person typed, and that the book's present limits kept.
-pub fn with_typed_spelling(
-  limits: Limits,
-  earlier: Limits,
-  shown: Str,
-  typed: Str,
-  meant: Str,
-) -> Text {
+pub fn with_typed_spelling(alphabet: Alphabet, shown: Str, typed: Str, meant: Str) -> Text {
   claim meant == "" or result != ""
 
-  (shown_letters, typed_letters) = (letters_of(limits, shown), letters_of(limits, typed))
+  (shown_letters, typed_letters) = (card_letters(shown), card_letters(typed))
   before = Set.of(pieces_of(Partial.whole(shown_letters)).map(piece => piece.text()))
   after = pieces_of(Partial.whole(typed_letters))
   var on_card = List<(Text, Bool)>()
@@ -70,11 +69,11 @@ pub fn with_typed_spelling(
   }
 
   var respelled = ""
-  for at, letter in letters_of(earlier, meant) {
+  for at, letter in alphabet.letters(meant) {
     (kept, is_untouched) = on_card.get(at) else (letter.text, true)
-    spelled = earlier.spell(kept)
+    spelled = alphabet.earlier.spell(kept)
     is_own = kept != spelled or not (is_untouched or kept == "?")
-    is_lost = limits.spell(letter.text) != kept and letter.spelled == spelled
+    is_lost = alphabet.present.spell(letter.text) != kept and letter.spelled == spelled
     respelled.add(if is_own and is_lost { kept } else { letter.text })
   }
 
@@ -92,7 +91,7 @@ fn Piece.spelled_as(self, origin: Piece, limits: Limits) -> Text {
   claim result != ""
 
   if @in_sight == 0 { return @text() }
-  if @spelled == origin.spelled { return origin.text() }
+  if @spelled == origin.spelled or is_kept(origin.letters, @letters) { return origin.text() }
   if not limits.is_ascii { return @text() }
   shared = @shared_with(origin)
   var meant = ""
@@ -152,6 +151,22 @@ fn pieces_of(text: Partial) -> List<Piece> {
   pieces
 }
 
+// A word that a person has retyped in its own letters isn't one of those that the card shows as
+// question marks, unless it still has marks for them all.
+fn show_retyped_words(edit before: [Piece], after: [Piece]) {
+  // With as many words as before, their places tell them apart.
+  if before.size == after.size { return }
+  var gone = Map<Text, Int>()
+  for piece in before { gone.increment(piece.spelled) }
+  for piece in after { gone.get_or_insert(piece.spelled, 0) -= 1 }
+  for at, origin in match_in_order(before, after, piece => retyping_of(piece.letters)) {
+    edit was = before[origin else continue]
+    if was.spelled == after[at].spelled or gone[was.spelled] <= 0 { continue }
+    gone[was.spelled] -= 1
+    was.spelled = after[at].spelled
+  }
+}
+
 // Finds which piece of `before` each one is, if any. Those that both texts begin or end with are
 // matched first.
 fn find_origins(before: [Piece], after: [Piece]) -> List<Int?> {
@@ -160,7 +175,11 @@ fn find_origins(before: [Piece], after: [Piece]) -> List<Int?> {
   var start = shared_start(before, after, (was, now) => was.spelled == now.text())
   if first_has_grown(before[start..], after[start..]) { start += 1 }
   end = shared_end(before[start..], after[start..], (was, now) => was.spelled == now.spelled)
-  between = match_in_order(before[start..before.size - end], after[start..after.size - end])
+  between = match_in_order(
+    before[start..before.size - end],
+    after[start..after.size - end],
+    piece => piece.spelled,
+  )
   List.filled_by(start, at => some(at))
     + between.map(origin => origin.map(at => start + at))
     + List.filled_by(end, at => some(before.size - end + at))
@@ -184,18 +203,19 @@ fn count_alike(pieces: [Piece], word: Piece) -> Int {
 
 // Finds each piece of `after` in `before`. Words that look alike keep their order, and if there are
 // fewer of them now, those that are gone are the ones whose places other words have taken.
-fn match_in_order(before: [Piece], after: [Piece]) -> List<Int?> {
+fn match_in_order(before: [Piece], after: [Piece], look_of: fn(Piece) -> Text) -> List<Int?> {
   var unused = Map<Text, Deque<Int>>(), still_to_find = Map<Text, Int>(), origins = List<Int?>()
-  for at, piece in before { unused.get_or_insert(piece.spelled, Deque()).push_back(at) }
-  for piece in after { still_to_find.increment(piece.spelled) }
+  for at, piece in before { unused.get_or_insert(look_of(piece), Deque()).push_back(at) }
+  for piece in after { still_to_find.increment(look_of(piece)) }
   for piece in after {
-    edit alike = unused.get_or_insert(piece.spelled, Deque())
-    while alike.size > still_to_find[piece.spelled] and before[alike[0]].place < piece.place {
+    look = look_of(piece)
+    edit alike = unused.get_or_insert(look, Deque())
+    while alike.size > still_to_find[look] and before[alike[0]].place < piece.place {
       _ = alike.pop_front()
     }
 
     origins.push(alike.pop_front())
-    still_to_find[piece.spelled] -= 1
+    still_to_find[look] -= 1
   }
 
   origins

@@ -4,8 +4,8 @@
 import unicode
 import ./card { Detail }
 import ./letters {
-  Letter, card_letters, is_kept, kept_end, kept_start, letters_of, shared_start, spelling_of,
-  text_of,
+  Alphabet, Letter, card_letters, is_kept, kept_end, kept_start, retyping_of, shared_start,
+  spelling_of, text_of,
 }
 import ./limits { Limits }
 import ./respell { Partial, respell, with_typed_spelling }
@@ -22,19 +22,14 @@ pub fn restore(limits: Limits, detail: Detail, source: Str, shown: Str, typed: S
   claim (result == "") == (typed == "")
 
   if typed == "" { return "" }
+  alphabet = Alphabet.of(limits)
   if limits.room.get(detail) is some(room) {
-    return complete(
-      limits,
-      detail,
-      source,
-      shown,
-      typed,
-      is_full: unicode.grapheme_count(typed) >= room,
-    )
+    is_full = unicode.grapheme_count(typed) >= room
+    return complete(alphabet, detail, source, shown, typed, is_full)
   }
 
   if not limits.respells() { return typed }
-  respell(limits, Partial.whole(letters_of(limits, source)), Partial.whole(card_letters(typed)))
+  respell(limits, Partial.whole(alphabet.letters(source)), Partial.whole(card_letters(typed)))
 }
 
 // The same, for a card that may still show what stricter `earlier` limits made of `source`. A
@@ -55,15 +50,16 @@ pub fn restore_refitted(
 
   if shown == "" or typed == "" { return typed }
   is_full = limits.room.get(detail) is some(room) and unicode.grapheme_count(typed) >= room
-  (before, after) = with_whole_cut_word(earlier, detail, source, shown, typed)
-  meant = complete(earlier, detail, source, earlier.spell(before), earlier.spell(after), is_full)
-  with_typed_spelling(limits, earlier, before, after, meant)
+  alphabet = Alphabet { earlier, present: limits }
+  (before, after) = with_whole_cut_word(alphabet, detail, source, shown, typed)
+  meant = complete(alphabet, detail, source, alphabet.spell(before), alphabet.spell(after), is_full)
+  with_typed_spelling(alphabet, before, after, meant)
 }
 
 // There may now be room to add words after one that was cut. Returns both texts as if that word had
 // been shown whole.
 fn with_whole_cut_word(
-  earlier: Limits,
+  alphabet: Alphabet,
   detail: Detail,
   source: Str,
   shown: Str,
@@ -71,18 +67,22 @@ fn with_whole_cut_word(
 ) -> (Text, Text) {
   claim typed == "" or result.1 != ""
 
-  added = typed.strip_prefix(shown) else return (shown, typed)
-  if not (card_letters(added).first() is some(first) and first.is_space()) { return (shown, typed) }
-  full = letters_of(Limits {}, source)
-  cut = unicode.grapheme_count(shown)
+  (spelled_shown, spelled_typed) = (alphabet.spell(shown), alphabet.spell(typed))
+  letters = card_letters(spelled_typed)
+  (full, before) = alphabet.read_card(source, spelled_shown, letters)
+  cut = before.size
+  is_added_to =
+    kept_start(before, letters) == cut and letters.get(cut) is some(next) and next.is_space()
+  if not is_added_to { return (shown, typed) }
   word = words_of(detail, full).first_where(each => each.start < cut < each.end)
     else return (shown, typed)
-  whole = "{shown}{earlier.spell(text_of(full[cut..word.end]))}"
-  (whole, "{whole}{added}")
+  hidden = retyping_of(full[cut..word.end])
+  start = unicode.first_graphemes(typed, cut)
+  ("{shown}{hidden}", "{start}{hidden}{typed[start.size..]}")
 }
 
 fn complete(
-  limits: Limits,
+  alphabet: Alphabet,
   detail: Detail,
   source: Str,
   shown: Str,
@@ -91,11 +91,12 @@ fn complete(
 ) -> Text {
   claim typed == "" or result != ""
 
-  meant = restore_words(limits, detail, source, shown, typed, is_full)
+  meant = restore_words(alphabet, detail, source, shown, typed, is_full)
 
   // Whatever became of the words before an email's "@", its domain only changes if a person did
   // that.
-  if detail is :email and untouched_domain(limits, source, shown, typed, is_full) is some(domain) {
+  if detail is :email
+      and untouched_domain(alphabet.earlier, source, shown, typed, is_full) is some(domain) {
     return "{meant.cut('@').0}@{domain}"
   }
 
@@ -114,7 +115,7 @@ fn untouched_domain(limits: Limits, source: Str, shown: Str, typed: Str, is_full
 }
 
 fn restore_words(
-  limits: Limits,
+  alphabet: Alphabet,
   detail: Detail,
   source: Str,
   shown: Str,
@@ -123,13 +124,15 @@ fn restore_words(
 ) -> Text {
   claim typed == "" or result != ""
 
-  full = letters_of(limits, source)
-  before = card_letters(shown)
+  limits = alphabet.earlier
   after = card_letters(typed)
+  (full, before) = alphabet.read_card(source, shown, after)
   has_hidden_part = before.size < full.size
+  kept = kept_start(before, after)
+  (was, now) = (spelling_of(before), spelling_of(before[..kept]) + spelling_of(after[kept..]))
 
   // Dropping the space or the "@" at the cut changes no word.
-  drops_separator = typed == without_end_blanks(shown) or (detail is :email and shown == "{typed}@")
+  drops_separator = now == without_end_blanks(was) or (detail is :email and was == "{now}@")
   if has_hidden_part and source != "" and drops_separator { return source }
 
   // If the book had room for both texts, the card has all that was meant.
@@ -143,7 +146,7 @@ fn restore_words(
   }
 
   // Completing a text from a word that's still on the card would repeat it.
-  is_all_on_card = not has_hidden_part and typed.starts_with(without_end_blanks(shown))
+  is_all_on_card = not has_hidden_part and now.starts_with(without_end_blanks(was))
   skipped = if is_all_on_card { full.size } else { unchanged_start(detail, full, after) }
   var resumed = resume_point(detail, full, skipped, before.size, after, is_full)
 
@@ -161,7 +164,7 @@ fn restore_words(
   }
 
   // The last word was changed or removed. The words after it stay if any word in sight did.
-  keeps_a_word = word_set(detail, typed).has_any(word_set(detail, shown))
+  keeps_a_word = word_set(detail, typed).has_any(word_set(detail, "{was} {retyping_of(before)}"))
   if keeps_a_word and space_before_hidden_words(full, before.size) is some(at) {
     spaced = card_letters(without_end_blanks(typed)) + full[at..=at]
     return with_rest(limits, full, before.size, spaced, full[at + 1..])

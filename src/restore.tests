@@ -739,6 +739,46 @@ test "changing a word of a name that earlier limits cut leaves its other words" 
     == with_word(full, at, "Zoë")
 }
 
+// The book had `room` and `ascii`, and now has no limits.
+fn after_ascii(room: Size, full: Str, typed: Str) -> Text {
+  retyped_after(Limits { ..name_book(room, false), is_ascii: true }, Limits {}, :name, full, typed)
+}
+
+test after_ascii {
+  12, "Ольга Александрова", "Оля Алекса"    => "Оля Александрова"
+  12, "Ольга Александрова", "Ольга Ал????"  => "Ольга Александрова"
+  12, "Ольга Александрова", "????? О?????"  => "Ольга Олександрова"
+  12, "Ольга Александрова", "Оля А??кс"     => "Оля Алекс"
+  11, "Ольга Александрова", "????? Ольга"   => "Ольга Ольга"
+  7, "Ольга Александрова", "????? а"        => "Ольга а"
+  12, "Иван Петров", "Иван ???? ??????"     => "Иван Иван Петров"
+  12, "山田 太郎", "Mr ?? 太郎 Jr"          => "Mr 山田 太郎 Jr"
+  12, "山田 太郎", "?? 山田"                => "山田 山田"
+  12, "太郎 山田 太郎", "?? ?? 太郎"        => "太郎 山田 太郎"
+  4, "Why? Not", "Why了"                    => "Why了 Not"
+  4, "山田\u{3000}太郎", "佐藤\u{3000}?"    => "佐藤\u{3000}太郎"
+  4, "山田\u{3000}太郎", "佐々木\u{3000}太" => "佐々木\u{3000}太郎"
+  4, "山田\u{3000}太郎", "部長\u{3000}????" => "部長\u{3000}山田\u{3000}太郎"
+  5, "山田\u{3000}太郎", "??\u{3000}花子"   => "山田\u{3000}花子"
+}
+
+test "a word that's retyped in an upper-case book gets its case back" {
+  earlier = name_book(12, is_plain: true)
+  expect retyped_after(
+    earlier,
+    Limits { is_upper_case: true },
+    :name,
+    "Ольга Александрова",
+    "Оля Алекса",
+  ) == "ОЛЯ Александрова"
+}
+
+test "a second edit doesn't take a word that the first one typed for question marks" {
+  full = "Олег Иван Петров"
+  expect restore_refitted(Limits {}, ascii_book, :name, full, "Олег ???? ??????", "???? ??????")
+    == "Иван Петров"
+}
+
 // An ASCII book shows many of these alike.
 const foreign_words: List<Text> = [
   "山田", "太郎", "部長", "Ян", "Иван", "Олег", "Ольга", "Попова", "Петрова", "Александрова",
