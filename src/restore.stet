@@ -4,14 +4,14 @@
 import unicode
 import ./card { Detail }
 import ./letters {
-  Alphabet, Letter, card_letters, is_kept, kept_end, kept_start, retyping_of, shared_start,
-  spelling_of, text_of,
+  Alphabet, Letter, card_letters, kept_end, kept_start, retyping_of, spelling_of, text_of,
 }
 import ./limits { Limits }
 import ./respell { Partial, respell, with_typed_spelling }
-
-// An ending of this many characters is taken to be the same text, even if it starts inside a word.
-const convincing_overlap = 4
+import ./words {
+  Word, convincing_overlap, is_at_sign, keeps_a_word, separates_words, shared_words, starts_word,
+  without_end_blanks, words_of,
+}
 
 // Endings are compared this far back and no further, which keeps the search linear.
 const compared_overlap = 32
@@ -164,8 +164,8 @@ fn restore_words(
   }
 
   // The last word was changed or removed. The words after it stay if any word in sight did.
-  keeps_a_word = word_set(detail, typed).has_any(word_set(detail, "{was} {retyping_of(before)}"))
-  if keeps_a_word and space_before_hidden_words(full, before.size) is some(at) {
+  if keeps_a_word(detail, before, after)
+      and space_before_hidden_words(full, before.size) is some(at) {
     spaced = card_letters(without_end_blanks(typed)) + full[at..=at]
     return with_rest(limits, full, before.size, spaced, full[at + 1..])
   }
@@ -290,48 +290,6 @@ fn space_before_hidden_words(full: [Letter], cut: Size) -> Int? {
 
 // Whether the old text begins with all that was typed.
 fn begins(typed: [Letter], was: [Letter]) -> Bool { kept_start(was, typed) == typed.size }
-
-fn word_set(detail: Detail, text: Str) -> Set<Text> {
-  spaced: Text = if detail is :email { text.replace("@", " ") } else { text }
-  Set.of(unicode.split_where(spaced, is_blank).filter(word => word != "").map(word => "{word}"))
-}
-
-fn without_end_blanks(text: Str) -> Str { unicode.split_suffix_where(text, is_blank).0 }
-
-fn is_blank(char: Char) -> Bool {
-  char is '\t' | '\n' | '\u{c}' | '\r' or unicode.category(char) is :space_separator
-}
-
-fn is_at_sign(letter: Letter) -> Bool { letter.spelled == "@" }
-
-fn separates_words(detail: Detail, letter: Letter) -> Bool {
-  letter.is_space() or (detail is :email and is_at_sign(letter))
-}
-
-fn starts_word(detail: Detail, text: [Letter], at: Int) -> Bool {
-  at == 0 or separates_words(detail, text[at - 1])
-}
-
-// `start` and `end` count letters.
-data Word { letters: [Letter], start: Int, end: Int } where 0 <= start < end
-
-fn Word.is_kept_as(self, typed: Word) -> Bool { is_kept(@letters, typed.letters) }
-
-fn words_of(detail: Detail, text: [Letter]) -> List<Word> {
-  var words = List<Word>(), start = 0
-  for end in 0..=text.size {
-    if end < text.size and not separates_words(detail, text[end]) { continue }
-    if start < end { words.push(Word { letters: text[start..end], start, end }) }
-    start = end + 1
-  }
-
-  words
-}
-
-// Counts the words at the start of the old text that the typed one still begins with.
-fn shared_words(was: [Word], typed: [Word]) -> Int {
-  shared_start(was, typed, (word, now) => word.is_kept_as(now))
-}
 
 // Counts the characters of the full text's first words, and of the space after them, that the typed
 // text still has before its last word.

@@ -1,0 +1,54 @@
+// Splits a text into words, and compares them with those that a person typed.
+import unicode
+import ./card { Detail }
+import ./letters { Letter, is_kept, retyping_of, shared_start, spelling_of }
+
+// An ending of this many characters is taken to be the same text, even if it starts inside a word.
+pub const convincing_overlap = 4
+
+pub fn is_at_sign(letter: Letter) -> Bool { letter.spelled == "@" }
+
+pub fn separates_words(detail: Detail, letter: Letter) -> Bool {
+  letter.is_space() or (detail is :email and is_at_sign(letter))
+}
+
+pub fn starts_word(detail: Detail, text: [Letter], at: Int) -> Bool {
+  at == 0 or separates_words(detail, text[at - 1])
+}
+
+// `start` and `end` count letters.
+pub data Word { letters: [Letter], start: Int, end: Int } where 0 <= start < end
+
+pub fn Word.is_kept_as(self, typed: Word) -> Bool { is_kept(@letters, typed.letters) }
+
+pub fn words_of(detail: Detail, text: [Letter]) -> List<Word> {
+  var words = List<Word>(), start = 0
+  for end in 0..=text.size {
+    if end < text.size and not separates_words(detail, text[end]) { continue }
+    if start < end { words.push(Word { letters: text[start..end], start, end }) }
+    start = end + 1
+  }
+
+  words
+}
+
+// Counts the words at the start of the old text that the typed one still begins with.
+pub fn shared_words(was: [Word], typed: [Word]) -> Int {
+  shared_start(was, typed, (word, now) => word.is_kept_as(now))
+}
+
+pub fn keeps_a_word(detail: Detail, was: [Letter], typed: [Letter]) -> Bool {
+  old_words = word_set(detail, "{spelling_of(was)} {retyping_of(was)}")
+  word_set(detail, spelling_of(typed)).has_any(old_words)
+}
+
+fn word_set(detail: Detail, text: Str) -> Set<Text> {
+  spaced: Text = if detail is :email { text.replace("@", " ") } else { text }
+  Set.of(unicode.split_where(spaced, is_blank).filter(word => word != "").map(word => "{word}"))
+}
+
+pub fn without_end_blanks(text: Str) -> Str { unicode.split_suffix_where(text, is_blank).0 }
+
+fn is_blank(char: Char) -> Bool {
+  char is '\t' | '\n' | '\u{c}' | '\r' or unicode.category(char) is :space_separator
+}
