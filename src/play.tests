@@ -804,3 +804,60 @@ test "once ascii is lifted, a new first name that fills the field keeps the othe
 
     """
 }
+
+test "once there's room, a cut word keeps its end when punctuation or words are added" {
+  scenario = """
+    book server
+    book handset name=12 note=12
+    add server a note="Gate code 4471"
+    add server b name="Chris Williams"
+    add server c name="Chris Williams"
+    add server d note="Gate code 4471"
+    settle
+    limits handset
+    set handset a note="Gate code 44, ring twice"
+    set handset b name="Chris Willia, PhD"
+    set handset c name="Dr Chris Willia Jr"
+    set handset d note="Gate code 4499"
+    settle
+    show cards
+    """
+  expect output(scenario) == """
+    Book server (no limits)
+      a  note  Gate code 4471, ring twice
+      b  name  Chris Williams, PhD
+      c  name  Dr Chris Williams Jr
+      d  note  Gate code 4499
+
+    Book handset (no limits)
+      a  note  Gate code 4471, ring twice
+      b  name  Chris Williams, PhD
+      c  name  Dr Chris Williams Jr
+      d  note  Gate code 4499
+
+    """
+}
+
+test "once there's room, a cut word of question marks keeps its end" {
+  scenario = """
+    book server
+    book handset name=8 ascii
+    add server a name="Müller 太郎"
+    settle
+    crash handset
+    limits handset
+    run 10
+    set handset a name="Muller ?-山田"
+    restart handset
+    settle
+    show cards
+    """
+  expect output(scenario) == """
+    Book server (no limits)
+      a  name  Müller 太郎-山田
+
+    Book handset (no limits)
+      a  name  Müller 太郎-山田
+
+    """
+}
