@@ -172,3 +172,25 @@ test "a refitted card follows another book's change to its hidden part" {
   _ = book.look()
   expect book.contact.value(:detail(:name)) == "Alexa Morgan"
 }
+
+test "a cut word keeps its end through further edits, until the card is rewritten" (
+  steps: List<(u8, Bool)>,
+) {
+  additions = [",", "-Li", " Jr", ", PhD"]
+  var book = Refitting(handset()), meant = alex().name
+  book.refit(Limits {})
+  for (pick, is_noticed) in steps.first_items(5) {
+    if Int(pick) % 5 < additions.size {
+      book.card.name += additions[Int(pick) % 5]
+      meant += additions[Int(pick) % 5]
+    } else {
+      book.card.name = "Dr {book.card.name}"
+      meant = "Dr {meant}"
+    }
+
+    if is_noticed { _ = book.look() } else { book.refit(Limits {}) }
+  }
+
+  _ = book.look()
+  expect book.contact.value(:detail(:name)) == meant
+}

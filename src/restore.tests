@@ -826,3 +826,35 @@ test "once ascii is lifted, a new word arrives as typed, and the others keep the
       == (words[..at] + words[3..] + words[next..3]).join(" ")
   }
 }
+
+// A space of either kind, or any ASCII punctuation but "?", with or without a word after it.
+fn additions(pick: u8) -> List<Text> {
+  marks = `!"#$%&'()*+,-./:;<=>@[\]^_{|}~`.char_list() + ['`']
+  mark = marks[Int(pick) % marks.size]
+  ["{mark}", "{mark}Ok", "{mark} Ok", " Ok", "\u{3000}Ok"]
+}
+
+test "once there's room, a cut word keeps its end, whatever is added after it and before it" (
+  words: [Lookalike; 4],
+  is_plain: Bool,
+  pick: u8,
+) {
+  detail = each(Detail.name, :company, :note)
+  text = words.map(word => word.text).join(" ")
+  for at, word in words {
+    start = words[..at].map(each => "{each.text} ").join("")
+    rest = words[at + 1..].map(each => " {each.text}").join("")
+    for size in 1..word.text.char_count() {
+      earlier = short_book(detail, start.char_count() + size, is_plain)
+      seen = earlier.spell(start)
+      stem = earlier.store_detail(detail, text)[seen.size..]
+      for added in additions(pick) {
+        for (first, between) in [("", ""), ("Dr ", ""), ("", "Jo "), ("Dr ", "Jo ")] {
+          typed = "{first}{seen}{between}{stem}{added}"
+          expect retyped_after(earlier, Limits {}, detail, text, typed)
+            == "{first}{start}{between}{word.text}{added}{rest}"
+        }
+      }
+    }
+  }
+}
