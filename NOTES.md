@@ -2,9 +2,10 @@
 
 ## Open questions about the spec
 
-- **What if `limits` cuts or drops an edit that the book's node hasn't noticed yet?** The edit still
-  reaches the other books in full, as rule 4 asks. That takes a node that can save the edit during
-  the update, even if it's down. A real handset may not allow that, and would then lose it.
+- **Should a cut word get its end back if one edit both makes the room and adds to it?** It doesn't,
+  since the ticket says "once there's room". With `note=12`, typing "code 44, ok" over "Gate code
+  44" still loses the rest of "4471". The other choice would turn "Bob M. Jones", typed over
+  "Alexandria M", into "Bob Montgomery-Smythe. Jones".
 
 ## Rules that must always hold
 
@@ -30,6 +31,7 @@
     field, or deletion of the contact, even an earlier one that the other node hadn't heard of.
 11. Wiping a book erases nothing from any other.
 12. Removing words from a card, while leaving its last, never erases a word that the card hid.
+13. Once a book has more room, adding punctuation after a cut word never erases the rest of that word.
 
 ## Other rules
 
@@ -113,14 +115,21 @@
   a mistake too.
 - A book's node learns of new limits at once, even if it's down. It drops the writes that were
   waiting, and looks at every card again. A refit is listed neither as an edit nor as an echo.
-- An edit from before a refit means what it did under the old limits, and a later one to the same
-  text builds on that, unless it types back what the card had. They're only noticed, and so compete
-  with others, when the node next looks.
+- An edit from before a refit means what it did under the old limits, and arrives in full even if
+  the refit cuts or drops it before it's noticed. A later one to the same text builds on that,
+  unless it types back what the card had. They're only noticed, and so compete with others, when the
+  node next looks.
 - A write that the node hadn't read back before a refit is listed as the old limits distorted it.
 - Until the node has rewritten a card, an edit to a text that earlier limits cut or respelled is
   completed and respelled as in a book that still had them. But only the present limit makes a field
   full, and a word that the person changes keeps the case and accents that the book now allows.
-  Words that are added after a cut word leave it whole.
+- On a card that has room and is yet to be rewritten, a cut word of a name, company or note gets its
+  hidden end back if a space, or ASCII punctuation other than "?", is added straight after it. Words
+  may also be added, changed or removed before it, and it keeps its end through further edits. Any
+  other character makes a new word, and an end that's typed out isn't added again. In an email, it
+  takes a space, and no other change.
+- If a cut word shows under four characters and only a space follows it, it's only recognized in its
+  old position, as the card's only word, or after another word of the card.
 - On such a card, a character that the book now keeps, but used to show as "?", arrives as typed.
   It's only taken for one of the card's question marks if it's the very character that the mark
   stood for. A space that's shown as "?" separates words once it's been retyped.

@@ -216,6 +216,13 @@ to "Alexa M" gives "Alexa Montgomery-Smythe". Once `ascii` is lifted, new letter
 and the question marks that you leave get their letters back, so "部長 ?? ??" gives "部長 山田 太郎".
 But typing in a field that the old limits left empty replaces the text that the other books have.
 
+Once there's room, a cut word of a name, company or note gets its hidden end back if you add a space
+or punctuation straight after it. So "Gate code 44, ring twice" gives "Gate code 4471, ring twice".
+A letter, a digit, a "?" or punctuation outside ASCII makes a new word instead, as in "Gate code
+4499". A new text that has the cut word by chance can get that end too, so "I'm away" over a
+cut "Microsoft Ireland" gives "Ireland'm away". And a cut word of under four characters can be missed, if you
+add only a space after it and leave none of the words before it.
+
 A whole run that refits 20,000 edited cards twice, and rewrites them, takes just over a second.
 
 ## What's proved, and what's only tested

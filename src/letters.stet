@@ -52,6 +52,11 @@ pub fn Alphabet.spell(self, text: Str) -> Text {
   retyping_of(@letters(text))
 }
 
+// The same, a letter at a time.
+pub fn Alphabet.typed_letters(self, text: Str) -> List<Letter> {
+  @letters(text).map(letter => Letter { text: letter.text, spelled: letter.as_typed_now() })
+}
+
 // For a text that's already spelled.
 pub fn card_letters(text: Str) -> List<Letter> {
   claim text == "" or not result.is_empty()
@@ -64,14 +69,14 @@ pub fn card_letters(text: Str) -> List<Letter> {
 pub fn Alphabet.read_card(
   self,
   source: Str,
-  shown: Str,
+  take shown: List<Letter>,
   typed: [Letter],
 ) -> (List<Letter>, List<Letter>) {
-  var full = @letters(source), before = card_letters(shown)
+  var full = @letters(source), before = shown
   in_place = kept_start(full, before)
   for at in 0..in_place { full[at].spelled = before[at].spelled }
   if @earlier.is_ascii { show_retyped_spaces(edit full, in_place, typed) }
-  for at in 0..in_place { before[at] = full[at] }
+  for at in 0..in_place { before[at] = Letter { ..full[at], text: before[at].text } }
   (full, before)
 }
 

@@ -2,7 +2,7 @@
 import ./card { Card, Detail, Field, differences, displaced_numbers, has_moved }
 import ./contact { Contact, NodeId }
 import ./limits { Limits }
-import ./restore { restore, restore_refitted }
+import ./restore { restore_refitted }
 
 // What a node believes about one card in its book.
 pub data View {
@@ -264,8 +264,7 @@ fn full_value(
     :phone(_) => if limits.has_plain_numbers and current != "" { current } else { typing.typed }
     :detail(detail) => {
       if limits.store_detail(detail, current) == typing.typed { return current }
-      stricter =
-        earlier else return restore(limits, detail, typing.source, typing.shown, typing.typed)
+      stricter = earlier else limits
       restore_refitted(limits, stricter, detail, typing.source, typing.shown, typing.typed)
     }
   }

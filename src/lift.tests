@@ -194,3 +194,13 @@ test "a cut word keeps its end through further edits, until the card is rewritte
   _ = book.look()
   expect book.contact.value(:detail(:name)) == meant
 }
+
+test "a cut word keeps its end when an earlier edit has made the room" {
+  var book = Refitting(handset())
+  for name in ["ALEX M", "ALEX M, JR"] {
+    book.card.name = name
+    _ = book.look()
+  }
+
+  expect book.contact.value(:detail(:name)) == "ALEX Montgomery-Smythe, JR"
+}

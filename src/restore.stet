@@ -3,6 +3,7 @@
 // everywhere.
 import unicode
 import ./card { Detail }
+import ./cut_word { edit_of_stem }
 import ./letters {
   Alphabet, Letter, card_letters, kept_end, kept_start, retyping_of, spelling_of, text_of,
 }
@@ -32,8 +33,9 @@ pub fn restore(limits: Limits, detail: Detail, source: Str, shown: Str, typed: S
   respell(limits, Partial.whole(alphabet.letters(source)), Partial.whole(card_letters(typed)))
 }
 
-// The same, for a card that may still show what stricter `earlier` limits made of `source`. A
-// book that can now keep "Søren Holm" has "S?REN H" until its node rewrites the card.
+// The same, for a card that its node may have yet to rewrite. It then shows less of `source` than
+// it could, because of stricter `earlier` limits or because an edit has made room. A book that can
+// now keep "Søren Holm" has "S?REN H" until then.
 pub fn restore_refitted(
   limits: Limits,
   earlier: Limits,
@@ -50,37 +52,40 @@ pub fn restore_refitted(
 
   if shown == "" or typed == "" { return typed }
   is_full = limits.room.get(detail) is some(room) and unicode.grapheme_count(typed) >= room
-  alphabet = Alphabet { earlier, present: limits }
-  (before, after) = with_whole_cut_word(alphabet, detail, source, shown, typed)
-  meant = complete(alphabet, detail, source, alphabet.spell(before), alphabet.spell(after), is_full)
-  with_typed_spelling(alphabet, before, after, meant)
+  complete_refitted(Alphabet { earlier, present: limits }, detail, source, shown, typed, is_full)
 }
 
-// There may now be room to add words after one that was cut. Returns both texts as if that word had
-// been shown whole.
-fn with_whole_cut_word(
+fn complete_refitted(
   alphabet: Alphabet,
   detail: Detail,
   source: Str,
   shown: Str,
   typed: Str,
-) -> (Text, Text) {
-  claim typed == "" or result.1 != ""
+  is_full: Bool,
+  passed: Size = 0,
+) -> Text {
+  claim typed == "" or result != ""
 
-  (spelled_shown, spelled_typed) = (alphabet.spell(shown), alphabet.spell(typed))
-  letters = card_letters(spelled_typed)
-  (full, before) = alphabet.read_card(source, spelled_shown, letters)
-  cut = before.size
-  is_added_to =
-    kept_start(before, letters) == cut and letters.get(cut) is some(next) and next.is_space()
-  if not is_added_to { return (shown, typed) }
-  word = words_of(detail, full).first_where(each => each.start < cut < each.end)
-    else return (shown, typed)
-  hidden = retyping_of(full[cut..word.end])
-  start = unicode.first_graphemes(typed, cut)
-  ("{shown}{hidden}", "{start}{hidden}{typed[start.size..]}")
+  if edit_of_stem(alphabet, detail, source, shown, typed, is_full) is some(short) {
+    meant = complete_refitted(
+      alphabet, detail, short.source, short.shown, short.typed, is_full, short.passed,
+    )
+    return short.with_ending(meant)
+  }
+
+  meant = complete(
+    alphabet,
+    detail,
+    source,
+    alphabet.spell(shown),
+    alphabet.spell(typed),
+    is_full,
+    passed,
+  )
+  with_typed_spelling(alphabet, shown, typed, meant)
 }
 
+// The text isn't completed from its first `passed` characters.
 fn complete(
   alphabet: Alphabet,
   detail: Detail,
@@ -88,10 +93,11 @@ fn complete(
   shown: Str,
   typed: Str,
   is_full: Bool,
+  passed: Size = 0,
 ) -> Text {
   claim typed == "" or result != ""
 
-  meant = restore_words(alphabet, detail, source, shown, typed, is_full)
+  meant = restore_words(alphabet, detail, source, shown, typed, is_full, passed)
 
   // Whatever became of the words before an email's "@", its domain only changes if a person did
   // that.
@@ -121,12 +127,13 @@ fn restore_words(
   shown: Str,
   typed: Str,
   is_full: Bool,
+  passed: Size,
 ) -> Text {
   claim typed == "" or result != ""
 
   limits = alphabet.earlier
   after = card_letters(typed)
-  (full, before) = alphabet.read_card(source, shown, after)
+  (full, before) = alphabet.read_card(source, card_letters(shown), after)
   has_hidden_part = before.size < full.size
   kept = kept_start(before, after)
   (was, now) = (spelling_of(before), spelling_of(before[..kept]) + spelling_of(after[kept..]))
@@ -147,7 +154,12 @@ fn restore_words(
 
   // Completing a text from a word that's still on the card would repeat it.
   is_all_on_card = not has_hidden_part and now.starts_with(without_end_blanks(was))
-  skipped = if is_all_on_card { full.size } else { unchanged_start(detail, full, after) }
+  skipped = if is_all_on_card {
+    full.size
+  } else {
+    max(passed, unchanged_start(detail, full, after))
+  }
+
   var resumed = resume_point(detail, full, skipped, before.size, after, is_full)
 
   // A full card may end at an earlier word that looks the same, if the last was pushed off it.
