@@ -5,15 +5,19 @@ import ./card { Detail }
 import ./letters { Alphabet, Letter, kept_end, kept_start, spelling_of, text_of }
 import ./words { Word, convincing_overlap, keeps_a_word, shared_words, words_of }
 
-// An edit in which the card and the full text have the same of the cut word. That's usually just
-// its stem, which is as much as the card showed.
+// Either way, the card and the full text then have as much of the cut word as each other.
+pub type CutWordEdit =
+  | of_stem(StemEdit)
+  | of_whole_word(shown: Text)  // The word has been changed, removed or pushed off the card.
+
+// An edit with the cut word shortened to its stem, which is as much as the card showed of it.
 pub data StemEdit {
   source: Text,
   shown: Text,
   typed: Text,
-  passed: Size = 0,    // The characters of `source` that the card goes on past.
-  stem_end: Size = 0,  // Where the stem ends in `typed`, in characters.
-  ending: Text = "",   // What's meant to follow it there.
+  passed: Size,    // The characters of `source` that the card goes on past.
+  stem_end: Size,  // Where the stem ends in `typed`, in characters.
+  ending: Text,    // What's meant to follow it there.
 }
 
 // `meant` is the full text for this edit.
@@ -25,15 +29,15 @@ pub fn StemEdit.with_ending(self, meant: Str) -> Text {
 }
 
 // Returns none if no word is cut, or if the cut word ends the card and nothing was added to it.
-pub fn edit_of_stem(
+pub fn cut_word_edit(
   alphabet: Alphabet,
   detail: Detail,
   source: Str,
   shown: Str,
   typed: Str,
   is_full: Bool,
-) -> StemEdit? {
-  claim typed == "" or result is none or (result is some(found) and found.typed != "")
+) -> CutWordEdit? {
+  claim if result is some(:of_stem(short)) { short.typed != "" }
 
   after = alphabet.typed_letters(typed)
   (full, before) = alphabet.read_card(source, alphabet.typed_letters(shown), after)
@@ -47,10 +51,8 @@ pub fn edit_of_stem(
   hidden = full[cut.stem.end..cut.whole.end - cut.tail.size]
   found = find_stem(detail, cut, before, after) else {
     if not is_inside_card { return none }
-
-    // It was changed, removed or pushed off the card, so it's as if it had been shown whole.
     (start, rest) = (before[..cut.stem.end], before[cut.stem.end..])
-    return StemEdit { source, shown: "{text_of(start)}{spelling_of(hidden)}{text_of(rest)}", typed }
+    return :of_whole_word("{text_of(start)}{spelling_of(hidden)}{text_of(rest)}")
   }
 
   tail = after[found.stem_end..found.end]
@@ -63,14 +65,14 @@ pub fn edit_of_stem(
   }
 
   kept = kept_start(cut.tail, tail)
-  StemEdit {
+  :of_stem(StemEdit {
     source: without(full, cut.stem.end, cut.whole.end),
     shown: without(before, cut.stem.end, cut.stem.end + cut.tail.size),
     typed: without(after, found.stem_end, found.end),
     passed: if ends_card { 0 } else { cut.stem.end },
     stem_end: found.stem_end,
     ending: text_of(hidden + cut.tail[..kept] + tail[kept..]),
-  }
+  })
 }
 
 fn without(letters: [Letter], start: Int, end: Int) -> Text {
@@ -108,7 +110,7 @@ fn find_cut_word(detail: Detail, full: [Letter], shown: [Letter]) -> CutWord? {
 fn ends_stem(word: [Letter], size: Int) -> Bool { size == word.size or word[size].is_punctuation() }
 
 // A word that's the stem, apart from punctuation and whatever follows that.
-data Sighting { position: Int, start: Int, stem_end: Int, end: Int }
+data Sighting { position: Int, start: Int, stem_end: Int, end: Int } where stem_end > 0
 
 fn sightings(stem: Word, words: [Word], first: Int) -> List<Sighting> {
   var found = List<Sighting>()

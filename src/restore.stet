@@ -3,7 +3,7 @@
 // everywhere.
 import unicode
 import ./card { Detail }
-import ./cut_word { edit_of_stem }
+import ./cut_word { cut_word_edit }
 import ./letters {
   Alphabet, Letter, card_letters, kept_end, kept_start, retyping_of, spelling_of, text_of,
 }
@@ -66,23 +66,21 @@ fn complete_refitted(
 ) -> Text {
   claim typed == "" or result != ""
 
-  if edit_of_stem(alphabet, detail, source, shown, typed, is_full) is some(short) {
-    meant = complete_refitted(
-      alphabet, detail, short.source, short.shown, short.typed, is_full, short.passed,
+  before: Text = match cut_word_edit(alphabet, detail, source, shown, typed, is_full) {
+    none => shown
+    some(:of_whole_word(whole)) => whole
+
+    // The source is now shorter, and earlier edits may have left another cut word in it.
+    some(:of_stem(short)) => return short.with_ending(
+      complete_refitted(
+        alphabet, detail, short.source, short.shown, short.typed, is_full, short.passed,
+      )
     )
-    return short.with_ending(meant)
   }
 
-  meant = complete(
-    alphabet,
-    detail,
-    source,
-    alphabet.spell(shown),
-    alphabet.spell(typed),
-    is_full,
-    passed,
-  )
-  with_typed_spelling(alphabet, shown, typed, meant)
+  (was, now) = (alphabet.spell(before), alphabet.spell(typed))
+  meant = complete(alphabet, detail, source, was, now, is_full, passed)
+  with_typed_spelling(alphabet, before, typed, meant)
 }
 
 // The text isn't completed from its first `passed` characters.

@@ -924,3 +924,8 @@ test "only a space after an email's cut word gives it its end" {
     == "jo@example.com x"
   expect retyped_after(earlier, Limits {}, :email, "jo@example.com", "jo@examp.dk") == "jo@examp.dk"
 }
+
+test "a cut word whose end gains a space in upper case doesn't hang the node" {
+  earlier = Limits { ..short_book(:name, 1, false), is_upper_case: true }
+  expect restore_refitted(Limits {}, earlier, :name, "a \u{345}b c", "A c", "x") == "x"
+}
