@@ -34,13 +34,15 @@ pub data Alphabet { earlier: Limits, present: Limits }
 
 pub fn Alphabet.of(limits: Limits) -> Alphabet { Alphabet { earlier: limits, present: limits } }
 
+// Whether the book now keeps characters that the card has question marks for.
+fn Alphabet.keeps_more(self) -> Bool { @earlier.is_ascii and not @present.is_ascii }
+
 pub fn Alphabet.letters(self, text: Str) -> List<Letter> {
   claim text == "" or not result.is_empty()
 
-  keeps_more = @earlier.is_ascii and not @present.is_ascii
   unicode.graphemes(text).map(character => {
     spelled = @earlier.spell(character)
-    retyped: Text = if keeps_more and spelled == "?" { @present.spell(character) } else { "" }
+    retyped: Text = if @keeps_more() and spelled == "?" { @present.spell(character) } else { "" }
     Letter { text: character, spelled, retyped }
   })
 }
@@ -49,12 +51,18 @@ pub fn Alphabet.letters(self, text: Str) -> List<Letter> {
 pub fn Alphabet.spell(self, text: Str) -> Text {
   claim text == "" or result != ""
 
+  if not @keeps_more() { return @earlier.spell(text) }
   retyping_of(@letters(text))
 }
 
 // The same, a letter at a time.
 pub fn Alphabet.typed_letters(self, text: Str) -> List<Letter> {
-  @letters(text).map(letter => Letter { text: letter.text, spelled: letter.as_typed_now() })
+  var letters = @letters(text)
+  for edit letter in letters {
+    if letter.retyped != "" { letter.spelled = replace(edit letter.retyped, "") }
+  }
+
+  letters
 }
 
 // For a text that's already spelled.
@@ -73,9 +81,10 @@ pub fn Alphabet.read_card(
   typed: [Letter],
 ) -> (List<Letter>, List<Letter>) {
   var full = @letters(source), before = shown
+  if not @keeps_more() { return (full, before) }
   in_place = kept_start(full, before)
   for at in 0..in_place { full[at].spelled = before[at].spelled }
-  if @earlier.is_ascii { show_retyped_spaces(edit full, in_place, typed) }
+  show_retyped_spaces(edit full, in_place, typed)
   for at in 0..in_place { before[at] = Letter { ..full[at], text: before[at].text } }
   (full, before)
 }
