@@ -11,7 +11,7 @@ pub data Letter {
 
   // If the card has a "?" for it and the book can now keep it, what the book would show.
   retyped: Text = "",
-} where not text.is_empty()
+} where not text.is_empty() and not spelled.is_empty()
 
 // Whether a card that now has `typed` still has this letter there.
 pub fn Letter.is_kept_as(self, typed: Letter) -> Bool {
@@ -126,6 +126,8 @@ pub fn spelling_of(letters: [Letter]) -> Text {
 
 // The same, with the character that each question mark stands for, if the book can now keep it.
 pub fn retyping_of(letters: [Letter]) -> Text {
+  claim letters.is_empty() or result != ""
+
   var retyping = ""
   for letter in letters { retyping.add(letter.as_typed_now()) }
   retyping

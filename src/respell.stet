@@ -59,18 +59,19 @@ pub fn with_typed_spelling(alphabet: Alphabet, shown: Str, typed: Str, meant: St
   (shown_letters, typed_letters) = (card_letters(shown), card_letters(typed))
   before = Set.of(pieces_of(Partial.whole(shown_letters)).map(piece => piece.text()))
   after = pieces_of(Partial.whole(typed_letters))
-  var on_card = List<(Text, Bool)>()
+  var on_card = List<(Letter, Bool)>()
   for at, piece in after {
     // The book may have cut the last word.
     text = piece.text()
     is_untouched =
       before.has(text) or (at == after.size - 1 and before.any(word => word.starts_with(text)))
-    on_card.append(piece.letters.map(letter => (letter.text, is_untouched)))
+    on_card.append(piece.letters.map(letter => (letter, is_untouched)))
   }
 
   var respelled = ""
   for at, letter in alphabet.letters(meant) {
-    (kept, is_untouched) = on_card.get(at) else (letter.text, true)
+    (typed_letter, is_untouched) = on_card.get(at) else (letter, true)
+    kept = typed_letter.text
     spelled = alphabet.earlier.spell(kept)
     is_own = kept != spelled or not (is_untouched or kept == "?")
     is_lost = alphabet.present.spell(letter.text) != kept and letter.spelled == spelled
