@@ -15,17 +15,21 @@ pub data StemEdit {
   source: Text,
   shown: Text,
   typed: Text,
-  passed: Size,    // The characters of `source` that the card goes on past.
-  stem_end: Size,  // Where the stem ends in `typed`, in characters.
-  ending: Text,    // What's meant to follow it there.
-}
+  passed: Size,  // The characters of `source` that the card goes on past.
 
-// `meant` is the full text for this edit.
-pub fn StemEdit.with_ending(self, meant: Str) -> Text {
-  claim meant == "" or result != ""
+  // What's meant in place of the characters of `typed` from `start` to `end`.
+  insertion: Text,
+  start: Size,
+  end: Size,
+} where not insertion.is_empty()
 
-  start = unicode.first_graphemes(meant, @stem_end)
-  "{start}{@ending}{meant[start.size..]}"
+// `meant` is the full text for the shortened edit.
+pub fn StemEdit.with_whole_word(self, meant: Str) -> Text {
+  claim result != ""
+
+  before = unicode.first_graphemes(meant, @start)
+  after = meant[unicode.first_graphemes(meant, @end).size..]
+  "{before}{@insertion}{after}"
 }
 
 // Returns none if no word is cut, or if the cut word ends the card and nothing was added to it.
@@ -64,14 +68,25 @@ pub fn cut_word_edit(
     if ends_card and (tail.is_empty() or (is_full and typed_out == tail.size)) { return none }
   }
 
+  // A stem that's been retyped is spelled like any other changed word.
+  stem_start = found.stem_end - cut.stem.letters.size
+  is_untouched = text_of(after[stem_start..found.stem_end]) == text_of(cut.stem.letters)
+  own_stem = if is_untouched { full[cut.stem.start..cut.stem.end] } else { full[..0] }
   kept = kept_start(cut.tail, tail)
+
+  // If it's still the card's last word, the text goes on from its own place.
+  seen_end = cut.stem.end + cut.tail.size
+  taken_end = if ends_card and seen_end == before.size { full.size } else { cut.whole.end }
   :of_stem(StemEdit {
-    source: without(full, cut.stem.end, cut.whole.end),
-    shown: without(before, cut.stem.end, cut.stem.end + cut.tail.size),
+    source: without(full, cut.stem.end, taken_end),
+    shown: without(before, cut.stem.end, seen_end),
     typed: without(after, found.stem_end, found.end),
-    passed: if ends_card { 0 } else { cut.stem.end },
-    stem_end: found.stem_end,
-    ending: text_of(hidden + cut.tail[..kept] + tail[kept..]),
+    passed: cut.stem.end - 1,
+    insertion: text_of(
+      own_stem + hidden + cut.tail[..kept] + tail[kept..] + full[cut.whole.end..taken_end]
+    ),
+    start: found.stem_end - own_stem.size,
+    end: found.stem_end,
   })
 }
 

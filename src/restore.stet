@@ -71,7 +71,7 @@ fn complete_refitted(
     some(:of_whole_word(whole)) => whole
 
     // The source is now shorter, and earlier edits may have left another cut word in it.
-    some(:of_stem(short)) => return short.with_ending(
+    some(:of_stem(short)) => return short.with_whole_word(
       complete_refitted(
         alphabet, detail, short.source, short.shown, short.typed, is_full, short.passed,
       )

@@ -929,3 +929,15 @@ test "a cut word whose end gains a space in upper case doesn't hang the node" {
   earlier = Limits { ..short_book(:name, 1, false), is_upper_case: true }
   expect restore_refitted(Limits {}, earlier, :name, "a \u{345}b c", "A c", "x") == "x"
 }
+
+test "a cut word goes on from its own place, though a hidden word begins like it" {
+  (earlier, limits) = (name_book(2, false), name_book(9, false))
+  expect retyped_after(earlier, limits, :name, "the old theatre", "Bjørn th.")
+    == "Bjørn the. old theatre"
+}
+
+test "a cut word keeps its letters, though a word that's added after it looks the same" {
+  earlier = Limits { ..name_book(5, false), is_ascii: true }
+  expect retyped_after(earlier, ascii_book, :name, "Mr Борис", "Dear Mr ??; Ян")
+    .starts_with("Dear Mr Борис; ")
+}
