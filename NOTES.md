@@ -31,7 +31,8 @@
     field, or deletion of the contact, even an earlier one that the other node hadn't heard of.
 11. Wiping a book erases nothing from any other.
 12. Removing words from a card, while leaving its last, never erases a word that the card hid.
-13. Once a book has more room, adding punctuation after a cut word never erases the rest of that word.
+13. Once a book has more room, adding punctuation after a cut word never erases the rest of that
+    word.
 
 ## Other rules
 
@@ -123,14 +124,14 @@
 - Until the node has rewritten a card, an edit to a text that earlier limits cut or respelled is
   completed and respelled as in a book that still had them. But only the present limit makes a field
   full, and a word that the person changes keeps the case and accents that the book now allows.
+- On such a card, a character that the book now keeps, but used to show as "?", arrives as typed.
+  It's only taken for one of the card's question marks if it's the very character that the mark
+  stood for. A space that's shown as "?" separates words once it's been retyped.
 - On a card that has room and is yet to be rewritten, a cut word of a name, company or note gets its
   hidden end back if a space, or ASCII punctuation other than "?", is added straight after it. Words
   may also be added, changed or removed before it, and it keeps its end through further edits. Any
   other character makes a new word, and an end that's typed out isn't added again. In an email, it
   takes a space, and no other change.
-- If a cut word shows under four characters and only a space follows it, it's only recognized in its
-  old position, as the card's only word, or after another word of the card.
-- On such a card, a character that the book now keeps, but used to show as "?", arrives as typed.
-  It's only taken for one of the card's question marks if it's the very character that the mark
-  stood for. A space that's shown as "?" separates words once it's been retyped.
+- If a cut word shows under four characters and a space is first added after it, it's only known in
+  its old position, or if it was the card's only word, or if it follows another word of the card.
 - Typing in a field that earlier limits left empty replaces all of the contact's text.

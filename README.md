@@ -219,9 +219,10 @@ But typing in a field that the old limits left empty replaces the text that the 
 Once there's room, a cut word of a name, company or note gets its hidden end back if you add a space
 or punctuation straight after it. So "Gate code 44, ring twice" gives "Gate code 4471, ring twice".
 A letter, a digit, a "?" or punctuation outside ASCII makes a new word instead, as in "Gate code
-4499". A new text that has the cut word by chance can get that end too, so "I'm away" over a
-cut "Microsoft Ireland" gives "Ireland'm away". And a cut word of under four characters can be missed, if you
-add only a space after it and leave none of the words before it.
+4499". A new text that has the cut word by chance can get that end too, so "I'm away" over a cut
+"Microsoft Ireland" gives "Ireland'm away". And a cut word of under four characters can be missed,
+if you add only a space after it and leave none of the words before it. The card has to have room
+before the edit, so removing words in the same edit isn't enough.
 
 A whole run that refits 20,000 edited cards twice, and rewrites them, takes just over a second.
 
@@ -296,6 +297,9 @@ Only tested:
 - That untouched words get their case and accents back, that adding to a text that's shown whole
   gives it no words that nobody typed, and that adding to the end of a word never puts question
   marks in place of its letters.
+- That removing words keeps the hidden ones, that every kind of space separates words, that new
+  letters arrive as typed once `ascii` is lifted, and that a cut word gets its end back once there's
+  room. These use drawn texts whose words repeat or look alike, most of them at every cut.
 - The order of numbers, and so which of them a limited book shows. After edits in one book it's
   compared with the model. After edits in several at once, the runs only check that the books agree.
   Nor is it proved which numbers move on a card that's refitted with unnoticed edits.
@@ -316,8 +320,9 @@ and some indexes and counters.
 
 ## The code
 
-A node's rules are in src/entry.stet (echoes and writes), lift.stet, restore.stet and respell.stet
-(edits), contact.stet (merging) and node.stet (messages and restarts). Enrolling uses fit.stet and
+A node's rules are in src/entry.stet (echoes and writes), lift.stet (edits), contact.stet (merging)
+and node.stet (messages and restarts). restore.stet, cut_word.stet and respell.stet work out the
+full text of an edit, and compare texts by letters.stet and words.stet. Enrolling uses fit.stet and
 matching.stet to match cards, and addition.stet for what they add. book.stet, network.stet and
 world.stet are the simulation, and scenario.stet, play.stet and report.stet are the command.
 

@@ -1,5 +1,7 @@
 # Reviews
 
+Bugs 3 and 7 are still open. The others have been fixed.
+
 ## 2027-01-07, at c513979
 
 Three bugs were found. Each puts a wrong text in every book, with no warning. They mostly come from
