@@ -5,29 +5,33 @@ import ./limits { Limits }
 // A question mark isn't here, since it may stand for a letter.
 const punctuation = ascii_set("!\"#$%&'()*+,-./:;<=>@[\\]^_`\{|}~")
 
-pub data Letter {
-  text: Str,
+pub type Letter {
+  pub readonly text: Str,
+
+  // What the card has for it once a person types it. Nothing changes this.
   spelled: Text,
 
-  // If the card has a "?" for it and the book can now keep it, what the book would show.
-  retyped: Text = "",
+  // Whether the card has a "?" instead, left over from when its book was ASCII.
+  is_masked: Bool = false,
 } where not text.is_empty() and not spelled.is_empty()
 
-// Whether a card that now has `typed` still has this letter there.
-pub fn Letter.is_kept_as(self, typed: Letter) -> Bool {
-  typed.spelled == @spelled or typed.spelled == @retyped
+pub fn Letter.on_card(self) -> Str {
+  if @is_masked { "?" } else { @spelled }
 }
 
-pub fn Letter.as_typed_now(self) -> Str {
-  if @retyped == "" { @spelled } else { @retyped }
+// Whether a card that now has `typed` still has this letter there, masked or not.
+pub fn Letter.is_kept_as(self, typed: Letter) -> Bool {
+  typed.on_card() == @on_card() or typed.on_card() == @spelled
 }
 
 pub fn Letter.is_space(self) -> Bool {
-  (char, size) = @spelled.bytes.decode_char(0) else return false
-  size == @spelled.size and unicode.category(char) is :space_separator
+  (char, size) = @on_card().bytes.decode_char(0) else return false
+  size == @on_card().size and unicode.category(char) is :space_separator
 }
 
-pub fn Letter.is_punctuation(self) -> Bool { @spelled.size == 1 and punctuation.has(@spelled[0]) }
+pub fn Letter.is_punctuation(self) -> Bool {
+  @on_card().size == 1 and punctuation.has(@on_card()[0])
+}
 
 // The limits that spelled a card, and those that its book has now.
 pub data Alphabet { earlier: Limits, present: Limits }
@@ -37,14 +41,25 @@ pub fn Alphabet.of(limits: Limits) -> Alphabet { Alphabet { earlier: limits, pre
 // Whether the book now keeps characters that the card has question marks for.
 fn Alphabet.keeps_more(self) -> Bool { @earlier.is_ascii and not @present.is_ascii }
 
-pub fn Alphabet.letters(self, text: Str) -> List<Letter> {
+// Spells a character as the earlier limits did, unless they lost it and the present ones keep it.
+fn Alphabet.letter(self, character: Str, may_be_masked: Bool) -> Letter {
+  spelled = @earlier.spell(character)
+  if not (@keeps_more() and spelled == "?") { return Letter { text: character, spelled } }
+  Letter { text: character, spelled: @present.spell(character), is_masked: may_be_masked }
+}
+
+// For a text that was written under the earlier limits.
+pub fn Alphabet.written_letters(self, text: Str) -> List<Letter> {
   claim text == "" or not result.is_empty()
 
-  unicode.graphemes(text).map(character => {
-    spelled = @earlier.spell(character)
-    retyped: Text = if @keeps_more() and spelled == "?" { @present.spell(character) } else { "" }
-    Letter { text: character, spelled, retyped }
-  })
+  unicode.graphemes(text).map(character => @letter(character, may_be_masked: true))
+}
+
+// For a text that was typed under the present limits, which mask nothing.
+pub fn Alphabet.typed_letters(self, text: Str) -> List<Letter> {
+  claim text == "" or not result.is_empty()
+
+  unicode.graphemes(text).map(character => @letter(character, may_be_masked: false))
 }
 
 // Spells what's on a card as the earlier limits would, but makes no new question marks.
@@ -52,17 +67,7 @@ pub fn Alphabet.spell(self, text: Str) -> Text {
   claim text == "" or result != ""
 
   if not @keeps_more() { return @earlier.spell(text) }
-  retyping_of(@letters(text))
-}
-
-// The same, a letter at a time.
-pub fn Alphabet.typed_letters(self, text: Str) -> List<Letter> {
-  var letters = @letters(text)
-  for edit letter in letters {
-    if letter.retyped != "" { letter.spelled = replace(edit letter.retyped, "") }
-  }
-
-  letters
+  unmasked_spelling_of(@typed_letters(text))
 }
 
 // For a text that's already spelled.
@@ -72,41 +77,44 @@ pub fn card_letters(text: Str) -> List<Letter> {
   unicode.graphemes(text).map(character => Letter { text: character, spelled: character })
 }
 
-// Returns the letters of the full text, and those of its card. A card that's been edited since a
-// refit may have some of them in place of their question marks.
+// Returns the letters of the full text, and those of its card. Where the two agree, they're masked
+// alike: each of the card's question marks knows what it stands for, and the full text has no mask
+// where an edit since the refit has typed over one.
 pub fn Alphabet.read_card(
   self,
   source: Str,
   take shown: List<Letter>,
   typed: [Letter],
 ) -> (List<Letter>, List<Letter>) {
-  var full = @letters(source), before = shown
-  if not @keeps_more() { return (full, before) }
-  in_place = kept_start(full, before)
-  for at in 0..in_place { full[at].spelled = before[at].spelled }
-  show_retyped_spaces(edit full, in_place, typed)
-  for at in 0..in_place { before[at] = Letter { ..full[at], text: before[at].text } }
-  (full, before)
+  var full = @written_letters(source), card = shown
+  if not @keeps_more() { return (full, card) }
+  in_place = kept_start(full, card)
+  for at in 0..in_place {
+    full[at].is_masked = full[at].is_masked and card[at].on_card() == "?"
+  }
+
+  unmask_retyped_spaces(edit full, in_place, typed)
+  for at in 0..in_place { card[at] = Letter { ..full[at], text: card[at].text } }
+  (full, card)
 }
 
 // A space that the card showed as "?" separates words once a person has typed it in that mark's
 // place. If they've left no marks, so does each space of that kind.
-fn show_retyped_spaces(edit full: [Letter], cut: Size, typed: [Letter]) {
+fn unmask_retyped_spaces(edit full: [Letter], cut: Size, typed: [Letter]) {
   start = kept_start(full[..cut], typed)
   end = kept_end(full[start..cut], typed[start..])
   for at in 0..start {
-    if typed[at].is_space() { full[at].spelled = typed[at].spelled }
+    if typed[at].is_space() { full[at].is_masked = false }
   }
 
   for back in 1..=end {
-    letter = typed[typed.size - back]
-    if letter.is_space() { full[cut - back].spelled = letter.spelled }
+    if typed[typed.size - back].is_space() { full[cut - back].is_masked = false }
   }
 
-  if typed.any(letter => letter.spelled == "?") { return }
+  if typed.any(letter => letter.on_card() == "?") { return }
   spaces = Set.of(typed.filter(letter => letter.is_space()).map(letter => letter.spelled))
   for edit letter in full {
-    if spaces.has(letter.retyped) { letter.spelled = letter.retyped }
+    if letter.is_masked and spaces.has(letter.spelled) { letter.is_masked = false }
   }
 }
 
@@ -118,19 +126,20 @@ pub fn text_of(letters: [Letter]) -> Text {
   text
 }
 
+// What the card has for these letters.
 pub fn spelling_of(letters: [Letter]) -> Text {
   var spelling = ""
-  for letter in letters { spelling.add(letter.spelled) }
+  for letter in letters { spelling.add(letter.on_card()) }
   spelling
 }
 
-// The same, with the character that each question mark stands for, if the book can now keep it.
-pub fn retyping_of(letters: [Letter]) -> Text {
+// What it would have if a person typed over every mask.
+pub fn unmasked_spelling_of(letters: [Letter]) -> Text {
   claim letters.is_empty() or result != ""
 
-  var retyping = ""
-  for letter in letters { retyping.add(letter.as_typed_now()) }
-  retyping
+  var spelling = ""
+  for letter in letters { spelling.add(letter.spelled) }
+  spelling
 }
 
 // Counts the letters at the start of the old text that the typed one still begins with.

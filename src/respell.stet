@@ -2,7 +2,7 @@
 // several words alike, as an ASCII one shows "山田 太郎" as "?? ??", so a word is known by its
 // place too.
 import ./letters {
-  Alphabet, Letter, card_letters, is_kept, kept_end, kept_start, retyping_of, shared_end,
+  Alphabet, Letter, card_letters, is_kept, kept_end, kept_start, unmasked_spelling_of, shared_end,
   shared_start, spelling_of, text_of,
 }
 import ./limits { Limits }
@@ -69,12 +69,12 @@ pub fn with_typed_spelling(alphabet: Alphabet, shown: Str, typed: Str, meant: St
   }
 
   var respelled = ""
-  for at, letter in alphabet.letters(meant) {
+  for at, letter in alphabet.written_letters(meant) {
     (typed_letter, is_untouched) = on_card.get(at) else (letter, true)
     kept = typed_letter.text
     spelled = alphabet.earlier.spell(kept)
     is_own = kept != spelled or not (is_untouched or kept == "?")
-    is_lost = alphabet.present.spell(letter.text) != kept and letter.spelled == spelled
+    is_lost = alphabet.present.spell(letter.text) != kept and letter.on_card() == spelled
     respelled.add(if is_own and is_lost { kept } else { letter.text })
   }
 
@@ -160,7 +160,7 @@ fn show_retyped_words(edit before: [Piece], after: [Piece]) {
   var gone = Map<Text, Int>()
   for piece in before { gone.increment(piece.spelled) }
   for piece in after { gone.get_or_insert(piece.spelled, 0) -= 1 }
-  for at, origin in match_in_order(before, after, piece => retyping_of(piece.letters)) {
+  for at, origin in match_in_order(before, after, piece => unmasked_spelling_of(piece.letters)) {
     edit was = before[origin else continue]
     if was.spelled == after[at].spelled or gone[was.spelled] <= 0 { continue }
     gone[was.spelled] -= 1

@@ -4,9 +4,7 @@
 import unicode
 import ./card { Detail }
 import ./cut_word { cut_word_edit }
-import ./letters {
-  Alphabet, Letter, card_letters, kept_end, kept_start, retyping_of, spelling_of, text_of,
-}
+import ./letters { Alphabet, Letter, card_letters, kept_end, kept_start, spelling_of, text_of }
 import ./limits { Limits }
 import ./respell { Partial, respell, with_typed_spelling }
 import ./words {
@@ -30,7 +28,11 @@ pub fn restore(limits: Limits, detail: Detail, source: Str, shown: Str, typed: S
   }
 
   if not limits.respells() { return typed }
-  respell(limits, Partial.whole(alphabet.letters(source)), Partial.whole(card_letters(typed)))
+  respell(
+    limits,
+    Partial.whole(alphabet.written_letters(source)),
+    Partial.whole(card_letters(typed)),
+  )
 }
 
 // The same, for a card that its node may have yet to rewrite. It then shows less of `source` than
@@ -272,7 +274,11 @@ fn changed_last_word(
   was = try words_of(detail, full).get(position)
 
   // The word is followed by the old text, which mustn't lose an "@" that was typed after it.
-  if typed.get(last.end)?.spelled == "@" and full.get(was.end)?.spelled != "@" { return none }
+  if typed[last.end..].first_items(1).any(is_at_sign)
+      and not full[was.end..].first_items(1).any(is_at_sign) {
+    return none
+  }
+
   WordChange { was, now: last }
 }
 
@@ -292,7 +298,7 @@ fn with_new_word(
 fn space_before_hidden_words(full: [Letter], cut: Size) -> Int? {
   for at in cut..full.size {
     space = full[at - 1]
-    if space.is_space() and space.text == space.spelled { return at - 1 }
+    if space.is_space() and space.text == space.on_card() { return at - 1 }
   }
 
   none

@@ -1,12 +1,12 @@
 // Splits a text into words, and compares them with those that a person typed.
 import unicode
 import ./card { Detail }
-import ./letters { Letter, is_kept, retyping_of, shared_start, spelling_of }
+import ./letters { Letter, is_kept, unmasked_spelling_of, shared_start, spelling_of }
 
 // An ending of this many characters is taken to be the same text, even if it starts inside a word.
 pub const convincing_overlap = 4
 
-pub fn is_at_sign(letter: Letter) -> Bool { letter.spelled == "@" }
+pub fn is_at_sign(letter: Letter) -> Bool { letter.on_card() == "@" }
 
 pub fn separates_words(detail: Detail, letter: Letter) -> Bool {
   letter.is_space() or (detail is :email and is_at_sign(letter))
@@ -38,7 +38,7 @@ pub fn shared_words(was: [Word], typed: [Word]) -> Int {
 }
 
 pub fn keeps_a_word(detail: Detail, was: [Letter], typed: [Letter]) -> Bool {
-  old_words = word_set(detail, "{spelling_of(was)} {retyping_of(was)}")
+  old_words = word_set(detail, "{spelling_of(was)} {unmasked_spelling_of(was)}")
   word_set(detail, spelling_of(typed)).has_any(old_words)
 }
 
