@@ -2,7 +2,8 @@
 // "Gate code 44, ring twice" then means "Gate code 4471, ring twice".
 import unicode
 import ./card { Detail }
-import ./letters { Alphabet, Letter, kept_end, kept_start, spelling_of, text_of }
+import ./letters { Letter, kept_end, kept_start, spelling_of, text_of }
+import ./typing { TextEdit, Typing }
 import ./words { Word, convincing_overlap, keeps_a_word, shared_words, words_of }
 
 // Either way, the card and the full text then have as much of the cut word as each other.
@@ -15,13 +16,18 @@ pub data StemEdit {
   source: Text,
   shown: Text,
   typed: Text,
-  passed: Size,  // The characters of `source` that the card goes on past.
+  reached: Size,  // Where the stem ends in `source`.
 
   // What's meant in place of the characters of `typed` from `start` to `end`.
   insertion: Text,
   start: Size,
   end: Size,
 } where not insertion.is_empty()
+
+pub fn StemEdit.in_place_of(self, change: TextEdit) -> TextEdit {
+  typing = Typing { source: @source, shown: @shown, typed: @typed }
+  TextEdit { ..change, typing, reached: @reached }
+}
 
 // `meant` is the full text for the shortened edit.
 pub fn StemEdit.with_whole_word(self, meant: Str) -> Text {
@@ -33,16 +39,10 @@ pub fn StemEdit.with_whole_word(self, meant: Str) -> Text {
 }
 
 // Returns none if no word is cut, or if the cut word ends the card and nothing was added to it.
-pub fn cut_word_edit(
-  alphabet: Alphabet,
-  detail: Detail,
-  source: Str,
-  shown: Str,
-  typed: Str,
-  is_full: Bool,
-) -> CutWordEdit? {
+pub fn cut_word_edit(change: TextEdit) -> CutWordEdit? {
   claim if result is some(:of_stem(short)) { short.typed != "" }
 
+  TextEdit { typing: Typing { source, shown, typed }, detail, alphabet, is_full, .. } = change
   after = alphabet.typed_letters(typed)
   (full, before) = alphabet.read_card(source, alphabet.typed_letters(shown), after)
   cut = try find_cut_word(detail, full, before)
@@ -81,7 +81,7 @@ pub fn cut_word_edit(
     source: without(full, cut.stem.end, taken_end),
     shown: without(before, cut.stem.end, seen_end),
     typed: without(after, found.stem_end, found.end),
-    passed: cut.stem.end - 1,
+    reached: cut.stem.end,
     insertion: text_of(
       own_stem + hidden + cut.tail[..kept] + tail[kept..] + full[cut.whole.end..taken_end]
     ),

@@ -34,7 +34,7 @@ pub fn Letter.is_punctuation(self) -> Bool {
 }
 
 // The limits that spelled a card, and those that its book has now.
-pub data Alphabet { earlier: Limits, present: Limits }
+pub data Alphabet { earlier: read Limits, present: read Limits }
 
 pub fn Alphabet.of(limits: Limits) -> Alphabet { Alphabet { earlier: limits, present: limits } }
 

@@ -1,8 +1,10 @@
 // Lifts a person's edits from a book's card into the full contact.
 import ./card { Card, Detail, Field, differences, displaced_numbers, has_moved }
 import ./contact { Contact, NodeId }
+import ./letters { Alphabet }
 import ./limits { Limits }
-import ./restore { restore_refitted }
+import ./restore { restore }
+import ./typing { Typing }
 
 // What a node believes about one card in its book.
 pub data View {
@@ -244,9 +246,6 @@ fn View.follow_hidden_changes(edit self, contact: Contact, limits: Limits) {
   }
 }
 
-// The book showed a field's `source` as `shown`, and a person changed that to `typed`.
-data Typing { source: Str, shown: Str, typed: Str }
-
 // Returns what a person meant by a value that their book may have distorted. If the contact already
 // has a value that would look the same there, such as a number that the book had no room for, it
 // keeps its spelling. `current` leaves out what an enrolled card added, which loses to any edit.
@@ -264,8 +263,7 @@ fn full_value(
     :phone(_) => if limits.has_plain_numbers and current != "" { current } else { typing.typed }
     :detail(detail) => {
       if limits.store_detail(detail, current) == typing.typed { return current }
-      stricter = earlier else limits
-      restore_refitted(limits, stricter, detail, typing.source, typing.shown, typing.typed)
+      restore(Alphabet { earlier: earlier else limits, present: limits }, detail, typing)
     }
   }
 }

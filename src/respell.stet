@@ -6,6 +6,7 @@ import ./letters {
   shared_start, spelling_of, text_of,
 }
 import ./limits { Limits }
+import ./typing { Typing }
 
 // A text of which only the first `in_sight` letters are on a card.
 pub data Partial { letters: [Letter], in_sight: Size }
@@ -51,20 +52,20 @@ pub fn respell(limits: Limits, source: Partial, text: Partial) -> Text {
   respelled
 }
 
-// `meant` was worked out as if `typed` were in the alphabet of the earlier limits. This gives back
-// the case and accents that the person typed, and that the book's present limits kept.
-pub fn with_typed_spelling(alphabet: Alphabet, shown: Str, typed: Str, meant: Str) -> Text {
+// `meant` was worked out as if the typing were in the alphabet of the earlier limits. This gives
+// back the case and accents that the person typed, and that the book's present limits kept.
+pub fn with_typed_spelling(alphabet: Alphabet, typing: Typing, meant: Str) -> Text {
   claim meant == "" or result != ""
 
-  (shown_letters, typed_letters) = (card_letters(shown), card_letters(typed))
-  before = Set.of(pieces_of(Partial.whole(shown_letters)).map(piece => piece.text()))
-  after = pieces_of(Partial.whole(typed_letters))
+  (shown_letters, typed_letters) = (card_letters(typing.shown), card_letters(typing.typed))
+  shown = Set.of(pieces_of(Partial.whole(shown_letters)).map(piece => piece.text()))
+  typed = pieces_of(Partial.whole(typed_letters))
   var on_card = List<(Letter, Bool)>()
-  for at, piece in after {
+  for at, piece in typed {
     // The book may have cut the last word.
     text = piece.text()
     is_untouched =
-      before.has(text) or (at == after.size - 1 and before.any(word => word.starts_with(text)))
+      shown.has(text) or (at == typed.size - 1 and shown.any(word => word.starts_with(text)))
     on_card.append(piece.letters.map(letter => (letter, is_untouched)))
   }
 

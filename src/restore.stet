@@ -7,6 +7,7 @@ import ./cut_word { cut_word_edit }
 import ./letters { Alphabet, Letter, card_letters, kept_end, kept_start, spelling_of, text_of }
 import ./limits { Limits }
 import ./respell { Partial, respell, with_typed_spelling }
+import ./typing { TextEdit, Typing }
 import ./words {
   Word, convincing_overlap, is_at_sign, keeps_a_word, separates_words, shared_words, starts_word,
   without_end_blanks, words_of,
@@ -15,94 +16,69 @@ import ./words {
 // Endings are compared this far back and no further, which keeps the search linear.
 const compared_overlap = 32
 
-// The book showed `source` as `shown`, and a person changed that to `typed`. Returns the full text
-// that they meant.
-pub fn restore(limits: Limits, detail: Detail, source: Str, shown: Str, typed: Str) -> Text {
-  claim (result == "") == (typed == "")
+// Returns the full text that a person meant.
+pub fn restore(alphabet: Alphabet, detail: Detail, typing: Typing) -> Text {
+  claim (result == "") == (typing.typed == "")
 
-  if typed == "" { return "" }
-  alphabet = Alphabet.of(limits)
-  if limits.room.get(detail) is some(room) {
-    is_full = unicode.grapheme_count(typed) >= room
-    return complete(alphabet, detail, source, shown, typed, is_full)
+  if typing.typed == "" { return "" }
+  limits = alphabet.present
+  room = limits.room.get(detail)
+  is_full = room is some(most) and unicode.grapheme_count(typing.typed) >= most
+  if typing.shown != limits.store_detail(detail, typing.source) {
+    // If earlier limits left the field empty, the person saw nothing to build on.
+    if typing.shown == "" { return typing.typed }
+    return restore_outdated(TextEdit { typing, detail, alphabet, is_full })
   }
 
-  if not limits.respells() { return typed }
-  respell(
-    limits,
-    Partial.whole(alphabet.written_letters(source)),
-    Partial.whole(card_letters(typed)),
-  )
+  // The card is just what the present limits make of the text, so earlier ones don't matter.
+  if room is none { return restore_uncut(limits, typing) }
+  complete(TextEdit { typing, detail, alphabet: Alphabet.of(limits), is_full })
 }
 
-// The same, for a card that its node may have yet to rewrite. It then shows less of `source` than
-// it could, because of stricter `earlier` limits or because an edit has made room. A book that can
-// now keep "Søren Holm" has "S?REN H" until then.
-pub fn restore_refitted(
-  limits: Limits,
-  earlier: Limits,
-  detail: Detail,
-  source: Str,
-  shown: Str,
-  typed: Str,
-) -> Text {
-  claim (result == "") == (typed == "")
+// A book that never cuts the text can only have respelled it.
+fn restore_uncut(limits: Limits, typing: Typing) -> Text {
+  claim typing.typed == "" or result != ""
 
-  if shown == limits.store_detail(detail, source) {
-    return restore(limits, detail, source, shown, typed)
-  }
-
-  if shown == "" or typed == "" { return typed }
-  is_full = limits.room.get(detail) is some(room) and unicode.grapheme_count(typed) >= room
-  complete_refitted(Alphabet { earlier, present: limits }, detail, source, shown, typed, is_full)
+  if not limits.respells() { return typing.typed }
+  full = Alphabet.of(limits).written_letters(typing.source)
+  respell(limits, Partial.whole(full), Partial.whole(card_letters(typing.typed)))
 }
 
-fn complete_refitted(
-  alphabet: Alphabet,
-  detail: Detail,
-  source: Str,
-  shown: Str,
-  typed: Str,
-  is_full: Bool,
-  passed: Size = 0,
-) -> Text {
-  claim typed == "" or result != ""
+// For a card that its node has yet to rewrite. It shows less of the text than it could, because of
+// stricter earlier limits or because an edit has made room. A book that can now keep "Søren Holm"
+// has "S?REN H" until then.
+fn restore_outdated(change: TextEdit) -> Text {
+  claim change.typing.typed == "" or result != ""
 
-  before: Text = match cut_word_edit(alphabet, detail, source, shown, typed, is_full) {
-    none => shown
-    some(:of_whole_word(whole)) => whole
+  match cut_word_edit(change) {
+    none => complete_in_earlier_alphabet(change)
+    some(:of_whole_word(shown)) =>
+      complete_in_earlier_alphabet(TextEdit { ..change, typing: Typing { ..change.typing, shown } })
 
     // The source is now shorter, and earlier edits may have left another cut word in it.
-    some(:of_stem(short)) => return short.with_whole_word(
-      complete_refitted(
-        alphabet, detail, short.source, short.shown, short.typed, is_full, short.passed,
-      )
-    )
+    some(:of_stem(short)) => short.with_whole_word(restore_outdated(short.in_place_of(change)))
   }
-
-  (was, now) = (alphabet.spell(before), alphabet.spell(typed))
-  meant = complete(alphabet, detail, source, was, now, is_full, passed)
-  with_typed_spelling(alphabet, before, typed, meant)
 }
 
-// The text isn't completed from its first `passed` characters.
-fn complete(
-  alphabet: Alphabet,
-  detail: Detail,
-  source: Str,
-  shown: Str,
-  typed: Str,
-  is_full: Bool,
-  passed: Size = 0,
-) -> Text {
-  claim typed == "" or result != ""
+// Completes the text as if the book still spelled as it did, and then gives back what it now keeps.
+fn complete_in_earlier_alphabet(change: TextEdit) -> Text {
+  claim change.typing.typed == "" or result != ""
 
-  meant = restore_words(alphabet, detail, source, shown, typed, is_full, passed)
+  (alphabet, typing) = (change.alphabet, change.typing)
+  (shown, typed) = (alphabet.spell(typing.shown), alphabet.spell(typing.typed))
+  meant = complete(TextEdit { ..change, typing: Typing { ..typing, shown, typed } })
+  with_typed_spelling(alphabet, typing, meant)
+}
+
+// Gives what was typed whichever of the hidden part still belongs to it.
+fn complete(change: TextEdit) -> Text {
+  claim change.typing.typed == "" or result != ""
+
+  meant = restore_words(change)
 
   // Whatever became of the words before an email's "@", its domain only changes if a person did
   // that.
-  if detail is :email
-      and untouched_domain(alphabet.earlier, source, shown, typed, is_full) is some(domain) {
+  if change.detail is :email and untouched_domain(change) is some(domain) {
     return "{meant.cut('@').0}@{domain}"
   }
 
@@ -110,27 +86,22 @@ fn complete(
 }
 
 // Returns what follows the email's "@", unless the card shows that a person changed it.
-fn untouched_domain(limits: Limits, source: Str, shown: Str, typed: Str, is_full: Bool) -> Str? {
-  domain = try source.cut('@').1
-  is_untouched = match typed.cut('@').1 {
-    some(kept) => limits.spell(domain).starts_with(kept) and (is_full or shown.cut('@').1 == kept)
-    none => is_full or not shown.has('@')
+fn untouched_domain(change: TextEdit) -> Str? {
+  typing = change.typing
+  domain = try typing.source.cut('@').1
+  is_untouched = match typing.typed.cut('@').1 {
+    some(kept) => change.alphabet.earlier.spell(domain).starts_with(kept)
+      and (change.is_full or typing.shown.cut('@').1 == kept)
+    none => change.is_full or not typing.shown.has('@')
   }
 
   if is_untouched { domain } else { none }
 }
 
-fn restore_words(
-  alphabet: Alphabet,
-  detail: Detail,
-  source: Str,
-  shown: Str,
-  typed: Str,
-  is_full: Bool,
-  passed: Size,
-) -> Text {
-  claim typed == "" or result != ""
+fn restore_words(change: TextEdit) -> Text {
+  claim change.typing.typed == "" or result != ""
 
+  TextEdit { typing: Typing { source, shown, typed }, detail, alphabet, is_full, reached } = change
   limits = alphabet.earlier
   after = card_letters(typed)
   (full, before) = alphabet.read_card(source, card_letters(shown), after)
@@ -144,12 +115,12 @@ fn restore_words(
 
   // If the book had room for both texts, the card has all that was meant.
   is_cut = is_full or has_hidden_part
-  if is_cut and changed_earlier_word(detail, full, before, after, is_full) is some(change) {
-    return with_new_word(limits, full, before.size, after, change)
+  if is_cut and changed_earlier_word(detail, full, before, after, is_full) is some(word) {
+    return with_new_word(limits, full, before.size, after, word)
   }
 
-  if is_full and changed_word_before_space(detail, full, before, after) is some(change) {
-    return with_new_word(limits, full, before.size, after, change)
+  if is_full and changed_word_before_space(detail, full, before, after) is some(word) {
+    return with_new_word(limits, full, before.size, after, word)
   }
 
   // Completing a text from a word that's still on the card would repeat it.
@@ -157,7 +128,7 @@ fn restore_words(
   skipped = if is_all_on_card {
     full.size
   } else {
-    max(passed, unchanged_start(detail, full, after))
+    max(reached - 1, unchanged_start(detail, full, after))
   }
 
   var resumed = resume_point(detail, full, skipped, before.size, after, is_full)
@@ -171,8 +142,8 @@ fn restore_words(
     return with_rest(limits, full, max(at, before.size), after, full[at..])
   }
 
-  if is_cut and changed_last_word(detail, full, before, after, is_full) is some(change) {
-    return with_new_word(limits, full, before.size, after, change)
+  if is_cut and changed_last_word(detail, full, before, after, is_full) is some(word) {
+    return with_new_word(limits, full, before.size, after, word)
   }
 
   // The last word was changed or removed. The words after it stay if any word in sight did.

@@ -1,9 +1,20 @@
 import ./samples { handset, with_word }
 
+fn restored(
+  earlier: Limits,
+  present: Limits,
+  detail: Detail,
+  source: Str,
+  shown: Str,
+  typed: Str,
+) -> Text {
+  restore(Alphabet { earlier, present }, detail, Typing { source, shown, typed })
+}
+
 // A person types over the text that a book with these limits shows for `full`.
 fn retyped_in(limits: Limits, detail: Detail, full: Str, typed: Str) -> Text {
   shown = limits.store_detail(detail, full)
-  restore(limits, detail, full, shown, limits.store_detail(detail, typed))
+  restored(limits, limits, detail, full, shown, limits.store_detail(detail, typed))
 }
 
 fn retyped(limits: Limits, full: Str, typed: Str) -> Text { retyped_in(limits, :name, full, typed) }
@@ -222,7 +233,7 @@ test "typing just what the card shows changes nothing, with or without its last 
   for room in 1..=40 {
     limits = Limits { room: Map.of_pairs([(detail, room)]), is_ascii }
     shown = limits.store_detail(detail, text)
-    expect restore(limits, detail, text, shown, shown.trim_end()) == text
+    expect restored(limits, limits, detail, text, shown, shown.trim_end()) == text
   }
 }
 
@@ -267,8 +278,8 @@ test "changing only the part of an email before its @ keeps the domain, wherever
     for local in rewordings(seen, joint, labels[3].text) {
       typed = "{local}{shown[seen.size..]}"
       if typed == "" { continue }
-      restored = retyped_in(limits, :email, email, typed)
-      expect restored.ends_with(domain) and restored.count("@") == 1
+      meant = retyped_in(limits, :email, email, typed)
+      expect meant.ends_with(domain) and meant.count("@") == 1
     }
   }
 }
@@ -361,7 +372,8 @@ test "a word that's added to a name is kept" {
 test "a company or a note isn't changed by its last word" {
   detail = each(Detail.company, :note)
   limits = Limits { room: Map.of_pairs([(detail, 11)]) }
-  expect restore(limits, detail, "Chris Williams", "Chris Willi", "Christopher") == "Christopher"
+  expect restored(limits, limits, detail, "Chris Williams", "Chris Willi", "Christopher")
+    == "Christopher"
 }
 
 fn note_in_room(room: Size, full: Str, typed: Str) -> Text {
@@ -413,8 +425,14 @@ const plain_book = Limits { is_ascii: true, is_upper_case: true }
 // A person edits `full` in a book that respells it, and leaves every word of `meant` that's there.
 fn expect_meant(detail: Detail, full: [Str], meant: [Str]) {
   (source, text) = (full.join(" "), meant.join(" "))
-  expect restore(plain_book, detail, source, plain_book.spell(source), plain_book.spell(text))
-    == text
+  expect restored(
+    plain_book,
+    plain_book,
+    detail,
+    source,
+    plain_book.spell(source),
+    plain_book.spell(text),
+  ) == text
 }
 
 test "words that aren't changed stay as they were, whichever others look like them" (
@@ -508,8 +526,8 @@ test "adding to the end of a word never puts question marks in it, wherever the 
       end = words[..=at].sum(word => word.text.char_count()) + at
       if end >= room { continue }
       for ending in endings {
-        restored = retyped_in(limits, detail, text, "{shown[..end]}{ending}{shown[end..]}")
-        expect not restored.char_list()[..end].has('?')
+        meant = retyped_in(limits, detail, text, "{shown[..end]}{ending}{shown[end..]}")
+        expect not meant.char_list()[..end].has('?')
       }
     }
   }
@@ -589,7 +607,7 @@ test "a book with room for both texts means exactly what was typed" (
 ) {
   (before, after) = (joined(full), joined(typed))
   limits = Limits { room: Map.of_pairs([(detail, max(before.size, after.size) + 1)]) }
-  expect restore(limits, detail, before, before, after) == after
+  expect restored(limits, limits, detail, before, before, after) == after
 }
 
 test "the restored text still begins with what was typed" (
@@ -599,8 +617,8 @@ test "the restored text still begins with what was typed" (
   typed: List<Piece>,
 ) {
   limits = name_book(room, is_plain)
-  restored = retyped(limits, joined(full), joined(typed))
-  expect limits.spell(restored).starts_with(limits.store_detail(:name, joined(typed)).trim_end())
+  meant = retyped(limits, joined(full), joined(typed))
+  expect limits.spell(meant).starts_with(limits.store_detail(:name, joined(typed)).trim_end())
 }
 
 // Unicode's space separators, apart from the ordinary one.
@@ -680,7 +698,7 @@ test "in an ASCII book, another space is just a character that it can't show" (
 // The book showed `full` under `earlier` limits, and a person types over that under its new ones.
 fn retyped_after(earlier: Limits, limits: Limits, detail: Detail, full: Str, typed: Str) -> Text {
   shown = limits.store_detail(detail, earlier.store_detail(detail, full))
-  restore_refitted(limits, earlier, detail, full, shown, limits.store_detail(detail, typed))
+  restored(earlier, limits, detail, full, shown, limits.store_detail(detail, typed))
 }
 
 // The handset has lost all its limits, and still shows "S?REN ANDRES" or "ALEXANDRIA M".
@@ -775,7 +793,7 @@ test "a word that's retyped in an upper-case book gets its case back" {
 
 test "a second edit doesn't take a word that the first one typed for question marks" {
   full = "Олег Иван Петров"
-  expect restore_refitted(Limits {}, ascii_book, :name, full, "Олег ???? ??????", "???? ??????")
+  expect restored(ascii_book, Limits {}, :name, full, "Олег ???? ??????", "???? ??????")
     == "Иван Петров"
 }
 
@@ -903,7 +921,7 @@ test "a word that's added after a cut one isn't completed from it" {
 
 test "a cut word that's been added to keeps its end when it's pushed off the card" {
   (earlier, limits) = (name_book(7, false), name_book(10, false))
-  expect restore_refitted(limits, earlier, :name, "Chris Williams Jr", "Chris W Jr", "Alexandria")
+  expect restored(earlier, limits, :name, "Chris Williams Jr", "Chris W Jr", "Alexandria")
     == "Alexandria Williams Jr"
 }
 
@@ -915,7 +933,7 @@ test "a cut word that's been added to can still be changed, or left on its own" 
     ("Gate code 44", "Gate code 4471 twice"),
     ("44, ring", "4471, ring twice"),
   )
-  expect restore_refitted(Limits {}, earlier, :note, full, shown, typed) == meant
+  expect restored(earlier, Limits {}, :note, full, shown, typed) == meant
 }
 
 test "only a space after an email's cut word gives it its end" {
@@ -927,7 +945,7 @@ test "only a space after an email's cut word gives it its end" {
 
 test "a cut word whose end gains a space in upper case doesn't hang the node" {
   earlier = Limits { ..short_book(:name, 1, false), is_upper_case: true }
-  expect restore_refitted(Limits {}, earlier, :name, "a \u{345}b c", "A c", "x") == "x"
+  expect restored(earlier, Limits {}, :name, "a \u{345}b c", "A c", "x") == "x"
 }
 
 test "a cut word goes on from its own place, though a hidden word begins like it" {
