@@ -32,6 +32,17 @@ pub fn words_of(detail: Detail, text: [Letter]) -> List<Word> {
   words
 }
 
+// A text's letters, and the words that they make.
+pub data Passage { letters: [Letter], words: List<Word> }
+
+pub fn Passage.new(detail: Detail, letters: [Letter]) -> Passage {
+  Passage { letters, words: words_of(detail, letters) }
+}
+
+pub fn Passage.has_at_sign_after(self, word: Word) -> Bool {
+  @letters.get(word.end) is some(next) and is_at_sign(next)
+}
+
 // Counts the words at the start of the old text that the typed one still begins with.
 pub fn shared_words(was: [Word], typed: [Word]) -> Int {
   shared_start(was, typed, (word, now) => word.is_kept_as(now))
