@@ -26,8 +26,11 @@ pub fn Letter.is_kept_as(self, typed: Letter) -> Bool {
 
 pub fn Letter.is_space(self) -> Bool {
   (char, size) = @on_card().bytes.decode_char(0) else return false
-  size == @on_card().size and unicode.category(char) is :space_separator
+  size == @on_card().size and is_space_char(char)
 }
+
+// Any of Unicode's spaces, which a tab and a line break aren't.
+pub fn is_space_char(char: Char) -> Bool { unicode.category(char) is :space_separator }
 
 pub fn Letter.is_punctuation(self) -> Bool {
   @on_card().size == 1 and punctuation.has(@on_card()[0])

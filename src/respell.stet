@@ -13,10 +13,11 @@ pub data Partial { letters: [Letter], in_sight: Size }
 
 pub fn Partial.whole(letters: [Letter]) -> Partial { Partial { letters, in_sight: letters.size } }
 
-// A word, or one character that separates words.
+// A word, or one character that separates words. Unlike the words of words.stet, these end at
+// punctuation too, so that "Wa?esa-Nowak" still has the word "Wa?esa".
 data Piece {
   letters: [Letter],
-  spelled: Text,
+  look: Text,      // What it's matched by: as the card has it, or as a person has retyped it.
   in_sight: Size,  // How many of its letters are on the card.
   is_word: Bool,
   place: (Int, Int),  // The spaces before it, and the pieces since the last of them.
@@ -28,7 +29,7 @@ pub fn respell(limits: Limits, source: Partial, text: Partial) -> Text {
 
   var before = pieces_of(source)
   after = pieces_of(text)
-  if limits.is_ascii and after.any(piece => not piece.spelled.is_ascii()) {
+  if limits.is_ascii and after.any(piece => not piece.look.is_ascii()) {
     show_retyped_words(edit before, after)
   }
 
@@ -43,9 +44,9 @@ pub fn respell(limits: Limits, source: Partial, text: Partial) -> Text {
     }
 
     // A stray accent would join the character before it, and no longer be the one that was typed.
-    previous = after.get(at - 1)?.spelled else ""
-    looks_the_same = meant == typed
-      or limits.spell("{previous}{meant}") == limits.spell("{previous}{piece.spelled}")
+    previous = after.get(at - 1)?.look else ""
+    looks_the_same =
+      meant == typed or limits.spell("{previous}{meant}") == limits.spell("{previous}{piece.look}")
     respelled.add(if looks_the_same { meant } else { typed })
   }
 
@@ -93,7 +94,7 @@ fn Piece.spelled_as(self, origin: Piece, limits: Limits) -> Text {
   claim result != ""
 
   if @in_sight == 0 { return @text() }
-  if @spelled == origin.spelled or is_kept(origin.letters, @letters) { return origin.text() }
+  if @look == origin.look or is_kept(origin.letters, @letters) { return origin.text() }
   if not limits.is_ascii { return @text() }
   shared = @shared_with(origin)
   var meant = ""
@@ -140,7 +141,7 @@ fn pieces_of(text: Partial) -> List<Piece> {
     in_sight = (text.in_sight - start).clamp(0, letters.size)
     pieces.push(Piece {
       letters,
-      spelled: spelling_of(letters),
+      look: spelling_of(letters),
       in_sight,
       is_word: word_size > 0,
       place,
@@ -159,13 +160,13 @@ fn show_retyped_words(edit before: [Piece], after: [Piece]) {
   // With as many words as before, their places tell them apart.
   if before.size == after.size { return }
   var gone = Map<Text, Int>()
-  for piece in before { gone.increment(piece.spelled) }
-  for piece in after { gone.get_or_insert(piece.spelled, 0) -= 1 }
+  for piece in before { gone.increment(piece.look) }
+  for piece in after { gone.get_or_insert(piece.look, 0) -= 1 }
   for at, origin in match_in_order(before, after, piece => unmasked_spelling_of(piece.letters)) {
     edit was = before[origin else continue]
-    if was.spelled == after[at].spelled or gone[was.spelled] <= 0 { continue }
-    gone[was.spelled] -= 1
-    was.spelled = after[at].spelled
+    if was.look == after[at].look or gone[was.look] <= 0 { continue }
+    gone[was.look] -= 1
+    was.look = after[at].look
   }
 }
 
@@ -174,13 +175,13 @@ fn show_retyped_words(edit before: [Piece], after: [Piece]) {
 fn find_origins(before: [Piece], after: [Piece]) -> List<Int?> {
   // A word that was completed from the hidden part isn't in the book's spelling, so it isn't taken
   // for an earlier one that looks like it.
-  var start = shared_start(before, after, (was, now) => was.spelled == now.text())
+  var start = shared_start(before, after, (was, now) => was.look == now.text())
   if first_has_grown(before[start..], after[start..]) { start += 1 }
-  end = shared_end(before[start..], after[start..], (was, now) => was.spelled == now.spelled)
+  end = shared_end(before[start..], after[start..], (was, now) => was.look == now.look)
   between = match_in_order(
     before[start..before.size - end],
     after[start..after.size - end],
-    piece => piece.spelled,
+    piece => piece.look,
   )
   List.filled_by(start, at => some(at))
     + between.map(origin => origin.map(at => start + at))
@@ -192,7 +193,7 @@ fn find_origins(before: [Piece], after: [Piece]) -> List<Int?> {
 fn first_has_grown(before: [Piece], after: [Piece]) -> Bool {
   was = before.first() else return false
   now = after.first() else return false
-  if not (was.spelled.has('?') and now.spelled.starts_with(was.spelled)) { return false }
+  if not (was.look.has('?') and now.look.starts_with(was.look)) { return false }
   past_next_space = after.filter(piece => piece.place.0 > now.place.0)
   is_pushed_along = count_alike(past_next_space, was) >= count_alike(before, was)
   has_moved_up = count_alike(after, now) <= count_alike(before, now)
@@ -200,7 +201,7 @@ fn first_has_grown(before: [Piece], after: [Piece]) -> Bool {
 }
 
 fn count_alike(pieces: [Piece], word: Piece) -> Int {
-  pieces.count(piece => piece.spelled == word.spelled)
+  pieces.count(piece => piece.look == word.look)
 }
 
 // Finds each piece of `after` in `before`. Words that look alike keep their order, and if there are

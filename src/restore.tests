@@ -680,6 +680,24 @@ test "spaces of different kinds in one text each stay as they are" {
     == "Call\u{a0}after six,\u{2009}never\u{3000}on Sundays"
 }
 
+test "a tab, a line break or an accented space doesn't end a word that's changed" {
+  gap = each("\t", "\n", "\u{c}", "\r", " \u{301}")
+  expect in_room(12, "Chris{gap}Williams", "Christopher{gap}Willia") == "Christopher{gap}"
+}
+
+test "a tab, a line break or an accented space does end a word that's kept" {
+  gap = each("\t", "\n", "\u{c}", "\r", " \u{301}")
+  expect note_in_room(12, "Call{gap}after six never", "Call{gap}me") == "Call{gap}me never"
+  expect note_in_room(12, "Call_after six never", "Call_me") == "Call_me"
+  expect email_in_room(12, "jo@\u{301}example.com home", "jo") == "jo home"
+}
+
+test "a tab or a line break at the cut can be dropped like a space" {
+  gap = each("\t", "\n", "\u{c}", "\r")
+  expect note_in_room(5, "Call{gap}after six", "Call") == "Call{gap}after six"
+  expect note_in_room(5, "Call_after six", "Call") == "Call"
+}
+
 test "in an ASCII book, another space is just a character that it can't show" (
   detail: Detail,
   words: [Lookalike; 3],

@@ -1,7 +1,8 @@
-// Splits a text into words, and compares them with those that a person typed.
+// Splits a text into words, and compares them with those that a person typed. `words_of` says where
+// a word begins and ends, for every rule that needs its place.
 import unicode
 import ./card { Detail }
-import ./letters { Letter, is_kept, unmasked_spelling_of, shared_start, spelling_of }
+import ./letters { Letter, is_kept, is_space_char, unmasked_spelling_of, shared_start, spelling_of }
 
 // An ending of this many characters is taken to be the same text, even if it starts inside a word.
 pub const convincing_overlap = 4
@@ -48,18 +49,21 @@ pub fn shared_words(was: [Word], typed: [Word]) -> Int {
   shared_start(was, typed, (word, now) => word.is_kept_as(now))
 }
 
+// The two questions below need no places, and go by a looser rule, which looks at each Char and not
+// at whole letters. It differs from `words_of` in two ways: a tab, a line break or a form feed is
+// blank too, and a space or an "@" still separates words if it carries an accent. So "Call\tme" is
+// one word, yet it keeps a word of "Call\tafter". One rule for both would change some answers.
+fn is_blank(char: Char) -> Bool { is_space_char(char) or char is '\t' | '\n' | '\u{c}' | '\r' }
+
+// Whether the typed text has any word of the old one, wherever that is, and masked or not.
 pub fn keeps_a_word(detail: Detail, was: [Letter], typed: [Letter]) -> Bool {
-  old_words = word_set(detail, "{spelling_of(was)} {unmasked_spelling_of(was)}")
-  word_set(detail, spelling_of(typed)).has_any(old_words)
+  old_words = loose_words(detail, "{spelling_of(was)} {unmasked_spelling_of(was)}")
+  loose_words(detail, spelling_of(typed)).has_any(old_words)
 }
 
-fn word_set(detail: Detail, text: Str) -> Set<Text> {
+fn loose_words(detail: Detail, text: Str) -> Set<Text> {
   spaced: Text = if detail is :email { text.replace("@", " ") } else { text }
   Set.of(unicode.split_where(spaced, is_blank).filter(word => word != "").map(word => "{word}"))
 }
 
 pub fn without_end_blanks(text: Str) -> Str { unicode.split_suffix_where(text, is_blank).0 }
-
-fn is_blank(char: Char) -> Bool {
-  char is '\t' | '\n' | '\u{c}' | '\r' or unicode.category(char) is :space_separator
-}
