@@ -53,7 +53,7 @@ fn Alphabet.letter(self, character: Str, may_be_masked: Bool) -> Letter {
 
 // For a text that was written under the earlier limits.
 pub fn Alphabet.written_letters(self, text: Str) -> List<Letter> {
-  claim text == "" or not result.is_empty()
+  claim result.is_empty() == (text == "")
 
   unicode.graphemes(text).map(character => @letter(character, may_be_masked: true))
 }
@@ -89,6 +89,8 @@ pub fn Alphabet.read_card(
   take shown: List<Letter>,
   typed: [Letter],
 ) -> (List<Letter>, List<Letter>) {
+  claim result.0.is_empty() == (source == "")
+
   var full = @written_letters(source), card = shown
   if not @keeps_more() { return (full, card) }
   in_place = kept_start(full, card)

@@ -34,7 +34,10 @@ pub fn meaning_of(change: TextEdit, full: [Letter], shown: [Letter], typed: [Let
   claim if result is :unchanged { not full.is_empty() }
   claim if result is :new_word(_, typed_end) { typed_end > 0 }
 
+  // 1. No word has changed, so the other rules must not start guessing.
   detail = change.detail
+  if shown.size < full.size and drops_separator(detail, shown, typed) { return :unchanged }
+
   texts = Comparison {
     detail,
     is_full: change.is_full,
@@ -43,9 +46,6 @@ pub fn meaning_of(change: TextEdit, full: [Letter], shown: [Letter], typed: [Let
     shown: Passage(detail, shown),
     typed: Passage(detail, typed),
   }
-
-  // 1. No word has changed, so the other rules must not start guessing.
-  if texts.drops_separator() { return :unchanged }
 
   // 2. This knows the word's own place. Completion might go on from another that looks the same.
   word = texts.first_changed_word()
@@ -62,23 +62,22 @@ pub fn meaning_of(change: TextEdit, full: [Letter], shown: [Letter], typed: [Let
   if texts.space_before_kept_words() is some(at) { :keeps_hidden_words(at) } else { :replaced }
 }
 
+// Rule 1: whether all that's gone is the space or the "@" at the cut.
+fn drops_separator(detail: Detail, shown: [Letter], typed: [Letter]) -> Bool {
+  (was, now) = (spelling_of(shown), as_shown(shown, typed))
+  now == without_end_blanks(was) or (detail is :email and was == "{now}@")
+}
+
+// Spells the typed text with the card's own question marks, as far as it begins as the card did.
+fn as_shown(shown: [Letter], typed: [Letter]) -> Text {
+  kept = kept_start(shown, typed)
+  spelling_of(shown[..kept]) + spelling_of(typed[kept..])
+}
+
 // How many of the full text's letters the card showed.
 fn Comparison.cut(self) -> Size { @shown.letters.size }
 
 fn Comparison.has_hidden_part(self) -> Bool { @cut() < @full.letters.size }
-
-// Spells the typed text with the card's own question marks, as far as it begins as the card did.
-fn Comparison.typed_as_shown(self) -> Text {
-  kept = kept_start(@shown.letters, @typed.letters)
-  spelling_of(@shown.letters[..kept]) + spelling_of(@typed.letters[kept..])
-}
-
-// Rule 1: whether all that's gone is the space or the "@" at the cut.
-fn Comparison.drops_separator(self) -> Bool {
-  if not @has_hidden_part() { return false }
-  (was, now) = (spelling_of(@shown.letters), @typed_as_shown())
-  now == without_end_blanks(was) or (@detail is :email and was == "{now}@")
-}
 
 // The word at a position in the full text, and the word that the card now has there.
 data WordChange { position: Int, was: Word, now: Word }
@@ -182,7 +181,8 @@ fn Comparison.place_like_ending(self) -> Int? {
 // Whether the card showed the text whole, and still begins with it. Completing it would repeat it.
 fn Comparison.is_all_on_card(self) -> Bool {
   not @has_hidden_part()
-    and @typed_as_shown().starts_with(without_end_blanks(spelling_of(@shown.letters)))
+    and as_shown(@shown.letters, @typed.letters)
+      .starts_with(without_end_blanks(spelling_of(@shown.letters)))
 }
 
 // Counts the letters of the full text's first words, and of the space after them, that the card

@@ -102,7 +102,7 @@ fn restore_words(change: TextEdit) -> Text {
   (full, shown) = change.alphabet.read_card(typing.source, card_letters(typing.shown), typed)
   cut = shown.size
   match meaning_of(change, full, shown, typed) {
-    :unchanged => text_of(full)
+    :unchanged => typing.source
     :new_word(full_end, typed_end) =>
       with_rest(limits, full[..full_end], cut, typed[..typed_end], []) + text_of(full[full_end..])
     :completed(from) => with_rest(limits, full, max(from, cut), typed, full[from..])
