@@ -1,21 +1,15 @@
-import ./samples { alex, alex_on_handset, handset, phones }
-
-fn full_alex() -> Contact {
-  var contact = Contact.unknown(), view = View {}
-  _ = lift(edit contact, edit view, alex(), Limits {}, 1, 0)
-  contact
-}
+import ./samples { alex, alex_on_handset, contact_of, handset, phones }
 
 // Returns the full card after the handset's node has seen this one.
 fn after_seeing(seen: Card?) -> Card? {
-  var contact = full_alex(), view = View { expected: alex_on_handset(), source: alex() }
+  var contact = contact_of(alex()), view = View { expected: alex_on_handset(), source: alex() }
   _ = lift(edit contact, edit view, seen, handset(), 2, 1)
   contact.card()
 }
 
 fn with_numbers(card: Card, spellings: [Str]) -> Card { Card { ..card, phones: phones(spellings) } }
 
-test "a new card becomes a contact" { expect full_alex().card() == alex() }
+test "a new card becomes a contact" { expect contact_of(alex()).card() == alex() }
 
 test "the handset's distortions aren't lifted" { expect after_seeing(alex_on_handset()) == alex() }
 
@@ -44,7 +38,7 @@ test "clearing a detail and deleting the card are real edits" {
 }
 
 test "a lift reports the full values that it changed" {
-  var contact = full_alex(), view = View { expected: alex_on_handset(), source: alex() }
+  var contact = contact_of(alex()), view = View { expected: alex_on_handset(), source: alex() }
   seen = Card { ..alex_on_handset(), company: "ACME" }
   expect lift(edit contact, edit view, seen, handset(), 2, 1)
     == :changed([Change { field: :detail(:company), before: "Café Zoë", after: "ACME" }])
@@ -53,7 +47,7 @@ test "a lift reports the full values that it changed" {
 
 // Another book's new name has arrived, but hasn't been written, when the handset's edit is seen.
 fn name_after_both(arrived: Str, typed: Str) -> Text {
-  var contact = full_alex(), view = View { expected: alex_on_handset(), source: alex() }
+  var contact = contact_of(alex()), view = View { expected: alex_on_handset(), source: alex() }
   contact.begin_edit(2, 0, is_deleted: false)
   contact.set(:detail(:name), arrived)
   _ = lift(edit contact, edit view, Card { ..alex_on_handset(), name: typed }, handset(), 3, 1)
@@ -67,7 +61,7 @@ test name_after_both {
 }
 
 test "two corrections in a row, with no write between them, keep the hidden part" {
-  var contact = full_alex(), view = View { expected: alex_on_handset(), source: alex() }
+  var contact = contact_of(alex()), view = View { expected: alex_on_handset(), source: alex() }
   for name in ["ALEXA M", "LEXI M"] {
     _ = lift(edit contact, edit view, Card { ..alex_on_handset(), name }, handset(), 2, 1)
   }
@@ -76,7 +70,7 @@ test "two corrections in a row, with no write between them, keep the hidden part
 }
 
 test "a first name that's changed twice, with no write between, keeps the surname" {
-  var contact = full_alex(), view = View { expected: alex_on_handset(), source: alex() }
+  var contact = contact_of(alex()), view = View { expected: alex_on_handset(), source: alex() }
   for name in ["ALEXANDRINA ", "LEXI", "SANDRA"] {
     _ = lift(edit contact, edit view, Card { ..alex_on_handset(), name }, handset(), 2, 1)
     expect contact.value(:detail(:name)) == "{name.trim_end()} Montgomery-Smythe"
@@ -88,7 +82,12 @@ data Refitting { contact: Contact, view: View, limits: Limits, card: Card }
 
 fn Refitting.new(limits: Limits) -> Refitting {
   card = limits.store(alex())
-  Refitting { contact: full_alex(), view: View { expected: card, source: alex() }, limits, card }
+  Refitting {
+    contact: contact_of(alex()),
+    view: View { expected: card, source: alex() },
+    limits,
+    card,
+  }
 }
 
 fn Refitting.refit(edit self, limits: Limits) {
@@ -102,7 +101,7 @@ fn Refitting.look(edit self) -> Lifted? { lift(edit @contact, edit @view, @card,
 test "a refit is no edit" (first: Limits, others: List<Limits>) {
   var book = Refitting(first)
   for limits in others { book.refit(limits) }
-  expect book.look() is none and book.contact == full_alex()
+  expect book.look() is none and book.contact == contact_of(alex())
 }
 
 test "edits that a refit cuts or drops are lifted whole" {
@@ -152,7 +151,7 @@ test "edits that undo each other across a refit are no edit" {
   book.card = with_numbers(Card { ..book.card, name: "" }, ["5550101", "7"])
   book.refit(Limits {})
   book.card = alex_on_handset()
-  expect book.look() is none and book.contact == full_alex()
+  expect book.look() is none and book.contact == contact_of(alex())
 }
 
 test "edits to a card that's refitted and then deleted are lost with it" {
