@@ -1,36 +1,13 @@
+import ./edit_samples {
+  Foreign, Lookalike, Sample, ascii_book, edits_of, in_room, name_book, plain_book, restored,
+  retyped_after, retyped_in, short_book,
+}
 import ./samples { handset, with_word }
 
-fn restored(
-  earlier: Limits,
-  present: Limits,
-  detail: Detail,
-  source: Str,
-  shown: Str,
-  typed: Str,
-) -> Text {
-  restore(Alphabet { earlier, present }, detail, Typing { source, shown, typed })
-}
-
-// A person types over the text that a book with these limits shows for `full`.
-fn retyped_in(limits: Limits, detail: Detail, full: Str, typed: Str) -> Text {
-  shown = limits.store_detail(detail, full)
-  restored(limits, limits, detail, full, shown, limits.store_detail(detail, typed))
-}
-
-fn retyped(limits: Limits, full: Str, typed: Str) -> Text { retyped_in(limits, :name, full, typed) }
-
-fn in_room(room: Size, full: Str, typed: Str) -> Text {
-  retyped(Limits { room: Map.of_pairs([(:name, room)]) }, full, typed)
-}
-
-fn short_book(detail: Detail, room: Size, is_plain: Bool) -> Limits {
-  Limits { room: Map.of_pairs([(detail, room)]), is_ascii: is_plain, is_upper_case: is_plain }
-}
-
-fn name_book(room: Size, is_plain: Bool) -> Limits { short_book(:name, room, is_plain) }
-
 // The handset shows "ALEXANDRIA M".
-fn on_handset(typed: Str) -> Text { retyped(handset(), "Alexandria Montgomery-Smythe", typed) }
+fn on_handset(typed: Str) -> Text {
+  retyped_in(handset(), :name, "Alexandria Montgomery-Smythe", typed)
+}
 
 test on_handset {
   "Alexa M"                     => "ALEXA Montgomery-Smythe"
@@ -44,17 +21,51 @@ test on_handset {
 }
 
 test in_room {
-  14, "alexandria@example.com", "alexandra@exa"         => "alexandra@example.com"
-  14, "alexandria@example.com", "alexandra@example.com" => "alexandra@example.com"
-  14, "alexandria@example.com", "bo@b.org"              => "bo@b.org"
-  12, "Call after six, never on Sundays", "Call before" => "Call before never on Sundays"
-  12, "Call after six, never on Sundays", "Call at s"   => "Call at six, never on Sundays"
-  11, "Call after six, never on Sundays", "Call before" => "Call before six, never on Sundays"
-  10, "Ann Marie Smith", "Ann Smith"                    => "Ann Smith"
-  10, "Ann Marie Smith", "Ann Marie"                    => "Ann Marie Smith"
-  7, "Ann Lee", "Dr Ann Lee"                            => "Dr Ann Lee"
-  20, "Ann Marie Smith", "Ann Marie"                    => "Ann Marie"
-  5, "", "Bartholomew"                                  => "Barth"
+  :name, 10, "Ann Marie Smith", "Ann Smith"                      => "Ann Smith"
+  :name, 10, "Ann Marie Smith", "Ann Marie"                      => "Ann Marie Smith"
+  :name, 7, "Ann Lee", "Dr Ann Lee"                              => "Dr Ann Lee"
+  :name, 20, "Ann Marie Smith", "Ann Marie"                      => "Ann Marie"
+  :name, 5, "", "Bartholomew"                                    => "Barth"
+  :note, 12, "Chris Williams", "Christopher Willia"              => "Christopher Williams"
+  :note, 10, "International Paper", "Microsoft Corp"             => "Microsoft Paper"
+  :note, 10, "Microsft", "Microsoft Corp"                        => "Microsoft "
+  :note, 9, "Call a driver before the van leaves", "Call the dr" => "Call the driver before the van leaves"
+  :note, 9, "Not allergic to nuts", "allergic to nuts"           => "allergic to nuts"
+  :note, 11, "Dr Jo Alexandria Smith", "Alexandria Smith"        => "Alexandria Smith"
+  :note, 14, "I go to bed to read", "Tonite I go to bed"         => "Tonite I go to bed to read"
+  :note, 16, "Not allergic to nuts, insensitive to milk", "Oversensitive to" => "Oversensitive to nuts, insensitive to milk"
+  :note, 10, "Ann Marie Smith", "Ann-Marie Smith"                => "Ann-Marie Smith"
+  :email, 10, "alexandria@example.com", "al@example.com"         => "al@example.com"
+  :email, 10, "alexandria@example.com", "al@post.dk"             => "al@post.dk"
+  :email, 10, "alexandria@example.com", "bob.jensen@post.dk"     => "bob.jensen@example.com"
+  :email, 11, "alexandria@example.com", "alexandria"             => "alexandria@example.com"
+  :email, 11, "alexandria@example.com", "al"                     => "al@example.com"
+  :email, 12, "anna@example.com", "anna@post.dk"                 => "anna@post.dk"
+  :email, 12, "anna@example.com", "anna@ex"                      => "anna@ex"
+  :email, 12, "anna@example.com", "none"                         => "none"
+  :email, 12, "anna@example.com", "example"                      => "example"
+  :email, 11, "anna.lee@example.com", "bob.smith@acme.com"       => "bob.smith@a"
+  :email, 10, "unknown", "alexandra@example.com"                 => "alexandra@"
+  :email, 12, "anna@work.dk jo@home.dk", "anna@"                 => "anna@ jo@home.dk"
+  :email, 8, "a@b.dk carl@d.dk", "c"                             => "carl@d.dk"
+  :email, 11, "jo anna lee@x.dk", "b@lee"                        => "b@lee"
+  :email, 30, "anna@example.com", "anna@example.co"              => "anna@example.co"
+}
+
+test "these edits to an email mean the same in any other field" {
+  detail = each(Detail.all)
+  email = "alexandria@example.com"
+  expect in_room(detail, 14, email, "alexandra@exa") == "alexandra@example.com"
+  expect in_room(detail, 14, email, "alexandra@example.com") == "alexandra@example.com"
+  expect in_room(detail, 14, email, "bo@b.org") == "bo@b.org"
+}
+
+test "these edits to a note mean the same in any other field" {
+  detail = each(Detail.all)
+  note = "Call after six, never on Sundays"
+  expect in_room(detail, 12, note, "Call before") == "Call before never on Sundays"
+  expect in_room(detail, 12, note, "Call at s") == "Call at six, never on Sundays"
+  expect in_room(detail, 11, note, "Call before") == "Call before six, never on Sundays"
 }
 
 test "a first name of another length keeps the surname, wherever the book cuts that" {
@@ -67,7 +78,7 @@ test "a first name of another length keeps the surname, wherever the book cuts t
 
   // This leaves "Bo Alexandria L" or more, which has several new words and none of the surname.
   if first == "Bo Alexandria Li" and 15 <= room <= 17 { return }
-  expect retyped(limits, "Alexandria{rest}", "{first}{seen}").ends_with(rest)
+  expect retyped_in(limits, :name, "Alexandria{rest}", "{first}{seen}").ends_with(rest)
 }
 
 // No two of these words begin alike, so a card never ends in a word of the name by chance.
@@ -92,26 +103,13 @@ test "changing one word of a name changes only that word, wherever the book cuts
     for at, word in shown.split(' ').list() {
       if word == "" { continue }
       typed = limits.store_detail(:name, with_word(shown, at, new_word))
-      expect retyped(limits, name, typed) == with_word(name, at, typed.split(' ').list()[at])
+      expect retyped_in(limits, :name, name, typed)
+        == with_word(name, at, typed.split(' ').list()[at])
     }
   }
 }
 
-// These begin or end alike, and an ASCII book shows the last four as question marks.
-table Lookalike | text: Str {
-  w             | "W"
-  wendy         | "Wendy"
-  williams      | "Williams"
-  anna          | "Anna"
-  anderson      | "Anderson"
-  jefferson     | "Jefferson"
-  yamada        | "山田"
-  taro          | "太郎"
-  boris         | "Борис"
-  orlov         | "Орлов"
-}
-
-// Each of these begins or ends like one of those.
+// Each of these begins or ends like a Lookalike.
 const replacements: List<Text> = ["Wu", "Wanda", "Joanna", "Henderson"]
 
 test "changing a word before the card's last changes only that word, however alike the others are" (
@@ -216,7 +214,7 @@ test "adding words to a text that's shown whole gives it no word that nobody typ
   for room in text.char_count()..=text.char_count() + 12 {
     limits = short_book(detail, room, is_plain)
     for joint in [" ", ", ", "-"] {
-      for added in Lookalike.all {
+      for added in Sample.all.filter(word => word.is_lookalike) {
         typed = limits.store_detail(detail, "{text}{joint}{added.text} Jr")
         expect limits.spell(retyped_in(limits, detail, text, typed)).trim_end() == typed.trim_end()
       }
@@ -299,42 +297,20 @@ test "a new word before an email's @ arrives as the book kept it, even if it loo
   }
 }
 
-fn email_in_room(room: Size, full: Str, typed: Str) -> Text {
-  retyped_in(short_book(:email, room, is_plain: false), :email, full, typed)
-}
-
-test email_in_room {
-  10, "alexandria@example.com", "al@example.com"     => "al@example.com"
-  10, "alexandria@example.com", "al@post.dk"         => "al@post.dk"
-  10, "alexandria@example.com", "bob.jensen@post.dk" => "bob.jensen@example.com"
-  11, "alexandria@example.com", "alexandria"         => "alexandria@example.com"
-  11, "alexandria@example.com", "al"                 => "al@example.com"
-  12, "anna@example.com", "anna@post.dk"             => "anna@post.dk"
-  12, "anna@example.com", "anna@ex"                  => "anna@ex"
-  12, "anna@example.com", "none"                     => "none"
-  12, "anna@example.com", "example"                  => "example"
-  11, "anna.lee@example.com", "bob.smith@acme.com"   => "bob.smith@a"
-  10, "unknown", "alexandra@example.com"             => "alexandra@"
-  12, "anna@work.dk jo@home.dk", "anna@"             => "anna@ jo@home.dk"
-  8, "a@b.dk carl@d.dk", "c"                         => "carl@d.dk"
-  11, "jo anna lee@x.dk", "b@lee"                    => "b@lee"
-  30, "anna@example.com", "anna@example.co"          => "anna@example.co"
-}
-
 test "a name that still ends in the old text is completed, though its last word is new" {
-  expect in_room(8, "Katherine Nguyen", "Catherin") == "Catherine Nguyen"
-  expect in_room(12, "Chris Williams", "Chris Gillia") == "Chris Gilliams"
+  expect in_room(:name, 8, "Katherine Nguyen", "Catherin") == "Catherine Nguyen"
+  expect in_room(:name, 12, "Chris Williams", "Chris Gillia") == "Chris Gilliams"
 
   // This ends in it by chance, and loses a word, since completion comes first.
-  expect in_room(9, "Jo Anderson", "Jefferson") == "Jefferson"
+  expect in_room(:name, 9, "Jo Anderson", "Jefferson") == "Jefferson"
 }
 
 test "an edit that isn't to one word replaces what was in sight" {
-  expect in_room(12, "Chris Williams", "Kit") == "Kit"
-  expect in_room(12, "Chris Williams", "Bob Robertson") == "Bob Robertso"
-  expect in_room(12, "Ann Jo Richardson Díaz", "Ann Bea") == "Ann Bea Díaz"
-  expect in_room(12, "Chris Williams", "            ") == "            "
-  expect in_room(12, "Christopher Williams", "Christopher") == "Christopher Williams"
+  expect in_room(:name, 12, "Chris Williams", "Kit") == "Kit"
+  expect in_room(:name, 12, "Chris Williams", "Bob Robertson") == "Bob Robertso"
+  expect in_room(:name, 12, "Ann Jo Richardson Díaz", "Ann Bea") == "Ann Bea Díaz"
+  expect in_room(:name, 12, "Chris Williams", "            ") == "            "
+  expect in_room(:name, 12, "Christopher Williams", "Christopher") == "Christopher Williams"
 }
 
 test "a text that leaves room, and drops some of what was in sight, isn't completed" (
@@ -361,12 +337,12 @@ test "a text is completed at the end of whichever hidden word a person types out
 }
 
 test "a word that's removed from a name isn't taken for a changed one" {
-  expect in_room(7, "A Wendy Williams", "Wendy Williams") == "Wendy Williams"
+  expect in_room(:name, 7, "A Wendy Williams", "Wendy Williams") == "Wendy Williams"
 }
 
 test "a word that's added to a name is kept" {
-  expect in_room(9, "Ann Marie Mason", "Ann Jo Marie") == "Ann Jo Marie Mason"
-  expect in_room(12, "Chris", "Chris Williams") == "Chris Willia"
+  expect in_room(:name, 9, "Ann Marie Mason", "Ann Jo Marie") == "Ann Jo Marie Mason"
+  expect in_room(:name, 12, "Chris", "Chris Williams") == "Chris Willia"
 }
 
 test "a company or a note isn't changed by its last word" {
@@ -376,51 +352,25 @@ test "a company or a note isn't changed by its last word" {
     == "Christopher"
 }
 
-fn note_in_room(room: Size, full: Str, typed: Str) -> Text {
-  retyped_in(short_book(:note, room, is_plain: false), :note, full, typed)
-}
-
-test note_in_room {
-  12, "Chris Williams", "Christopher Willia"                          => "Christopher Williams"
-  10, "International Paper", "Microsoft Corp"                         => "Microsoft Paper"
-  10, "Microsft", "Microsoft Corp"                                    => "Microsoft "
-  9, "Call a driver before the van leaves", "Call the dr"             => "Call the driver before the van leaves"
-  9, "Not allergic to nuts", "allergic to nuts"                       => "allergic to nuts"
-  11, "Dr Jo Alexandria Smith", "Alexandria Smith"                    => "Alexandria Smith"
-  14, "I go to bed to read", "Tonite I go to bed"                     => "Tonite I go to bed to read"
-  16, "Not allergic to nuts, insensitive to milk", "Oversensitive to" => "Oversensitive to nuts, insensitive to milk"
-  10, "Ann Marie Smith", "Ann-Marie Smith"                            => "Ann-Marie Smith"
-}
-
 test "the new word is as the book kept it, and the others are as they were" {
-  expect retyped(handset(), "Chris Maximiliano", "Maximiliano Maximi") == "MAXIMILIANO Maximiliano"
-  expect retyped(handset(), "\u{301}Zoë Jo Díaz", "?Zoe Johanna") == "\u{301}Zoë JOHANNA Díaz"
+  expect retyped_in(handset(), :name, "Chris Maximiliano", "Maximiliano Maximi")
+    == "MAXIMILIANO Maximiliano"
+  expect retyped_in(handset(), :name, "\u{301}Zoë Jo Díaz", "?Zoe Johanna")
+    == "\u{301}Zoë JOHANNA Díaz"
 }
 
 test "spaces that are typed before the new word are kept" {
-  expect retyped(handset(), "Zoë  Jo Díaz Ruiz", "Zoe Josephine") == "Zoë JOSEPHIN Díaz Ruiz"
-  expect in_room(12, "Chris Williams", " Christopher") == " Christopher Williams"
+  expect retyped_in(handset(), :name, "Zoë  Jo Díaz Ruiz", "Zoe Josephine")
+    == "Zoë JOSEPHIN Díaz Ruiz"
+  expect in_room(:name, 12, "Chris Williams", " Christopher") == " Christopher Williams"
 }
 
 test "untouched words get their case and accents back" {
   limits = Limits { is_ascii: true, is_upper_case: true }
-  expect retyped(limits, "José María García", "Josie Maria Garza") == "JOSIE María GARZA"
-  expect retyped(limits, "José García", "Garcia Jose") == "García José"
-  expect retyped(limits, "李 明", "? ? Jr") == "李 明 JR"
+  expect retyped_in(limits, :name, "José María García", "Josie Maria Garza") == "JOSIE María GARZA"
+  expect retyped_in(limits, :name, "José García", "Garcia Jose") == "García José"
+  expect retyped_in(limits, :name, "李 明", "? ? Jr") == "李 明 JR"
 }
-
-// A book that's ASCII and upper case shows several of these alike.
-table Twin | text: Str {
-  yamada   | "山田"
-  taro     | "太郎"
-  boris    | "Борис"
-  orlov    | "Орлов"
-  le       | "Le"
-  hat      | "Lê"
-  lower    | "le"
-}
-
-const plain_book = Limits { is_ascii: true, is_upper_case: true }
 
 // A person edits `full` in a book that respells it, and leaves every word of `meant` that's there.
 fn expect_meant(detail: Detail, full: [Str], meant: [Str]) {
@@ -437,7 +387,7 @@ fn expect_meant(detail: Detail, full: [Str], meant: [Str]) {
 
 test "words that aren't changed stay as they were, whichever others look like them" (
   detail: Detail,
-  words: List<(Twin, Bool)>,
+  words: List<(Lookalike, Bool)>,
 ) {
   expect_meant(
     detail,
@@ -449,9 +399,9 @@ test "words that aren't changed stay as they were, whichever others look like th
 // The words around the passage show where it was, so the edit has only one meaning.
 test "words around a passage that's rewritten or removed stay as they were" (
   detail: Detail,
-  start: List<Twin>,
-  passage: List<Twin>,
-  end: List<Twin>,
+  start: List<Lookalike>,
+  passage: List<Lookalike>,
+  end: List<Lookalike>,
   new_words: u8,
 ) {
   before = start.map(word => word.text) + ["Here"]
@@ -462,19 +412,6 @@ test "words around a passage that's rewritten or removed stay as they were" (
     before + List.filled(new_words % 4, "NEW") + after,
   )
 }
-
-// An ASCII book loses a character of each. Once a word is changed, it's `without_accents`.
-table Foreign | text: Str | without_accents: Str {
-  walesa      | "Wałęsa"  | "Wałesa"
-  bjorn       | "Bjørn"   | "Bjørn"
-  oster       | "Øster"   | "Øster"
-  li          | "李"      | "李"
-  yamada      | "山田"    | "山田"
-  taro        | "太郎"    | "太郎"
-  boris       | "Борис"   | "Борис"
-}
-
-const ascii_book = Limits { is_ascii: true }
 
 test "punctuation that's added after a word leaves every word as it was" (
   detail: Detail,
@@ -556,12 +493,13 @@ test in_ascii {
 
 test "a word that's added to keeps its characters, though the text is completed from before it" {
   limits = Limits { room: Map.of_pairs([(:name, 12)]), is_ascii: true }
-  expect retyped(limits, "太郎-Борис-山田-Ли", "??-?????-???-??").starts_with("太郎-Борис-山田")
+  expect retyped_in(limits, :name, "太郎-Борис-山田-Ли", "??-?????-???-??")
+    .starts_with("太郎-Борис-山田")
 }
 
 test "a word that's added to isn't taken for a new one, though it now looks like the next" {
   limits = Limits { room: Map.of_pairs([(:name, 10)]), is_ascii: true }
-  expect retyped(limits, "Борис 李 山田", "????? ?? ??") == "Борис 李? 山田"
+  expect retyped_in(limits, :name, "Борис 李 山田", "????? ?? ??") == "Борис 李? 山田"
 }
 
 test "a changed word is compared with as much of the old one as the card showed" {
@@ -573,17 +511,17 @@ test "a changed word is compared with as much of the old one as the card showed"
 
 test "a word that's completed keeps its hidden part, though a removed word looked like it" {
   limits = Limits { room: Map.of_pairs([(:name, 9)]), is_ascii: true }
-  expect retyped(limits, "Mrs. 山田 花子", "Mrs. ?") == "Mrs. 花子"
+  expect retyped_in(limits, :name, "Mrs. 山田 花子", "Mrs. ?") == "Mrs. 花子"
 }
 
 test "a stray accent isn't moved behind a space" {
   limits = Limits { room: Map.of_pairs([(:name, 5)]), is_ascii: true }
-  expect retyped(limits, "\u{301}AnnAnn", "Bob ?") == "Bob ?AnnAnn"
-  expect retyped(name_book(3, true), "\u{301}", " ?Ann") == " ?A"
+  expect retyped_in(limits, :name, "\u{301}AnnAnn", "Bob ?") == "Bob ?AnnAnn"
+  expect retyped_in(name_book(3, true), :name, "\u{301}", " ?Ann") == " ?A"
 }
 
 test "a book with no limits means exactly what was typed" (full: Text, typed: Text) {
-  expect retyped(Limits {}, full, typed) == typed
+  expect retyped_in(Limits {}, :name, full, typed) == typed
 }
 
 table Piece | text: Str {
@@ -617,7 +555,7 @@ test "the restored text still begins with what was typed" (
   typed: List<Piece>,
 ) {
   limits = name_book(room, is_plain)
-  meant = retyped(limits, joined(full), joined(typed))
+  meant = retyped_in(limits, :name, joined(full), joined(typed))
   expect limits.spell(meant).starts_with(limits.store_detail(:name, joined(typed)).trim_end())
 }
 
@@ -641,20 +579,6 @@ const other_spaces: List<Text> = [
   "\u{3000}",
 ]
 
-// Each start of the card's words with each end, with and without a new word between them.
-fn edits_of(shown: Str, new_word: Str) -> List<Text> {
-  words = shown.words().map(word => "{word}")
-  var edits = List<Text>()
-  for start in 0..=words.size {
-    for end in start..=words.size {
-      edits.push((words[..start] + words[end..]).join(" "))
-      edits.push((words[..start] + ["{new_word}"] + words[end..]).join(" "))
-    }
-  }
-
-  edits
-}
-
 test "any edit means the same with any kind of space, which stays as it is" (
   detail: Detail,
   words: [Lookalike; 4],
@@ -675,27 +599,27 @@ test "any edit means the same with any kind of space, which stays as it is" (
 
 test "spaces of different kinds in one text each stay as they are" {
   full = "Call\u{a0}after six\u{2009}never\u{3000}on Sundays"
-  expect note_in_room(16, full, "Call\u{a0}before") == "Call\u{a0}before\u{3000}on Sundays"
-  expect note_in_room(16, full, "Call\u{a0}after six, n")
+  expect in_room(:note, 16, full, "Call\u{a0}before") == "Call\u{a0}before\u{3000}on Sundays"
+  expect in_room(:note, 16, full, "Call\u{a0}after six, n")
     == "Call\u{a0}after six,\u{2009}never\u{3000}on Sundays"
 }
 
 test "a tab, a line break or an accented space doesn't end a word that's changed" {
   gap = each("\t", "\n", "\u{c}", "\r", " \u{301}")
-  expect in_room(12, "Chris{gap}Williams", "Christopher{gap}Willia") == "Christopher{gap}"
+  expect in_room(:name, 12, "Chris{gap}Williams", "Christopher{gap}Willia") == "Christopher{gap}"
 }
 
 test "a tab, a line break or an accented space does end a word that's kept" {
   gap = each("\t", "\n", "\u{c}", "\r", " \u{301}")
-  expect note_in_room(12, "Call{gap}after six never", "Call{gap}me") == "Call{gap}me never"
-  expect note_in_room(12, "Call_after six never", "Call_me") == "Call_me"
-  expect email_in_room(12, "jo@\u{301}example.com home", "jo") == "jo home"
+  expect in_room(:note, 12, "Call{gap}after six never", "Call{gap}me") == "Call{gap}me never"
+  expect in_room(:note, 12, "Call_after six never", "Call_me") == "Call_me"
+  expect in_room(:email, 12, "jo@\u{301}example.com home", "jo") == "jo home"
 }
 
 test "a tab or a line break at the cut can be dropped like a space" {
   gap = each("\t", "\n", "\u{c}", "\r")
-  expect note_in_room(5, "Call{gap}after six", "Call") == "Call{gap}after six"
-  expect note_in_room(5, "Call_after six", "Call") == "Call"
+  expect in_room(:note, 5, "Call{gap}after six", "Call") == "Call{gap}after six"
+  expect in_room(:note, 5, "Call_after six", "Call") == "Call"
 }
 
 test "in an ASCII book, another space is just a character that it can't show" (
@@ -711,12 +635,6 @@ test "in an ASCII book, another space is just a character that it can't show" (
         == retyped_in(limits, detail, text, typed).replace("§", "\u{3000}")
     }
   }
-}
-
-// The book showed `full` under `earlier` limits, and a person types over that under its new ones.
-fn retyped_after(earlier: Limits, limits: Limits, detail: Detail, full: Str, typed: Str) -> Text {
-  shown = limits.store_detail(detail, earlier.store_detail(detail, full))
-  restored(earlier, limits, detail, full, shown, limits.store_detail(detail, typed))
 }
 
 // The handset has lost all its limits, and still shows "S?REN ANDRES" or "ALEXANDRIA M".
@@ -815,16 +733,10 @@ test "a second edit doesn't take a word that the first one typed for question ma
     == "Иван Петров"
 }
 
-// An ASCII book shows many of these alike.
-const foreign_words: List<Text> = [
-  "山田", "太郎", "部長", "Ян", "Иван", "Олег", "Ольга", "Попова", "Петрова", "Александрова",
-  "Bjørn",
-]
-
 // Draws words that all differ.
 fn foreign_sample(picks: [u8]) -> List<Text> {
-  var unused = copy foreign_words, words = List<Text>()
-  for pick in picks { words.push(unused.remove(Int(pick) % unused.size)) }
+  var unused = Sample.all.filter_map(word => Foreign.of(word)), words = List<Text>()
+  for pick in picks { words.push(unused.remove(Int(pick) % unused.size).text) }
   words
 }
 
