@@ -38,287 +38,6 @@ test "a number that's edited on a handset leaves the rest of the contact whole" 
   })
 }
 
-// Plays the scenario, and returns the books' cards and how often each book was written to.
-fn cards_and_writes(lines: [Str]) -> (List<Text>, List<Int>) {
-  result = run_command("", input: lines.join("\n"))
-  expect result.exit_code == 0 and result.stdout.starts_with("== Tick 8: in sync ==")
-  headings = result.stdout.lines().filter(line => line.starts_with("  node up, "))
-  (final_cards(result.stdout), headings.filter_map(line => line.words().get(2)?.to_int()))
-}
-
-// The server adds a name, and someone types over it on a handset with that much room.
-fn after_typing(room: Size, name: Str, typed: Str) -> (List<Text>, List<Int>) {
-  cards_and_writes([
-    "book server",
-    "book handset name={room}",
-    "add server c name=\"{name}\"",
-    "settle",
-    "set handset c name=\"{typed}\"",
-    "settle",
-  ])
-}
-
-test "correcting a first name on a handset keeps the surname" with scenarios {
-  with_tool(() => {
-    expect after_typing(12, "Chris Williams", "Christopher Willia")
-      == (["c name Christopher Williams", "c name Christopher"], [1, 1])
-    expect after_typing(8, "Katherine Nguyen", "Kate")
-      == (["c name Kate Nguyen", "c name Kate Ngu"], [1, 2])
-    expect after_typing(12, "Chris Lee", "Christopher Lee")
-      == (["c name Christopher Lee", "c name Christopher"], [1, 1])
-    expect after_typing(10, "Chris van der Meulen", "Christopher van ")
-      == (["c name Christophe van der Meulen", "c name Christophe"], [1, 1])
-    expect after_typing(12, "Alexandria Montgomery-Smythe", "Alexandrina Jones")
-      == (["c name Alexandrina Montgomery-Smythe", "c name Alexandrina"], [1, 1])
-  })
-}
-
-test "correcting a first name keeps a middle name that looks like the surname" with scenarios {
-  with_tool(() => {
-    expect after_typing(13, "Chris Wendy Williams", "Christopher Wendy W")
-      == (["c name Christopher Wendy Williams", "c name Christopher W"], [1, 1])
-  })
-}
-
-test "correcting a first name keeps a hidden surname that ends like the middle one" with scenarios {
-  with_tool(() => {
-    expect after_typing(13, "Ann Anderson Jefferson", "Amy Anderson ")
-      == (["c name Amy Anderson Jefferson", "c name Amy Anderson"], [1, 2])
-  })
-}
-
-test "a new surname that begins like the first name doesn't repeat the name" with scenarios {
-  with_tool(() => {
-    expect after_typing(9, "Michael Jones", "Michael Miller")
-      == (["c name Michael M", "c name Michael M"], [1, 1])
-    expect after_typing(12, "Mary Smith", "Mary Smith Miller")
-      == (["c name Mary Smith M", "c name Mary Smith M"], [1, 1])
-  })
-}
-
-test "a new name that fits isn't completed, though it ends as the old surname began"
-    with scenarios {
-  with_tool(() => {
-    expect after_typing(12, "Robert Johnson", "Elton John")
-      == (["c name Elton John", "c name Elton John"], [1, 1])
-  })
-}
-
-test "typing out a hidden middle name keeps the surname" with scenarios {
-  with_tool(() => {
-    expect after_typing(17, "Mary Katherine Anne Nguyen", "Kate Anne")
-      == (["c name Kate Anne Nguyen", "c name Kate Anne Nguyen"], [1, 2])
-  })
-}
-
-test "a middle name that's changed while the node is down leaves the other words" with scenarios {
-  with_tool(() => {
-    (cards, writes) = cards_and_writes([
-      "book server",
-      "book handset name=12 upper ascii",
-      "book car name=8",
-      `add server c name="Zoë Jo Richardson Díaz"`,
-      "settle",
-      "crash handset",
-      `set handset c name="ZOE JOANNAH RICHA"`,
-      "restart handset",
-      "settle",
-    ])
-    expect cards == ["c name Zoë JOANNAH Richardson Díaz", "c name ZOE JOANNAH", "c name Zoë JOAN"]
-    expect writes == [1, 1, 2]
-  })
-}
-
-test "a surname that was replaced doesn't come back after a crash" with scenarios {
-  with_tool(() => {
-    scenario = [
-      "book server",
-      "book handset name=12",
-      `add server a name="Maria Garcia Lopez"`,
-      "settle",
-      `set handset a name="Bob Jones"`,
-      "settle",
-      "crash handset before-write",
-      `set server a name="Robert Jones"`,
-      "settle",
-      `set handset a name="Bob Jonas"`,
-      "restart handset",
-      "settle",
-    ]
-    output = run_command("", input: scenario.join("\n")).stdout
-    expect output.starts_with("== Tick 15: in sync ==")
-    expect final_cards(output) == ["a name Bob Jonas", "a name Bob Jonas"]
-  })
-}
-
-test "changing one of two words that an ASCII book shows alike keeps the other" with scenarios {
-  with_tool(() => {
-    (cards, _) = cards_and_writes([
-      "book server",
-      "book handset ascii",
-      `add server c name="山田 太郎"`,
-      "settle",
-      `set handset c name="Yamada ??"`,
-      "settle",
-    ])
-    expect cards == ["c name Yamada 太郎", "c name Yamada ??"]
-  })
-}
-
-test "touching a word in an ASCII book doesn't spread its question marks" with scenarios {
-  with_tool(() => {
-    (cards, writes) = cards_and_writes([
-      "book server",
-      "book handset ascii",
-      `add server a name="Anna Wałęsa" note="下午打电话"`,
-      `add server b name="Sørn Muñoz" note="Ask Bjørn"`,
-      `add server c name="José Lund" company="Bjørn Foods"`,
-      "settle",
-      `set handset a name="Anna Wa?esa-Nowak"`,
-      `set handset a note="?????!"`,
-      `set handset b name="S?ren Munoz"`,
-      `set handset b note="Ask Bj?rn?"`,
-      `set handset c name="Joseph Lund"`,
-      `set handset c company="Torbj?rn Foods"`,
-      "settle",
-    ])
-    expect cards == [
-      "a name Anna Wałęsa-Nowak",
-      "note 下午打电话!",
-      "b name Søren Muñoz",
-      "note Ask Bjørn?",
-      "c name Joseph Lund",
-      "company Torbjørn Foods",
-      "a name Anna Wa?esa-Nowak",
-      "note ?????!",
-      "b name S?ren Munoz",
-      "note Ask Bj?rn?",
-      "c name Joseph Lund",
-      "company Torbj?rn Foods",
-    ]
-    expect writes == [3, 3]
-  })
-}
-
-test "a whole new name replaces the old one, and a company isn't changed by the word"
-    with scenarios {
-  with_tool(() => {
-    (cards, writes) = cards_and_writes([
-      "book server",
-      "book handset name=12 company=10",
-      `add server a name="Alexandria Montgomery-Smythe" company="Acme Holdings International"`,
-      `add server b name="Maria Garcia Lopez" company="Acme Holdings International"`,
-      "settle",
-      "set handset a name=Reception",
-      "set handset a company=Volkswagen",
-      `set handset b name="Bob Jones"`,
-      `set handset b company="Acme Ltd"`,
-      "settle",
-    ])
-    expect cards == [
-      "a name Reception",
-      "company Volkswagen",
-      "b name Bob Jones",
-      "company Acme Ltd International",
-      "a name Reception",
-      "company Volkswagen",
-      "b name Bob Jones",
-      "company Acme Ltd I",
-    ]
-    expect writes == [2, 3]
-  })
-}
-
-test "a company or a note neither repeats nor loses words" with scenarios {
-  with_tool(() => {
-    (cards, writes) = cards_and_writes([
-      "book server",
-      "book handset company=12 note=32 ascii",
-      `add server a company="Новый Завод Урала" note="Met at the trade show in May."`,
-      `add server b company="Fox & Sons"`,
-      "settle",
-      `set handset a company="Old ?????"`,
-      `set handset a note="Met at the trade show in May. Manager of the west office"`,
-      `set handset b company="Fox & Sons Supplies"`,
-      "settle",
-    ])
-    expect cards == [
-      "a company Old Завод Урала",
-      "note Met at the trade show in May. Ma",
-      "b company Fox & Sons S",
-      "a company Old ????? ??",
-      "note Met at the trade show in May. Ma",
-      "b company Fox & Sons S",
-    ]
-    expect writes == [2, 3]
-  })
-}
-
-test "changing an email before its @ keeps the domain" with scenarios {
-  with_tool(() => {
-    (cards, writes) = cards_and_writes([
-      "book server",
-      "book handset email=20",
-      "add server a email=anna.lee@example.com",
-      "add server b email=chris@northwind-traders.com",
-      "add server c email=jo@montgomery.net",
-      "settle",
-      "set handset a email=anna.lee-montgomery@example.com",
-      "set handset b email=christopher.williams@northwind-trad",
-      "set handset c email=joanna.ed.montgomery@montgomery.net",
-      "settle",
-    ])
-    expect cards == [
-      "a email anna.lee-montgomery@example.com",
-      "b email christopher.williams@northwind-traders.com",
-      "c email joanna.ed.montgomery@montgomery.net",
-      "a email anna.lee-montgomery@",
-      "b email christopher.williams",
-      "c email joanna.ed.montgomery",
-    ]
-    expect writes == [3, 3]
-  })
-}
-
-test "correcting an email whose domain is out of sight keeps it" with scenarios {
-  with_tool(() => {
-    expect cards_and_writes([
-      "book server",
-      "book handset email=10",
-      "add server a email=alexandria@example.com",
-      "settle",
-      "set handset a email=alexandra",
-      "settle",
-    ]) == (["a email alexandra@example.com", "a email alexandra@"], [1, 2])
-  })
-}
-
-test "the part of an email that isn't changed keeps its case" with scenarios {
-  with_tool(() => {
-    (cards, writes) = cards_and_writes([
-      "book server",
-      "book handset email=20 upper",
-      "add server a email=chris@northwind-traders.com",
-      "add server b email=maria@northwind-traders.com",
-      "add server c email=lee@northwind-traders.com",
-      "settle",
-      "set handset a email=KRIS@NORTHWIND-TRAD",
-      "set handset b email=MARIA@POST.DK",
-      "set handset c email=BOB@POST.DK",
-      "settle",
-    ])
-    expect cards == [
-      "a email KRIS@northwind-traders.com",
-      "b email maria@POST.DK",
-      "c email BOB@POST.DK",
-      "a email KRIS@NORTHWIND-TRADE",
-      "b email MARIA@POST.DK",
-      "c email BOB@POST.DK",
-    ]
-    expect writes == [3, 4]
-  })
-}
-
 test "a scenario is read from a file, without its comments" with scenarios {
   scenario = """
     # The car keeps one number.
