@@ -8,7 +8,7 @@ import ./limits { Limits }
 import ./matching { Pairs }
 import ./network { Faults, Percent }
 import ./samples { with_word }
-import ./world { CrashPoint, World }
+import ./world { CrashPoint, Declaration, World }
 
 const ids: List<Text> = ["ann", "bo"]
 
@@ -118,8 +118,11 @@ fn random_limits(edit rng: random.Rng) -> Limits {
 }
 
 fn Trial.new(seed: Int) -> Trial {
-  var rng = random.new(seed), books: List<(Text, Limits)> = [("full", Limits {})]
-  for _ in 0..rng.between(1, 3) { books.push(("limited", random_limits(edit rng))) }
+  var rng = random.new(seed), books: List<Declaration> = [Declaration { name: "full" }]
+  for _ in 0..rng.between(1, 3) {
+    books.push(Declaration { name: "limited", limits: random_limits(edit rng) })
+  }
+
   var world = World(books, seed)
   world.set_faults(Faults {
     loss: Percent(rng.below(50)),

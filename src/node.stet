@@ -136,16 +136,9 @@ pub spec fn Record.follows(self, before: Record, peers: [NodeId]) -> Bool {
   }
 }
 
-pub fn Node.new(id: NodeId, node_count: Size) -> Node {
+pub fn Node.new(id: NodeId, take peers: List<NodeId>) -> Node {
   claim result.id == id and result.saved.is_empty() and result.memory == Memory {}
-  claim every other: NodeId {
-    result.peers.has(other) == (other < node_count and other != id)
-  }
-
-  var peers = List<NodeId>()
-  for other in 0..node_count {
-    if other != id { peers.push(other) }
-  }
+  claim result.peers == peers
 
   Node { id, peers }
 }

@@ -3,7 +3,7 @@ import ./samples { alex, alex_on_handset, handset }
 
 // The first of three nodes, which has just lifted a new contact from its book.
 fn author() -> (Node, Book) {
-  var node = Node(0, 3), book = Book(Limits {})
+  var node = Node(0, peers: [1, 2]), book = Book(Limits {})
   book.apply("alex", :add(alex()))
   _ = node.scan(edit book, 1)
   (node, book)
@@ -14,7 +14,7 @@ fn recipients(messages: [Message]) -> List<NodeId> {
 }
 
 test "an update is sent again until it's acknowledged" {
-  var first = author().0, second = Node(1, 3)
+  var first = author().0, second = Node(1, peers: [0, 2])
   updates = first.send(1, retry_after: 5)
   expect recipients(updates) == [1, 2]
   expect first.send(5, retry_after: 5).is_empty()
@@ -24,7 +24,7 @@ test "an update is sent again until it's acknowledged" {
 }
 
 test "news is passed on to the others once, and written to the book" {
-  var first = author().0, second = Node(1, 3), book = Book(handset())
+  var first = author().0, second = Node(1, peers: [0, 2]), book = Book(handset())
   update = first.send(1, retry_after: 5)[0]
   second.receive(update, 2)
   expect recipients(second.send(2, retry_after: 5)) == [2]
@@ -36,7 +36,7 @@ test "news is passed on to the others once, and written to the book" {
 }
 
 test "a late acknowledgment doesn't cover a newer edit" {
-  var both = author(), second = Node(1, 3)
+  var both = author(), second = Node(1, peers: [0, 2])
   second.receive(both.0.send(1, retry_after: 5)[0], 2)
   both.1.apply("alex", :set(:note, "new"))
   _ = both.0.scan(edit both.1, 2)
@@ -45,7 +45,7 @@ test "a late acknowledgment doesn't cover a newer edit" {
 }
 
 test "after a crash, a node sends what it owed and makes the write that it lost" {
-  var first = author().0, second = Node(1, 3), book = Book(handset())
+  var first = author().0, second = Node(1, peers: [0, 2]), book = Book(handset())
   second.receive(first.send(1, retry_after: 5)[0], 2)
   _ = second.scan(edit book, 2)
   second.restart(book, 3)
@@ -56,7 +56,7 @@ test "after a crash, a node sends what it owed and makes the write that it lost"
 }
 
 test "a scan drops a waiting write that's no longer wanted" {
-  var first = author(), second = Node(1, 3), book = Book(handset())
+  var first = author(), second = Node(1, peers: [0, 2]), book = Book(handset())
   second.receive(first.0.send(1, retry_after: 5)[0], 2)
   _ = second.scan(edit book, 2)
   first.1.apply("alex", :delete)

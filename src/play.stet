@@ -10,7 +10,6 @@ import ./world { Misuse, World }
 // Prints a report for each `show`, and one at the end unless the scenario ends with one.
 pub fn play<E>(scenario: Scenario, seed: Int, print: fn(Str) fails E) {
   var world = World(scenario.books, seed)
-  for at in scenario.unenrolled { world.unenroll(at) }
   for at, step in scenario.steps {
     perform(edit world, step.command) catch e {
       message: Text = match e {

@@ -1,8 +1,12 @@
 import ./card { Card }
 import ./samples { alex, handset, phone, phones }
+import ./world { Declaration }
 
 fn two_books() -> World {
-  var world = World([("server", Limits {}), ("mobile", handset())], seed: 1)
+  var world = World(
+    [Declaration { name: "server" }, Declaration { name: "mobile", limits: handset() }],
+    seed: 1,
+  )
   world.apply(0, "alex", :add(alex()))
   world
 }
@@ -94,7 +98,10 @@ test "a number that's removed and typed again before the node looks moves down i
 }
 
 test "a write that was distorted, and edited before it was read back, isn't called undistorted" {
-  var world = World([("server", Limits {}), ("mobile", handset())], seed: 1)
+  var world = World(
+    [Declaration { name: "server" }, Declaration { name: "mobile", limits: handset() }],
+    seed: 1,
+  )
   world.apply(0, "alex", :add(Card { name: "Alexandria Montgomery" }))
   world.crash(1, :after_write)
   world.settle()

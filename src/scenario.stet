@@ -7,7 +7,7 @@ import ./contact { NodeId }
 import ./limits { Limits }
 import ./matching { Pairs }
 import ./network { Faults, Percent }
-import ./world { CrashPoint }
+import ./world { CrashPoint, Declaration }
 
 pub type Command =
   | apply(at: NodeId, id: ContactId, change: Edit)
@@ -36,11 +36,7 @@ pub spec fn Command.touches(self, id: Str, field: Field) -> Bool {
 
 pub data Step { line: Int, command: Command }
 
-pub data Scenario {
-  books: List<(Text, Limits)> = [],
-  unenrolled: List<NodeId> = [],  // The books that don't sync at first.
-  steps: List<Step> = [],
-}
+pub data Scenario { books: List<Declaration> = [], steps: List<Step> = [] }
 
 pub data LineError { line: Int, message: Text }
 
@@ -94,12 +90,11 @@ fn Scenario.add_book(edit self, name: Str, words: [Text]) {
     fail Mistake { message: "every book has to be declared first" }
   }
 
-  if @books.any(book => book.0 == name) {
+  if @books.any(book => book.name == name) {
     fail Mistake { message: "there's already a book \"{name}\"" }
   }
 
-  if words.has("unenrolled") { @unenrolled.push(@books.size) }
-  @books.push((parse_name(name), parse_limits(words, may_be_unenrolled: true)))
+  @books.push(parse_declaration(name, words))
 }
 
 fn Scenario.command(self, verb: Verb, operands: [Text]) -> Command {
@@ -121,8 +116,7 @@ fn Scenario.command(self, verb: Verb, operands: [Text]) -> Command {
     (:restart, [book]) => :restart(@find(book))
     (:enroll, [book, other, ..]) => :enroll(@find(book), @find(other), parse_pairs(operands[2..]))
     (:wipe, [book]) => :wipe(@find(book))
-    (:limits, [book, ..]) =>
-      :set_limits(@find(book), parse_limits(operands[1..], may_be_unenrolled: false))
+    (:limits, [book, ..]) => :set_limits(@find(book), parse_limits(operands[1..]))
     (:cut, [a, b]) if a != b => :cut(@find(a), @find(b))
     (:mend, [a, b]) if a != b => :mend(@find(a), @find(b))
     (:run, [ticks]) => :run(parse_count("run", ticks))
@@ -138,7 +132,7 @@ fn Scenario.edit_of(self, book: Str, id: Str, take change: Edit) -> Command {
 }
 
 fn Scenario.find(self, name: Str) -> NodeId {
-  @books.find_where(book => book.0 == name)
+  @books.find_where(book => book.name == name)
     else fail Mistake { message: "there's no book \"{name}\"" }
 }
 
@@ -152,23 +146,33 @@ fn parse_name(word: Str) -> Text {
   word
 }
 
-fn parse_limits(words: [Text], may_be_unenrolled: Bool) -> Limits {
+fn parse_declaration(name: Str, words: [Text]) -> Declaration {
+  var book = Declaration { name: parse_name(name) }
   refuse_repeats(words)
-  var limits = Limits {}
   for word in words {
-    match word.cut('=') {
-      ("unenrolled", none) if may_be_unenrolled => {}
-      ("upper", none) => limits.is_upper_case = true
-      ("ascii", none) => limits.is_ascii = true
-      ("plain-numbers", none) => limits.has_plain_numbers = true
-      ("phones", some(count)) => limits.max_phones = parse_count("phones", count)
-      (key, some(count)) if Detail.from_name(key) is some(detail) =>
-        limits.room[detail] = parse_count(key, count)
-      else => fail Mistake { message: "there's no limit \"{word}\"" }
-    }
+    if word == "unenrolled" { book.is_enrolled = false } else { add_limit(edit book.limits, word) }
   }
 
+  book
+}
+
+fn parse_limits(words: [Text]) -> Limits {
+  refuse_repeats(words)
+  var limits = Limits {}
+  for word in words { add_limit(edit limits, word) }
   limits
+}
+
+fn add_limit(edit limits: Limits, word: Str) {
+  match word.cut('=') {
+    ("upper", none) => limits.is_upper_case = true
+    ("ascii", none) => limits.is_ascii = true
+    ("plain-numbers", none) => limits.has_plain_numbers = true
+    ("phones", some(count)) => limits.max_phones = parse_count("phones", count)
+    (key, some(count)) if Detail.from_name(key) is some(detail) =>
+      limits.room[detail] = parse_count(key, count)
+    else => fail Mistake { message: "there's no limit \"{word}\"" }
+  }
 }
 
 fn parse_card(words: [Text]) -> Card {

@@ -11,15 +11,18 @@ test "books declare their limits, and comments and blank lines are skipped" {
   text =
     "# Two books\n\nbook a\r\nbook b name=12 email=0 phones=2 upper ascii plain-numbers # old\nshow"
   expect parse(text) == Scenario {
-    books: [("a", Limits {}), ("b", handset())],
+    books: [Declaration { name: "a" }, Declaration { name: "b", limits: handset() }],
     steps: [Step { line: 5, command: :show }],
   }
 }
 
 test "a book may be declared unenrolled" {
   expect parse("book a\nbook b upper unenrolled\nbook unenrolled") == Scenario {
-    books: [("a", Limits {}), ("b", Limits { is_upper_case: true }), ("unenrolled", Limits {})],
-    unenrolled: [1],
+    books: [
+      Declaration { name: "a" },
+      Declaration { name: "b", limits: Limits { is_upper_case: true }, is_enrolled: false },
+      Declaration { name: "unenrolled" },
+    ],
   }
 }
 

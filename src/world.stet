@@ -26,6 +26,9 @@ pub type Power = up | down | rebooting(until: Int) | unenrolled
 
 pub type CrashPoint = before_write | after_write
 
+// A book as it is at the start.
+pub data Declaration { name: Text, limits: Limits = Limits {}, is_enrolled: Bool = true }
+
 pub data Site {
   name: Text,
   book: Book,
@@ -72,26 +75,45 @@ pub type World {
     every id: Text { site.node.keeps_track(site.book, id) }
   }
 
-pub fn World.new(books: [(Text, Limits)], seed: Int) -> World {
+pub fn World.new(books: [Declaration], seed: Int) -> World {
   var sites = List<Site>()
-  for id, (name, limits) in books {
+  for id, book in books {
     invariant sites.size == id
     invariant every at, site in sites {
       site.node.id == at
-        and site.is_enrolled()
+        and site.is_enrolled() == books[at].is_enrolled
         and site.node.saved.is_empty()
         and site.book.slots.is_empty()
         and site.node.memory.writes.is_empty()
         and site.node.memory.acknowledgments.is_empty()
-        and every other: NodeId {
-          site.node.peers.has(other) == (other < books.size and other != at)
-        }
+        and every other: NodeId { site.node.peers.has(other) == are_peers(books, at, other) }
     }
 
-    sites.push(Site { name, book: Book(limits), node: Node(id, books.size) })
+    sites.push(Site {
+      name: book.name,
+      book: Book(book.limits),
+      node: Node(id, first_peers(books, id)),
+      power: if book.is_enrolled { :up } else { :unenrolled },
+    })
   }
 
   World { sites, rng: random.new(seed) }
+}
+
+spec fn are_peers(books: [Declaration], a: NodeId, b: NodeId) -> Bool {
+  a != b and books.get(a)?.is_enrolled == true and books.get(b)?.is_enrolled == true
+}
+
+fn first_peers(books: [Declaration], id: NodeId) -> List<NodeId> {
+  claim every other: NodeId { result.has(other) == are_peers(books, id, other) }
+
+  var peers = List<NodeId>()
+  if not books[id].is_enrolled { return peers }
+  for other, book in books {
+    if other != id and book.is_enrolled { peers.push(other) }
+  }
+
+  peers
 }
 
 // A person edits a book.
@@ -187,20 +209,14 @@ fn World.absorb(edit self, at: NodeId, id: Str, card: Card, contact: Str) -> Fat
   :matched(contact, verdicts)
 }
 
+// Empties a book, and takes it out of syncing. Its messages go too, or a late acknowledgment could
+// vouch for a copy that the node has forgotten.
 pub fn World.wipe(edit self, at: NodeId) {
   claim erases_nothing(old @sites, @sites, at)
 
   if @sites[at].is_enrolled() and @sites.count(site => site.is_enrolled()) == 1 {
     fail Misuse.last_enrolled
   }
-
-  @unenroll(at)
-}
-
-// Empties a book, and takes it out of syncing. Its messages go too, or a late acknowledgment could
-// vouch for a copy that the node has forgotten.
-pub fn World.unenroll(edit self, at: NodeId) {
-  claim erases_nothing(old @sites, @sites, at)
 
   @network.drop_messages_of(at)
   for index in 0..@sites.size {
@@ -220,7 +236,7 @@ pub fn World.unenroll(edit self, at: NodeId) {
   edit site = @sites[at]
   site.wiped_writes = site.writes()
   site.book = Book(site.book.limits)
-  site.node = Node(at, node_count: 0)
+  site.node = Node(at, peers: [])
   site.power = :unenrolled
   site.crash_point = none
   proof leaving_is_safe(old @sites, @sites, at)

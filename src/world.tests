@@ -7,7 +7,14 @@ const laptop = 2
 
 // Alex has been added on the server, and nothing has run yet.
 fn office(seed: Int = 1) -> World {
-  var world = World([("server", Limits {}), ("mobile", handset()), ("laptop", Limits {})], seed)
+  var world = World(
+    [
+      Declaration { name: "server" },
+      Declaration { name: "mobile", limits: handset() },
+      Declaration { name: "laptop" },
+    ],
+    seed,
+  )
   world.apply(server, "alex", :add(alex()))
   world
 }
@@ -141,6 +148,17 @@ test "wiping a book at any moment erases nothing from the others, and they owe i
   expect world.alex(server) == alex() and world.alex(laptop) == alex()
   expect world.alex(mobile) is none
   expect world.sites.all(site => site.node.owed_to(mobile) == 0)
+}
+
+test "books that start unenrolled are as if they'd been wiped" (is_enrolled: [Bool; 3]) {
+  books = [Declaration { name: "server" }]
+    + is_enrolled.map(each => Declaration { name: "mobile", limits: handset(), is_enrolled: each })
+  var wiped = World(books.map(book => Declaration { ..book, is_enrolled: true }), seed: 1)
+  for at, book in books {
+    if not book.is_enrolled { wiped.wipe(at) }
+  }
+
+  expect World(books, seed: 1).sites == wiped.sites
 }
 
 // Alex is in sync on the server and the laptop. The handset is unenrolled, and has a copy of Alex
