@@ -118,7 +118,7 @@ pub fn Entry.sync(
       and @pending == Pending { card: write.card, writes_before: slot.writes }
   }
 
-  echo = @settle_pending(slot, limits) else @unlisted.take()
+  echo = @read_back_write(slot, limits) else @unlisted.take()
   lifted = lift(edit @contact, edit @view, slot.card, limits, now, author)
   card = @contact.card()
   if slot.card == limits.store_or_delete(card) {
@@ -154,12 +154,12 @@ pub fn Entry.refit(edit self, slot: Slot, limits: Limits, new_limits: Limits) {
     (old self).is_written_exactly(limits) or @unlisted == old @unlisted
   }
 
-  if @settle_pending(slot, limits) is some(echo) { @unlisted = echo }
+  if @read_back_write(slot, limits) is some(echo) { @unlisted = echo }
   if slot.card is some(card) { @view.refit(card, @contact, limits, new_limits) }
 }
 
 // Forgets the last write if it never landed. If it did, predicts what the book made of it.
-fn Entry.settle_pending(edit self, slot: Slot, limits: Limits) -> Echo? {
+fn Entry.read_back_write(edit self, slot: Slot, limits: Limits) -> Echo? {
   claim @view.expected == (old self).prediction(slot, limits)
   claim identical(@view.draft, old @view.draft)
   claim @pending is none and identical(@contact, old @contact)

@@ -202,7 +202,7 @@ pub fn Node.drop_peer(edit self, peer: NodeId) {
       }
     }
 
-    @saved[id].settle(peer)
+    @saved[id].stop_owing(peer)
   }
 }
 
@@ -498,7 +498,7 @@ pub fn Node.receive(edit self, message: Message, now: Int) {
 
   edit record = @saved.get_or_insert(message.id, Record {})
   match message.body {
-    :acknowledgment => if message.revision == record.revision { record.settle(message.from) }
+    :acknowledgment => if message.revision == record.revision { record.stop_owing(message.from) }
     :update(theirs) => {
       merged = record.entry.contact.merged(theirs)
       proof only_news_changes_a_copy(record.entry.contact, theirs)
@@ -512,7 +512,7 @@ pub fn Node.receive(edit self, message: Message, now: Int) {
         @memory.to_check.add(message.id)
       }
 
-      if sender_has_it_all { record.settle(message.from) }
+      if sender_has_it_all { record.stop_owing(message.from) }
       @memory.acknowledgments.push(message.acknowledgment(@id))
     }
   }
@@ -522,7 +522,7 @@ pub fn Message.acknowledgment(self, from: NodeId) -> Message {
   Message { from, to: @from, id: @id, revision: @revision, body: :acknowledgment }
 }
 
-fn Record.settle(edit self, peer: NodeId) { @owed.retain(other => other != peer) }
+fn Record.stop_owing(edit self, peer: NodeId) { @owed.retain(other => other != peer) }
 
 pub spec fn Node.is_owed_update(self, message: Message) -> Bool {
   message.from == @id
