@@ -117,7 +117,7 @@ pub spec fn keeps_used_field(before: [Site], after: [Site], id: Str, field: Fiel
   }
 }
 
-// What holds of every step that isn't a person's edit, an enrollment or a wipe.
+// What holds of every step that isn't a person's edit, an enrollment, a wipe or a change of limits.
 pub spec fn invents_nothing(before: [Site], after: [Site]) -> Bool {
   keeps_enrollment(before, after) and every id: Text {
     (not is_in_sync(before, id) or stays_quiet(before, after, id))

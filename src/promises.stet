@@ -1,9 +1,10 @@
-// The spec's three promises, proved of a book and its node's rules working together. Each function
-// plays out a story from any state of both, with any limits. world_promises.stet carries them as
-// far as the other books' cards.
+// The promises that are proved of a book and its node's rules working together. The spec's own are
+// `unseen_field_survives`, `editing_a_number_keeps_the_name` and `writing_stops`. The others are
+// about refits, enrollments and edits at awkward moments. Each function plays out a story from any
+// state, with any limits. world_promises.stet carries the spec's as far as the other books' cards.
 import ./addition { add_card }
 import ./book { Book, ContactId, Edit }
-import ./card { Card, Detail, Field }
+import ./card { Card, Field }
 import ./contact { Contact, Enrollment, NodeId }
 import ./entry { Entry }
 import ./limits { Limits }
@@ -22,7 +23,7 @@ fn bring_up_to_date(edit entry: Entry, edit book: Book, id: Str, now: Int, node:
 }
 
 // A field that's on the card neither before nor after a person's edit is left as it was. That
-// covers a number that the book had no room for.
+// covers a number that the book had no room for, and a detail that it omits, whatever the edit.
 pub fn unseen_field_survives(
   take entry: Entry,
   take book: Book,
@@ -36,31 +37,12 @@ pub fn unseen_field_survives(
 
   bring_up_to_date(edit entry, edit book, id, now, node)
   before = copy entry.contact.registers.get(field)
+  is_omitted = field is :detail(detail) and book.limits.omits(detail)
   was_unseen = if book.read(id).card is some(card) { card.value(field) == "" } else { true }
   book.apply(id, change) catch _ { return true }
   is_unseen = if book.read(id).card is some(card) { card.value(field) == "" } else { true }
   _ = entry.sync(id, book.read(id), book.limits, now, node)
-  not (was_unseen and is_unseen) or entry.contact.registers.get(field) == before
-}
-
-// No edit at all, in a book that omits a detail, touches that detail of the full contact.
-pub fn omitted_detail_survives(
-  take entry: Entry,
-  take book: Book,
-  id: Str,
-  change: Edit,
-  detail: Detail,
-  now: Int,
-  node: NodeId,
-) -> Bool {
-  claim result
-
-  if not book.limits.omits(detail) { return true }
-  bring_up_to_date(edit entry, edit book, id, now, node)
-  before = copy entry.contact.registers.get(:detail(detail))
-  book.apply(id, change) catch _ { return true }
-  _ = entry.sync(id, book.read(id), book.limits, now, node)
-  entry.contact.registers.get(:detail(detail)) == before
+  not (is_omitted or (was_unseen and is_unseen)) or entry.contact.registers.get(field) == before
 }
 
 pub fn editing_a_number_keeps_the_name(
