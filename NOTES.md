@@ -31,9 +31,10 @@
 
 - A contact has the same id in every book, and an id is never used twice, even after a deletion.
   Cards that were added separately are only matched up as one person by `enroll`.
-- A book counts the writes that it has taken for each card, but never says who changed what. It
-  refuses a typed field that it omits, or a number that it has no room for, which stops the
-  scenario. A contact with nothing that it can store is a blank card there.
+- A book counts the writes that it has taken for each card, but never says who changed what. A
+  contact with nothing that it can store is a blank card there.
+- A book cuts and respells what a person types. It refuses a field that it omits, or a number that
+  it has no room for, which stops the scenario.
 - A node only sees what a card ends up as. Edits that undo each other before it looks are no edit,
   and edits to a card that's deleted before it looks are lost with it.
 - When two people edit the same field before hearing of each other, the edit that a node noticed
@@ -106,8 +107,7 @@ the first three also count as spaces that can be dropped.
 
 ### Enrolling and wiping
 
-- Every node learns of an enrollment or a wipe, and a book's own node of its new limits, at once,
-  even if it's down or cut off.
+- Every node learns of an enrollment or a wipe at once, even if it's down or cut off.
 - In matching, a character is what a book counts as one. An accent is any mark on an ASCII
   character, or one of U+0300 to U+036F on another. So "ł" isn't "l", and "ß" isn't "ss".
 - In `CARD=ID`, the card's id ends at the first "=". ID has to be a contact that the other node has
@@ -125,8 +125,9 @@ the first three also count as spaces that can be dropped.
 
 ### New limits
 
-- The node drops the writes that were waiting, and looks at every card again. A refit lists no echo,
-  and a write that the node hadn't read back is listed as the old limits distorted it.
+- The book's node learns of them at once, drops the writes that were waiting, and looks at every
+  card again. A refit lists no echo, and a write that the node hadn't read back is listed as the old
+  limits distorted it.
 - An edit from before a refit means what it did under the old limits. A later one to the same text
   builds on that, unless it types back what the card had. They're only noticed, and so compete with
   others, when the node next looks.
