@@ -48,6 +48,7 @@ test with_room {
   12, "Gate code 4471", "44 Gate code 44."     => "44 Gate code 4471."
   12, "Gate 44 or 4471", "Our gate 44 or 5"    => "Our gate 44 or 5"
   9, "Meet at arrivals", "Take a taxi"         => "Take a taxi"
+  9, "Meet at arrivals", "Call me a taxi"      => "Call me arrivals taxi"
   9, "Ask for Sam", "Ask for Bob'S"            => "Ask for Bob'S"
   10, "International Paper", "Internatio,"     => "International, Paper"
   8, "Ask Anna-Maria", "Ask Anna-Maria now"    => "Ask Anna-Maria now"

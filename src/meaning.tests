@@ -118,6 +118,10 @@ test "a word that's removed from a name isn't taken for a changed one" {
   expect in_room(:name, 7, "A Wendy Williams", "Wendy Williams") == "Wendy Williams"
 }
 
+test "a word can be changed to the text's last, though only its space stays on the card" {
+  expect in_room(:note, 9, "Jo Anderson", "Anderson Anderson") == "Anderson Anderson"
+}
+
 // Rule 3: completion.
 
 test "a first name of another length keeps the surname, wherever the book cuts that" {
