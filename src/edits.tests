@@ -611,3 +611,29 @@ test "once there's room, a cut word of question marks keeps its end" with scenar
       a  name  Müller 太郎-山田
     """)
 }
+
+test "an edit to a card that has grown longer than its full text doesn't stop the node"
+    with scenarios {
+  scenario = """
+    book server
+    book handset company=4 ascii upper
+    add server a company="Bjørn\u{3000}山田-太郎\u{3000}Bjørn\u{3000}Müller\u{3000}??"
+    settle
+    limits handset
+    set handset a company="BJ?R\u{3000}Wałęsa"
+    limits handset company=12
+    set handset a company="Wałęsa\u{3000}BJ?R\u{3000}Bjørn"
+    settle
+    """
+  expect_books(scenario, """
+    == Tick 8: in sync ==
+
+    Book server (no limits)
+      node up, 1 write, 0 crashes
+      a  company  Wałęsa\u{3000}Bjørn\u{3000}山田-太郎\u{3000}Bjørn\u{3000}Müller\u{3000}??\u{3000}Wałęsa\u{3000}
+
+    Book handset (company cut at 12)
+      node up, 2 writes, 0 crashes
+      a  company  Wałęsa\u{3000}Bjørn
+    """)
+}

@@ -103,11 +103,13 @@ fn Comparison.has_old_text_after(self, word: WordChange) -> Bool {
 fn Comparison.has_old_words_after(self, word: WordChange) -> Bool {
   (full, typed, seen) = (@full.letters, @typed.letters, @shown.words[word.position..])
 
-  // If the words after it have moved up, this one was removed.
+  // If the words after it have moved up, this one was removed. A card can be longer than its full
+  // text, as when an earlier edit has added to a cut word.
   next = seen[1]
-  if next.is_kept_as(word.now) and begins(typed[word.now.start..], full[next.start..]) {
-    return false
-  }
+  has_moved_up = next.start < full.size
+    and next.is_kept_as(word.now)
+    and begins(typed[word.now.start..], full[next.start..])
+  if has_moved_up { return false }
 
   rest = typed[word.now.end..]
   has_all_in_sight = rest.size >= seen[seen.size - 1].end - seen[0].end

@@ -122,6 +122,14 @@ test "a word can be changed to the text's last, though only its space stays on t
   expect in_room(:note, 9, "Jo Anderson", "Anderson Anderson") == "Anderson Anderson"
 }
 
+// In upper case, this accent becomes a letter of its own.
+test "a word can be changed on a card that has more letters than its full text" {
+  limits = Limits { ..name_book(17, is_plain: false), is_upper_case: true }
+  full = "b\u{345} e\u{308}  b\u{345}, b\u{345}, b\u{345}"
+  expect retyped_in(limits, :name, full, "BΙ E\u{308}  BΙ, BΙ BΙ, B")
+    == "b\u{345} e\u{308}  b\u{345}, b\u{345} b\u{345}, "
+}
+
 // Rule 3: completion.
 
 test "a first name of another length keeps the surname, wherever the book cuts that" {
