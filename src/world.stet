@@ -76,6 +76,7 @@ pub type World {
   }
 
 pub fn World.new(books: [Declaration], seed: Int) -> World {
+  enrolled = enrolled_ids(books)
   var sites = List<Site>()
   for id, book in books {
     invariant sites.size == id
@@ -86,13 +87,15 @@ pub fn World.new(books: [Declaration], seed: Int) -> World {
         and site.book.slots.is_empty()
         and site.node.memory.writes.is_empty()
         and site.node.memory.acknowledgments.is_empty()
-        and every other: NodeId { site.node.peers.has(other) == are_peers(books, at, other) }
+        and every other: NodeId {
+          site.node.peers.has(other) == (site.is_enrolled() and enrolled.has(other) and other != at)
+        }
     }
 
     sites.push(Site {
       name: book.name,
       book: Book(book.limits),
-      node: Node(id, first_peers(books, id)),
+      node: Node(id, if book.is_enrolled { enrolled.filter(other => other != id) } else { [] }),
       power: if book.is_enrolled { :up } else { :unenrolled },
     })
   }
@@ -100,20 +103,15 @@ pub fn World.new(books: [Declaration], seed: Int) -> World {
   World { sites, rng: random.new(seed) }
 }
 
-spec fn are_peers(books: [Declaration], a: NodeId, b: NodeId) -> Bool {
-  a != b and books.get(a)?.is_enrolled == true and books.get(b)?.is_enrolled == true
-}
+fn enrolled_ids(books: [Declaration]) -> List<NodeId> {
+  claim every id: NodeId { result.has(id) == (books.get(id)?.is_enrolled == true) }
 
-fn first_peers(books: [Declaration], id: NodeId) -> List<NodeId> {
-  claim every other: NodeId { result.has(other) == are_peers(books, id, other) }
-
-  var peers = List<NodeId>()
-  if not books[id].is_enrolled { return peers }
-  for other, book in books {
-    if other != id and book.is_enrolled { peers.push(other) }
+  var ids = List<NodeId>()
+  for id, book in books {
+    if book.is_enrolled { ids.push(id) }
   }
 
-  peers
+  ids
 }
 
 // A person edits a book.
